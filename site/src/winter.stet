@@ -1,0 +1,147 @@
+// The rules of one winter. The captain moves by day and the frost by night, and a convoy follows
+// the captain's move on each sailing day.
+import ./network { Channel, Place, harbor }
+import ./survey { Survey }
+
+pub const last_day = 12
+pub const sailing_days = [4, 8, last_day]
+pub const widening = 3
+pub const widest_lockable = 2
+
+// There's no night after the last convoy.
+pub const moves_per_winter = 2 * last_day - 1
+
+pub type Role = captain | frost
+pub type Deed = widen | narrow | lock
+pub type Refusal = winter_is_over | no_such_channel | locked | out_of_reach | guarded
+
+pub type Winter {
+  pub readonly channels: List<Channel>,
+  pub readonly icebreaker: Place,
+  pub readonly moves_made: Size,
+  // The sizes of the convoys that have sailed.
+  pub readonly convoys: List<Int>,
+  pub readonly survey: Survey,
+}
+  // The survey is never out of date, whoever reads it.
+  claim @survey.describes(@channels)
+  // The frost can never shut the icebreaker in.
+  claim any channel in @channels { channel.touches(@icebreaker) and channel.width > 0 }
+  // One convoy has sailed for each sailing day on which the captain has moved, so three in all.
+  claim @moves_made <= moves_per_winter and @convoys.size == (@moves_made + 1) / 8
+
+pub fn Winter.new(take channels: List<Channel>) -> Winter {
+  require channels.any(channel => channel.touches(harbor) and channel.width > 0)
+  claim result.channels == old channels and result.icebreaker == harbor and result.moves_made == 0
+
+  survey = Survey(channels)
+  Winter { channels, icebreaker: harbor, moves_made: 0, convoys: [], survey }
+}
+
+pub fn Winter.is_over(self) -> Bool { @moves_made == moves_per_winter }
+
+pub fn Winter.day(self) -> Int { @moves_made / 2 + 1 }
+
+pub fn Winter.turn(self) -> Role {
+  if @moves_made % 2 == 0 { :captain } else { :frost }
+}
+
+pub fn Winter.total(self) -> Int { @convoys.sum() }
+
+// Why the side whose turn it is can't choose this channel, or none if it can.
+pub fn Winter.refusal(self, at: Int) -> Refusal? {
+  if @is_over() { return :winter_is_over }
+  channel = @channels.get(at) else return :no_such_channel
+  if channel.width == 0 { return :locked }
+  match (@turn(), channel.touches(@icebreaker)) {
+    (:captain, false) => :out_of_reach
+    (:frost, true) => :guarded
+    else => none
+  }
+}
+
+pub fn Winter.allows(self, at: Int) -> Bool {
+  // The captain has the open channels beside the icebreaker, and the frost has all the others.
+  spec is_open = 0 <= at < @channels.size and @channels[at].width > 0
+  spec is_day = @moves_made % 2 == 0
+  claim result == (@moves_made < 23 and is_open and @channels[at].touches(@icebreaker) == is_day)
+
+  @refusal(at) is none
+}
+
+// What choosing this channel would do to it.
+pub fn Winter.deed(self, channel: Channel) -> Deed {
+  if @turn() == :captain { return :widen }
+  if channel.width <= widest_lockable { :lock } else { :narrow }
+}
+
+pub fn Winter.play(edit self, at: Int) {
+  spec before = old self
+  claim succeeds == before.allows(at)
+  claim if fails { identical(self, before) } else { @moves_made == before.moves_made + 1 }
+  claim if succeeds and before.turn() == :captain { has_sailed(before, self, at) }
+  claim if succeeds and before.turn() == :frost { has_frozen(before, self, at) }
+  claim if succeeds {
+    if before.turn() == :captain and before.day() is 4 | 8 | 12 {
+      @convoys == before.convoys + [Int(@survey.ships)]
+    } else {
+      @convoys == before.convoys
+    }
+  }
+
+  // A lock is for good.
+  claim every i, channel in before.channels {
+    if channel.width == 0 { @channels[i].width == 0 }
+  }
+
+  if @refusal(at) is some(refusal) { fail refusal }
+  is_sailing = @turn() == :captain and sailing_days.has(@day())
+  match @deed(@channels[at]) {
+    :widen => {
+      @channels[at].width += widening
+      @icebreaker = @channels[at].other_end(@icebreaker)
+    }
+    :narrow => @channels[at].width -= 1
+    :lock => @channels[at].width = 0
+  }
+
+  @survey = Survey(@channels)
+  @moves_made += 1
+  if is_sailing { @convoys.push(@survey.ships) }
+}
+
+// The winter as it would be after a move, or none if that isn't allowed.
+pub fn Winter.after(self, at: Int) -> Winter? {
+  var next = self
+  next.play(at) catch _ { return none }
+  next
+}
+
+// The icebreaker has gone from one end of an open channel to the other, and widened it by 3.
+spec fn has_sailed(before: Winter, after: Winter, at: Int) -> Bool {
+  channel = before.channels.get(at) else return false
+  channel.width > 0
+    and channel.touches(before.icebreaker)
+    and channel.touches(after.icebreaker)
+    and after.icebreaker != before.icebreaker
+    and has_set_width(before.channels, after.channels, at, channel.width + 3)
+}
+
+// An open channel away from the icebreaker has lost 1 of its width, or all of it if it was narrow.
+spec fn has_frozen(before: Winter, after: Winter, at: Int) -> Bool {
+  channel = before.channels.get(at) else return false
+  width = if channel.width <= 2 { 0 } else { channel.width - 1 }
+  channel.width > 0
+    and not channel.touches(before.icebreaker)
+    and after.icebreaker == before.icebreaker
+    and has_set_width(before.channels, after.channels, at, width)
+}
+
+// One channel has a new width, and nothing else has changed.
+spec fn has_set_width(before: [Channel], after: [Channel], at: Int, width: Int) -> Bool {
+  after.size == before.size and every i, channel in before {
+    after[i].from == channel.from
+      and after[i].to == channel.to
+      and after[i].width == if i == at { width } else { channel.width }
+  }
+}
