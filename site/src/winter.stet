@@ -69,6 +69,19 @@ pub fn Winter.allows(self, at: Int) -> Bool {
   @refusal(at) is none
 }
 
+pub fn Winter.allowed_moves(self) -> List<Int> {
+  claim every at: Int { result.has(at) == @allows(at) }
+
+  var moves = List<Int>()
+  for at in 0..@channels.size {
+    invariant every i: Int { moves.has(i) == (i < at and @allows(i)) }
+
+    if @allows(at) { moves.push(at) }
+  }
+
+  moves
+}
+
 // What choosing this channel would do to it.
 pub fn Winter.deed(self, channel: Channel) -> Deed {
   if @turn() == :captain { return :widen }

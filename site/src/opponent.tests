@@ -1,0 +1,64 @@
+import ./chart { Chart, ChartNumber }
+import ./network { Channel, harbor, sea }
+import ./winter { played }
+
+fn total_between(number: ChartNumber, captain: Skill, frost: Skill) -> Int {
+  var winter = Winter(Chart(number).channels)
+  while choose(winter, if winter.turn() == :captain { captain } else { frost }) is some(at) {
+    winter.play(at)
+  }
+
+  expect winter.is_over()
+  winter.total()
+}
+
+test "the frost follows the bottleneck when the captain moves it" {
+  expect played([]).survey.bottleneck == [0, 3, 4]
+  expect choose(played([0]), each(Skill.all)) == 3
+
+  // Nine trips along channel 0 leave the last stretch to the sea as the narrowest.
+  late = played([0, 1, 0, 2, 0, 1, 0, 2, 0, 1, 0, 2, 0, 1, 0, 2, 0, 1, 0])
+  expect late.survey.bottleneck == [2, 3]
+  expect choose(late, :deckhand) == 3
+}
+
+test "the captain widens the bottleneck and not the wide channel beside it" {
+  expect choose(played([]), :deckhand) == 0
+}
+
+test "the captain heads for a bottleneck that's too far off to see a gain from" {
+  winter = Winter([
+    Channel { from: harbor, to: 5, width: 4 },
+    Channel { from: harbor, to: 2, width: 9 },
+    Channel { from: 2, to: 3, width: 9 },
+    Channel { from: 3, to: 4, width: 9 },
+    Channel { from: 4, to: sea, width: 5 },
+  ])
+  expect choose(winter, :deckhand) == 1
+}
+
+fn plain_outlook(winter: Winter, moves_left: Int) -> Int {
+  if moves_left == 0 or winter.is_over() {
+    return winter.total() + winter.survey.ships * (3 - winter.convoys.size)
+  }
+
+  futures = candidates(winter).filter_map(at => winter.after(at))
+  totals = futures.map(next => plain_outlook(next, moves_left - 1))
+  (if winter.turn() == :captain { totals.max() } else { totals.min() }) else panic("no move")
+}
+
+test "cutting the search short never changes its answer" {
+  var winter = Winter(Chart(each(1, 2)).channels)
+  while choose(winter, :deckhand) is some(at) {
+    found = outlook(winter, at, 4, Bounds {})
+    winter.play(at)
+    expect found == plain_outlook(winter, 3)
+  }
+}
+
+test "a more skillful captain brings more ships through" {
+  set_time_limit(120s)
+  charts: List<ChartNumber> = [1, 2, 3, 4]
+  totals = Skill.all.map(skill => charts.sum(number => total_between(number, skill, :pilot)))
+  expect totals[0] < totals[1] < totals[2]
+}
