@@ -1,5 +1,6 @@
 // The computer's play, for either role. It reads the bottleneck from the board to find the moves
 // that matter, and looks ahead to choose among them.
+import json { Json }
 import ./network { place_count }
 import ./winter { Winter, sailing_days }
 
@@ -9,6 +10,8 @@ pub table Skill | title: Str   | foresight: Int {
   pilot         | "Pilot"      | 4
   ice_master    | "Ice master" | 8
 }
+
+pub Skill is Json
 
 // Chooses a channel for the side whose turn it is.
 pub fn choose(winter: Winter, skill: Skill) -> Int? {

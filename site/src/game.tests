@@ -1,0 +1,40 @@
+import ./opponent { choose }
+
+fn finish_winter(edit game: Game, skill: Skill) {
+  while choose(game.winter, if game.winter.turn() == :captain { skill } else { :pilot })
+      is some(at) {
+    expect game.advance(:choose(at))
+  }
+}
+
+test "the roles swap once, after the first winter, and equal play is a draw" {
+  first = each(Player.all)
+  var game = Game(Setup { first_captain: first })
+  expect game.player_to_move() == first
+  expect not game.advance(:swap_roles)
+  finish_winter(edit game, :pilot)
+  expect game.stage() == :half_time and game.convoys_of(first.other()) == []
+  expect game.advance(:swap_roles)
+  expect game.role_of(first) == :frost and game.winter == Game(game.setup).winter
+  finish_winter(edit game, :pilot)
+  expect game.stage() == :finished and game.leader() is none
+  expect not game.advance(:swap_roles)
+}
+
+test "the better captain wins" {
+  var game = Game(Setup {})
+  finish_winter(edit game, :deckhand)
+  expect game.advance(:swap_roles)
+  finish_winter(edit game, :ice_master)
+  expect game.leader() == :two
+}
+
+test "Undo goes back to the last choice that a person made" {
+  steps: List<Step> = [:choose(0), :choose(20), :choose(5)]
+  expect undo_point(Setup {}, []) is none
+  expect undo_point(Setup {}, steps[..2]) == 0
+  expect undo_point(Setup {}, steps) == 2
+  expect undo_point(Setup { computer: none }, steps[..2]) == 1
+  expect undo_point(Setup { first_captain: :two }, steps[..1]) is none
+  expect undo_point(Setup { first_captain: :two }, steps) == 1
+}
