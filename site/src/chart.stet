@@ -10,7 +10,7 @@ pub const chart_height = 660.0
 pub const chart_count = 9999
 const smallest_first_convoy = 11
 
-const ranks: List<List<Place>> = [
+pub const ranks: List<List<Place>> = [
   [harbor],
   [2, 3, 4],
   [5, 6, 7, 8],
