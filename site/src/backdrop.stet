@@ -27,7 +27,7 @@ pub fn paint_backdrop(brush: Brush, chart: Chart) {
 }
 
 fn paint_ice(brush: Brush, edit rng: Rng) {
-  brush.pen.fill_style = "#a3cbe0"
+  brush.pen.fill_style = "#94c2dc"
   brush.pen.fill_rect(0, 0, chart_width, chart_height)
   for i in 0..900 {
     center = Point(rng.float() * chart_width, rng.float() * chart_height)

@@ -3,7 +3,7 @@
 import math { tau }
 import ./chart { Chart, ranks }
 import ./network { Channel, Place, harbor, sea }
-import ./point { Point }
+import ./point { Point, Segment, rounded }
 
 // A piece of land is known by the places that lie round it.
 pub data Land { corners: List<Place> }
@@ -64,30 +64,26 @@ pub fn dividing_line(chart: Chart, is_inside: [Bool]) -> List<Point> {
       if not channel.crosses(is_inside) or not land.borders(channel) { continue }
       position = unvisited.find_where(other => other.borders(channel)) else continue
       next = unvisited.remove(position)
-      ford = chart.course(at).middle()
-      longer = match trail.last() {
-        some(last) => trail + bend(last, land.center(chart), ford)
-        none => [Point(ford.x, ford.y - inland), ford].list()
-      }
-
-      if next == south_shore { return longer + [Point(ford.x, ford.y + inland)] }
-      trails.push((next, longer))
+      longer = trail + ford(chart, at, land)
+      if next == south_shore { return rounded(run_ashore(longer)) }
+      trails.push((next, longer + [next.center(chart)]))
     }
   }
 
   panic("a divide has to reach both shores")
 }
 
-// How far the line runs on, beyond the first and the last of its channels.
-const inland = 66.0
+// Two points that lead squarely over the middle of a channel, from one land to the next.
+fn ford(chart: Chart, at: Int, from: Land) -> List<Point> {
+  course = chart.course(at)
+  abeam = course.heading() + tau / 4.0
+  sides = [course.middle().moved(abeam, 22.0), course.middle().moved(abeam, -22.0)]
+  if from == north_shore { return sides.sorted_by(side => side.y) }
+  sides.sorted_by(side => side.distance_to(from.center(chart)))
+}
 
-// The points after `from` on a curve that's pulled close to `center`.
-fn bend(from: Point, center: Point, to: Point) -> List<Point> {
-  (entry, exit) = (from.toward(center, 0.3), to.toward(center, 0.3))
-  curve = List.filled_by(9, i => {
-    share = F64(i) / 8.0
-    entry.toward(center, share).toward(center.toward(exit, share), share)
-  })
-
-  curve + [to]
+// Carries both ends of a line on, over the ice along the mainland.
+fn run_ashore(line: [Point]) -> List<Point> {
+  last = line.size - 1
+  [line[1].toward(line[0], 2.0)] + line[1..last] + [line[last - 1].toward(line[last], 2.0)]
 }

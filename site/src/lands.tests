@@ -21,7 +21,7 @@ fn meets(line: [Point], course: Segment) -> Bool {
     if intersect(Segment { from: line[i - 1], to: line[i] }, course) { return true }
   }
 
-  line.has(course.middle())
+  false
 }
 
 fn check_lines(number: ChartNumber, seed: u32) {

@@ -32,3 +32,15 @@ pub fn Segment.distance_to(self, point: Point) -> F64 {
   share = ((point.x - @from.x) * dx + (point.y - @from.y) * dy) / (dx * dx + dy * dy)
   point.distance_to(@at(share.clamp(0.0, 1.0)))
 }
+
+// Rounds a line's corners by cutting them off twice over. Its two ends stay where they are.
+pub fn rounded(line: [Point]) -> List<Point> { cut_corners(cut_corners(line)) }
+
+fn cut_corners(line: [Point]) -> List<Point> {
+  var cut: List<Point> = [line[0]]
+  for i in 1..line.size - 1 {
+    cut.extend([line[i].toward(line[i - 1], 0.25), line[i].toward(line[i + 1], 0.25)])
+  }
+
+  cut + [line[line.size - 1]]
+}

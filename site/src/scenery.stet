@@ -5,7 +5,7 @@ import random { Rng }
 import ./chart { Chart, chart_height, chart_width }
 import ./lands { islands }
 import ./network { harbor }
-import ./point { Point }
+import ./point { Point, rounded }
 
 // No coast comes closer than this to the middle of a channel.
 pub const clearance = 24.0
@@ -20,7 +20,7 @@ pub fn Scenery.new(chart: Chart) -> Scenery {
   var coasts = islands(chart).map(land => island_coast(chart, land.center(chart)))
   coasts.push(shore)
   var landmarks = harbor_town(chart.spots[harbor])
-  landmarks.push(Landmark { kind: :lighthouse, spot: shore[0].moved(1.9, 30.0), size: 1.0 })
+  landmarks.push(Landmark { kind: :lighthouse, spot: shore[0].moved(1.5, 30.0), size: 1.0 })
   scatter(edit landmarks, :peak, 500, chart, coasts, edit rng)
   scatter(edit landmarks, :pine, 2200, chart, coasts, edit rng)
   Scenery { coasts, landmarks }
@@ -52,18 +52,32 @@ fn walk_to_coast(chart: Chart, start: Point, heading: F64) -> Point {
 }
 
 fn island_coast(chart: Chart, center: Point) -> List<Point> {
-  List.filled_by(30, i => walk_to_coast(chart, center, tau * F64(i) / 30.0))
+  rays = 40
+  limits = List.filled_by(rays, i => walk_to_coast(chart, center, tau * F64(i) / F64(rays)))
+
+  // Each ray stops short if those beside it do, which wears down the corners.
+  List.filled_by(rays, i => {
+    nearby = List.filled_by(5, j => center.distance_to(limits[(i + j - 2).floor_mod(rays)]))
+    reach = min(nearby[2], ((nearby.min() else 0.0) + nearby.sum() / 5.0) / 2.0)
+    inlet = 9.0 * roughness(Point(limits[i].y * 1.7, limits[i].x * 1.7))
+    center.moved(tau * F64(i) / F64(rays), max(reach - inlet, 0.85 * reach))
+  })
 }
 
 // The mainland wraps round the archipelago, from a cape in the southeast to one in the northeast.
 fn mainland_coast(chart: Chart) -> List<Point> {
   middle = Point(chart_width / 2.0, chart_height / 2.0)
   mouth = 0.33
-  var coast = List.filled_by(151, i => {
-    bearing = mouth + (tau - 2.0 * mouth) * F64(i) / 150.0
-    walk_to_coast(chart, middle.moved(bearing, 600.0), bearing + tau / 2.0)
+  bays = List.filled_by(121, i => {
+    bearing = mouth + (tau - 2.0 * mouth) * F64(i) / 120.0
+    limit = walk_to_coast(chart, middle.moved(bearing, 600.0), bearing + tau / 2.0)
+
+    // The bays die away toward the harbor, where the town needs the room.
+    bay = roughness(Point(bearing * 260.0, bearing * 120.0 + F64(chart.number)))
+    limit.moved(bearing, 75.0 * bay * bay * min(bearing.sin().abs() * 1.5, 0.7))
   })
 
+  var coast = rounded(bays)
   (north_edge, south_edge) = (Point(935.0, -20.0), Point(935.0, chart_height + 20.0))
   coast.append(rough_line(coast[coast.size - 1], north_edge))
   coast.extend([Point(-20.0, north_edge.y), Point(-20.0, south_edge.y)])
@@ -96,13 +110,15 @@ fn scatter(
 ) {
   for _ in 0..tries {
     spot = Point(rng.float() * 880.0, rng.float() * chart_height)
-    if kind == :pine and roughness(Point(spot.y * 0.5, spot.x * 0.4)) < 0.45 { continue }
+    if kind == :pine and roughness(Point(spot.y * 0.5, spot.x * 0.4)) < 0.38 { continue }
     depth = depth_inland(chart, spot)
     size = 0.7 + 0.5 * rng.float() + if kind == :peak { min(depth / 130.0, 1.0) } else { 0.0 }
     landmark = Landmark { kind, spot, size }
-    if depth < landmark.radius() + 5.0 { continue }
-    if landmarks.any(other => other.crowds(landmark)) { continue }
-    if coasts.any(coast => encloses(coast, spot)) { landmarks.push(landmark) }
+    if depth < 0.0 or landmarks.any(other => other.crowds(landmark)) { continue }
+    coast = coasts.first_where(it => encloses(it, spot)) else continue
+    if coast.all(point => point.distance_to(spot) > landmark.radius() + 5.0) {
+      landmarks.push(landmark)
+    }
   }
 }
 
