@@ -1,5 +1,55 @@
 @import "stet/look";
 
-/* The build works out the page's colors from this one. `stet doc PAGE-PARTS.look` has the other settings, and the classes. */
-@palette { color: #2a5bd7 }
-canvas { width: 1000px; height: 660px }
+@palette { color: #58b4ee }
+
+:root {
+  --font-heading: "Iowan Old Style", "Palatino Linotype", Palatino, Georgia, serif;
+  --panel: #11263b;
+  --edge: #23405c;
+  --quiet: #9db6cb;
+  --captain: #ff8a78;
+  --frost: #8fd3ff;
+  --bottleneck: #ffb020;
+  color-scheme: dark;
+}
+
+body { background: #0a1828 }
+
+/* The page is only as wide as lets the whole chart fit in the window's height. */
+.page {
+  max-width: max(62rem, (100dvh - 9.5rem) * 1000 / 660 + 23.5rem);
+  margin-inline: auto;
+  padding: 0.75rem 1rem 1rem;
+  background: none;
+}
+
+.page > header {
+  display: flex;
+  align-items: center;
+  justify-content: space-between;
+  gap: 0.5rem;
+  margin-bottom: 0.75rem;
+}
+
+h1 { font-size: clamp(1.05rem, 4.4vw, 1.7rem) }
+
+main {
+  display: grid;
+  grid-template: auto 1fr / minmax(0, 1fr) 20.5rem;
+  gap: 0.65rem 1rem;
+}
+
+.chart-column, aside { display: flex; flex-direction: column; gap: 0.65rem; min-width: 0 }
+.chart-column { grid-area: 1 / 1 / span 2 }
+
+.panel {
+  padding: 0.75rem 0.9rem;
+  border: 1px solid var(--edge);
+  border-radius: 12px;
+  background: var(--panel);
+}
+
+@media (width < 900px) {
+  main { display: flex; flex-direction: column }
+  .page { padding-inline: 0.5rem }
+}

@@ -42,6 +42,15 @@ pub fn Chart.course(self, at: Int) -> Segment {
   Segment { from: @spots[@channels[at].from], to: @spots[@channels[at].to] }
 }
 
+// The channel that a click at this point is meant for. In a pool, there's no telling.
+pub fn Chart.channel_near(self, point: Point) -> Int? {
+  reach = 24.0
+  if @spots.any(spot => spot.distance_to(point) < reach) { return none }
+  distances = List.filled_by(@channels.size, at => @course(at).distance_to(point))
+  least = try distances.min()
+  if least < reach { distances.find(least) } else { none }
+}
+
 pub fn channel_name(channel: Channel) -> Text {
   "{place_names[channel.from]}–{place_names[channel.to]}"
 }

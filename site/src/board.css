@@ -1,0 +1,72 @@
+.board {
+  position: relative;
+  aspect-ratio: 1000 / 660;
+  container-type: size;
+  overflow: hidden;
+  border-radius: 14px;
+  background: #94c2dc;
+  user-select: none;
+}
+
+canvas { position: absolute; width: 100%; height: 100%; touch-action: manipulation }
+canvas.is-pointing { cursor: pointer }
+
+.place, .marker {
+  position: absolute;
+  left: calc(var(--along) * 100%);
+  top: calc(var(--across) * 100%);
+  translate: -50% -50%;
+}
+
+.place {
+  font: italic max(9px, 1.3cqmax) var(--font-heading);
+  color: #cfe6f5;
+  text-shadow: 0 0 3px #123a5c, 0 0 3px #123a5c, 0 0 3px #123a5c;
+  pointer-events: none;
+  transition: opacity 0.4s;
+}
+
+.place.is-occupied { opacity: 0 }
+
+.marker {
+  display: grid;
+  place-items: center;
+  width: 1.8em;
+  height: 1.8em;
+  min-height: 0;
+  padding: 0;
+  border: 2px solid #6f9bbb;
+  border-radius: 50%;
+  background: #0d2942;
+  color: #e9f6fc;
+  font-size: max(12px, 1.55cqmax);
+  font-weight: 700;
+  line-height: 1;
+  cursor: default;
+  touch-action: manipulation;
+  transition: scale 0.15s, background-color 0.2s, border-radius 0.2s;
+}
+
+.marker.is-locked { border-color: #5fb4e0; background: white; color: #256d9c }
+.marker.is-allowed { border-color: white; color: white; scale: 1.1; cursor: pointer }
+.captain .marker.is-allowed { background: #d23422; scale: 1.25; animation: beckon 1.8s infinite }
+.frost .marker.is-allowed { background: #1670d0 }
+.marker.is-lockable { border-radius: 22% }
+.marker.in-bottleneck { border-color: var(--bottleneck); border-width: 3px }
+.board .marker.is-allowed.is-pointed { scale: 1.5 }
+.marker:focus-visible { outline: 3px solid #0b1a2b; outline-offset: 1px }
+
+@keyframes beckon {
+  from { box-shadow: 0 0 0 0 rgb(224 64 47 / 0.6) }
+  to { box-shadow: 0 0 0 0.7em transparent }
+}
+
+@media (prefers-reduced-motion: reduce) {
+  .captain .marker.is-allowed { animation: none }
+}
+
+/* On a phone the chart is turned, with the harbor at the top. The canvas goes by its own shape. */
+@media (width < 640px) and (orientation: portrait) {
+  .board { aspect-ratio: 660 / 1000 }
+  .place, .marker { left: calc(var(--across) * 100%); top: calc(var(--along) * 100%) }
+}

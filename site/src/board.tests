@@ -1,0 +1,108 @@
+import math { tau }
+import test_tabs { BrowserTab, css, wait }
+import ./chart { Chart }
+import ./helpers { color_at, on_canvas, open_game, turn_says }
+
+with test_tabs
+
+// The colors on a line from the middle of a channel out over its bank.
+fn cross_section(tab: BrowserTab, at: Int) -> List<Text> {
+  course = Chart(1).course(at)
+  List.filled_by(
+    11,
+    i => color_at(tab, course.at(0.4).moved(course.heading() + tau / 4.0, 2.0 * F64(i))),
+  )
+}
+
+test "the captain sails, and the computer answers at the bottleneck" {
+  tab = open_game()
+  expect tab.texts(css(".is-allowed")) == ["5", "7", "3"]
+  tab.hover("Harbor–Auk, width 5")
+  expect turn_says(tab)
+    == ["Your move, as captain", "Sail Harbor–Auk, 5 → 8. The convoy stays at 12."]
+  tab.click("Harbor–Auk, width 5")
+  expect tab.is_visible("Harbor–Auk, width 8")
+  expect turn_says(tab) == ["Deckhand's move, as frost", "Studying the bottleneck…"]
+  wait(1s)
+  expect tab.is_visible("Eider–Ivory, locked")
+  expect tab.texts(css(".is-allowed")) == ["8", "3", "3", "3"]
+}
+
+test "a click on the computer's turn does nothing" {
+  tab = open_game()
+  tab.double_click("Harbor–Auk, width 5")
+  tab.click("Bear–Fox, width 5")
+  wait(1s)
+  expect tab.is_visible("Harbor–Auk, width 8") and tab.is_visible("Bear–Fox, width 5")
+}
+
+test "a channel that can't be chosen says why" {
+  tab = open_game()
+  tab.click("Bear–Fox, width 5")
+  expect tab.is_visible("The icebreaker can only sail a channel that's beside it.")
+  tab.click("Harbor–Auk, width 5")
+  wait(1s)
+  tab.click("Eider–Ivory, locked")
+  expect tab.is_visible("That channel is locked for good.")
+}
+
+test "a click on a channel's water sails it, whichever way the chart is turned" {
+  tab = open_game()
+  tab.resize(each(1280, 390), 800)
+  (x, y) = on_canvas(tab, Chart(1).course(2).at(0.75))
+  tab.point_at(css("canvas"), x, y)
+  tab.pointer_down()
+  tab.pointer_up()
+  expect tab.is_visible("Harbor–Cod, width 6")
+}
+
+test "each number stands on its own channel" {
+  tab = open_game()
+  tab.resize(each(1280, 390), 800)
+  canvas = tab.bounding_box(css("canvas"))
+  for at, box in tab.bounding_boxes(css(".marker")) {
+    (x, y) = on_canvas(tab, Chart(1).course(at).middle())
+    center = Point(box.x + box.width / 2.0 - canvas.x, box.y + box.height / 2.0 - canvas.y)
+    expect center.distance_to(Point(x, y)) < 1.0
+  }
+}
+
+test "the keyboard reaches the channels that can be chosen" {
+  tab = open_game()
+  tab.focus("Harbor–Auk, width 5")
+  tab.press("tab")
+  expect turn_says(tab)[1] == "Sail Harbor–Bear, 7 → 10. The convoy stays at 12."
+  tab.press("enter")
+  expect tab.is_visible("Harbor–Bear, width 10")
+}
+
+test "the canvas shows the icebreaker's move and the frost's lock" {
+  tab = open_game()
+  wait(2s)
+  water = "#123a5c"
+
+  // This is just off the middle of Cod, where the ends of its channels are blended together.
+  berth = Chart(1).course(2).at(1.01)
+  before = cross_section(tab, 2).count(color => color == water)
+  expect cross_section(tab, 13).has(water) and color_at(tab, berth) == water
+  tab.click("Harbor–Cod, width 3")
+  wait(3s)
+  expect cross_section(tab, 2).count(color => color == water) > before
+  expect not cross_section(tab, 13).has(water)
+  expect color_at(tab, berth) == "#fff6e6"
+}
+
+test "the canvas highlights the bottleneck, and no other channel" {
+  set_time_limit(120s)
+  tab = open_game()
+  tab.resize(1280, 800, pixel_ratio: 2.0)
+  tab.click("Harbor–Cod, width 3")
+  wait(3s)
+
+  // These are Dunlin–Hare, Jaeger–Narwhal and Krill–Narwhal, now that Eider–Ivory is locked.
+  for at in 0..27 {
+    expect cross_section(tab, at).has("#ffb020") == (at is 12 | 20 | 21)
+  }
+
+  expect tab.texts(css(".in-bottleneck")) == ["3", "4", "3"]
+}

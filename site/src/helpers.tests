@@ -1,0 +1,29 @@
+// What the page tests share. A first visit is on chart 1, as captain, against the deckhand.
+import test_tabs { BrowserTab, css, open_tab, wait }
+import ./chart { chart_width }
+import ./point { Point }
+
+pub fn open_game() -> BrowserTab {
+  tab = open_tab("/")
+  tab.set_frame_rate(2)
+  tab
+}
+
+// Where a point of the chart is on the canvas.
+pub fn on_canvas(tab: BrowserTab, point: Point) -> (F64, F64) {
+  box = tab.bounding_box(css("canvas"))
+  scale = max(box.width, box.height) / chart_width
+  if box.height > box.width {
+    (point.y * scale, point.x * scale)
+  } else {
+    (point.x * scale, point.y * scale)
+  }
+}
+
+pub fn color_at(tab: BrowserTab, point: Point) -> Text {
+  (x, y) = on_canvas(tab, point)
+  color = tab.color_at(css("canvas"), x, y)
+  "#{color.r.hex(2)}{color.g.hex(2)}{color.b.hex(2)}"
+}
+
+pub fn turn_says(tab: BrowserTab) -> List<Text> { tab.texts(css(".turn h2, .turn p")) }

@@ -1,0 +1,41 @@
+// The picture follows the board a moment behind it, so that each change can be seen happening.
+import math { pi, tau }
+import ./game { Game }
+import ./point { Point }
+
+const icebreaker_speed = 260.0
+
+pub data Motion {
+  widths: List<F64>,
+  icebreaker: Point,
+  heading: F64 = 0.0,
+  // This goes from 0 by day to 1 on the frost's turn.
+  darkness: F64,
+  seconds: F64 = 0.0,
+}
+
+// The picture once it has caught up.
+pub fn at_rest(game: Game) -> Motion {
+  Motion {
+    widths: game.winter.channels.map(channel => F64(channel.width)),
+    icebreaker: game.chart.spots[game.winter.icebreaker],
+    darkness: if game.winter.turn() == :frost and not game.winter.is_over() { 1.0 } else { 0.0 },
+  }
+}
+
+pub fn Motion.follow(edit self, goal: Motion, seconds: F64) {
+  @seconds += seconds
+  @darkness = approach(@darkness, goal.darkness, 1.6 * seconds)
+  if @widths.size != goal.widths.size { @widths = goal.widths }
+  for at, width in goal.widths {
+    @widths[at] = approach(@widths[at], width, seconds * (3.0 + 2.0 * (width - @widths[at]).abs()))
+  }
+
+  distance = @icebreaker.distance_to(goal.icebreaker)
+  if distance < 0.01 { return }
+  turn = (@icebreaker.heading_to(goal.icebreaker) - @heading + 2.0 * tau + pi) % tau - pi
+  @heading = (@heading + approach(0.0, turn, 14.0 * seconds)) % tau
+  @icebreaker = @icebreaker.toward(goal.icebreaker, min(icebreaker_speed * seconds / distance, 1.0))
+}
+
+fn approach(value: F64, goal: F64, step: F64) -> F64 { goal.clamp(value - step, value + step) }

@@ -1,0 +1,61 @@
+// What the page says about the game.
+import ./chart { channel_name }
+import ./game { Game, Player, Setup }
+import ./network { Channel }
+import ./winter { Deed, Refusal, Winter, widening, widest_lockable }
+
+pub table refusal(reason: Refusal) -> Str {
+  :winter_is_over  => "This winter is over."
+  :no_such_channel => "There's no channel there."
+  :locked          => "That channel is locked for good."
+  :out_of_reach    => "The icebreaker can only sail a channel that's beside it."
+  :guarded         => "The frost can't touch a channel that's beside the icebreaker."
+}
+
+pub fn player_name(setup: Setup, player: Player) -> Text {
+  match (setup.computer, player) {
+    (some(_), :one) => "You"
+    (some(skill), :two) => skill.title
+    (none, :one) => "Player 1"
+    (none, :two) => "Player 2"
+  }
+}
+
+pub fn turn(game: Game) -> Text {
+  name = player_name(game.setup, game.player_to_move())
+  role = game.winter.turn().name
+  if game.setup.computer is not none and game.awaits_person() { return "Your move, as {role}" }
+  "{name}'s move, as {role}"
+}
+
+pub fn instruction(game: Game) -> Text {
+  if game.awaits_computer() { return "Studying the bottleneck…" }
+  match game.winter.turn() {
+    :captain => "Pick a red number to sail that channel. It gets {widening} wider."
+    :frost => "Pick a blue number to narrow that channel by 1, or to lock it if it's {widest_lockable} wide."
+  }
+}
+
+pub fn channel_label(channel: Channel) -> Text {
+  state = if channel.width == 0 { "locked" } else { "width {channel.width}" }
+  "{channel_name(channel)}, {state}"
+}
+
+// What a move would do, or none if it isn't allowed.
+pub fn preview(winter: Winter, at: Int) -> Text? {
+  next = try winter.after(at)
+  channel = winter.channels[at]
+  change = "{channel_name(channel)}, {channel.width} → {next.channels[at].width}"
+  move = match winter.deed(channel) {
+    :widen => "Sail {change}"
+    :narrow => "Narrow {change}"
+    :lock => "Lock {channel_name(channel)} for good"
+  }
+
+  "{move}. The convoy {trend(winter.survey.ships, next.survey.ships)}."
+}
+
+fn trend(before: Int, after: Int) -> Text {
+  if after == before { return "stays at {after}" }
+  if after > before { "grows to {after}" } else { "shrinks to {after}" }
+}
