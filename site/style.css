@@ -10,10 +10,11 @@
   --captain: #ff8a78;
   --frost: #8fd3ff;
   --bottleneck: #ffb020;
+  --convoy: #8ff0c8;
   color-scheme: dark;
 }
 
-body { background: #0a1828 }
+html, body { background: #0a1828 }
 
 /* The page is only as wide as lets the whole chart fit in the window's height. */
 .page {

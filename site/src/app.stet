@@ -1,5 +1,7 @@
 import widgets/toasts
 import ./board { Board }
+import ./calendar { Calendar }
+import ./panels { Forecast, Logbook, Scores }
 import ./turn { Turn }
 
 view Page() {
@@ -9,7 +11,8 @@ view Page() {
     </header>
     <main>
       <Turn/>
-      <div class="chart-column"><Board/></div>
+      <div class="chart-column"><Calendar/><Board/></div>
+      <aside><Forecast/><Scores/><Logbook/></aside>
     </main>
     <toasts.ToastList/>
   </div>

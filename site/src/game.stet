@@ -3,7 +3,7 @@
 import json { Json }
 import ./chart { Chart, ChartNumber }
 import ./opponent { Skill }
-import ./winter { Role, Winter, moves_per_winter }
+import ./winter { Effect, Role, Winter, moves_per_winter }
 
 pub type Player = one | two
 pub Player is Json
@@ -30,6 +30,8 @@ pub type Game {
   pub readonly setup: Setup,
   pub readonly chart: Chart,
   pub readonly winter: Winter,
+  // What each of this winter's moves did.
+  pub readonly log: List<Effect> = [],
   // The first winter's convoys, once the roles have been swapped.
   pub readonly first_convoys: List<Int>?,
 }
@@ -59,11 +61,16 @@ pub fn Game.advance(edit self, step: Step) -> Bool {
   }
 
   match step {
-    :choose(channel) => @winter.play(channel) catch _ { return false }
+    :choose(channel) => {
+      effect = @winter.effect_of(channel) else return false
+      @winter.play(channel) catch _ { return false }
+      @log.push(effect)
+    }
     :swap_roles => {
       if @stage() != :half_time { return false }
       @first_convoys = @winter.convoys
       @winter = Winter(@chart.channels)
+      @log.clear()
     }
   }
 

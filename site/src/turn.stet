@@ -4,7 +4,7 @@ import ./session
 import ./words
 
 live preview = if session.awaits_person and session.pointed is some(at) {
-  words.preview(session.game.winter, at)
+  session.game.winter.effect_of(at).map(words.preview)
 } else {
   none
 }

@@ -130,6 +130,28 @@ pub fn Winter.after(self, at: Int) -> Winter? {
   next
 }
 
+// What a move does. `channel` is as it was before the move.
+pub data Effect {
+  day: Int,
+  deed: Deed,
+  channel: Channel,
+  new_width: Int,
+  old_ships: Int,
+  new_ships: Int,
+}
+
+pub fn Winter.effect_of(self, at: Int) -> Effect? {
+  next = try @after(at)
+  Effect {
+    day: @day(),
+    deed: @deed(@channels[at]),
+    channel: @channels[at],
+    new_width: next.channels[at].width,
+    old_ships: @survey.ships,
+    new_ships: next.survey.ships,
+  }
+}
+
 // The icebreaker has gone from one end of an open channel to the other, and widened it by 3.
 spec fn has_sailed(before: Winter, after: Winter, at: Int) -> Bool {
   channel = before.channels.get(at) else return false

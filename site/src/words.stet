@@ -2,7 +2,7 @@
 import ./chart { channel_name }
 import ./game { Game, Player, Setup }
 import ./network { Channel }
-import ./winter { Deed, Refusal, Winter, widening, widest_lockable }
+import ./winter { Effect, Refusal, widening, widest_lockable }
 
 pub table refusal(reason: Refusal) -> Str {
   :winter_is_over  => "This winter is over."
@@ -41,21 +41,35 @@ pub fn channel_label(channel: Channel) -> Text {
   "{channel_name(channel)}, {state}"
 }
 
-// What a move would do, or none if it isn't allowed.
-pub fn preview(winter: Winter, at: Int) -> Text? {
-  next = try winter.after(at)
-  channel = winter.channels[at]
-  change = "{channel_name(channel)}, {channel.width} → {next.channels[at].width}"
-  move = match winter.deed(channel) {
-    :widen => "Sail {change}"
-    :narrow => "Narrow {change}"
-    :lock => "Lock {channel_name(channel)} for good"
+pub fn preview(effect: Effect) -> Text {
+  name = channel_name(effect.channel)
+  move = match effect.deed {
+    :widen => "Sail {name}, {effect.channel.width} → {effect.new_width}"
+    :narrow => "Narrow {name}, {effect.channel.width} → {effect.new_width}"
+    :lock => "Lock {name} for good"
   }
 
-  "{move}. The convoy {trend(winter.survey.ships, next.survey.ships)}."
+  "{move}. The convoy {trend(effect.old_ships, effect.new_ships)}."
 }
 
 fn trend(before: Int, after: Int) -> Text {
   if after == before { return "stays at {after}" }
   if after > before { "grows to {after}" } else { "shrinks to {after}" }
 }
+
+pub fn log_entry(effect: Effect) -> Text {
+  name = channel_name(effect.channel)
+  match effect.deed {
+    :widen => "{name} widened to {effect.new_width}"
+    :narrow => "{name} narrowed to {effect.new_width}"
+    :lock => "{name} locked"
+  }
+}
+
+pub fn gain(effect: Effect) -> Text {
+  ships = effect.new_ships - effect.old_ships
+  if ships == 0 { return "" }
+  if ships > 0 { "+{ships}" } else { "−{-ships}" }
+}
+
+pub fn ships(count: Int) -> Text { count.with_noun("ship", "ships") }

@@ -1,0 +1,35 @@
+h2 {
+  margin-bottom: 0.3rem;
+  color: var(--quiet);
+  font-size: 0.72rem;
+  letter-spacing: 0.08em;
+  text-transform: uppercase;
+}
+
+p { color: var(--quiet) }
+ul { margin: 0.3rem 0 0; padding: 0; list-style: none }
+li { display: grid; align-items: center; gap: 0.4rem; margin: 0; line-height: 1.6 }
+li b { text-align: end }
+
+.figure { color: var(--convoy); font: 700 2.4rem / 1.15 var(--font-heading) }
+mark { padding: 0; background: none; color: var(--bottleneck); font-weight: 700 }
+.forecast ul { min-height: 6.4em }
+.forecast li { grid-template-columns: 7.5rem minmax(0, 1fr) 1.5rem }
+
+/* There's one pip for each ship. */
+.pips {
+  width: min(100%, var(--count) * 13px);
+  height: 8px;
+  background: linear-gradient(90deg, var(--bottleneck) 78%, transparent 0) 0 / calc(100% / var(--count));
+}
+
+.logbook { flex: 1 }
+.logbook li { grid-template-columns: 3.1rem 1fr auto; font-size: 0.82rem }
+.logbook :is(small, b) { color: var(--frost) }
+.logbook .widen :is(small, b) { color: var(--captain) }
+
+.scores { flex: none; border: 1px solid var(--edge); border-radius: 12px; background: var(--panel) }
+.scores :global(:is(th, td)) { padding-inline: 0.3rem; border-color: var(--edge); background: none }
+.scores :global(:is(th, td):first-child) { padding-inline-start: 0.9rem }
+.scores :global(:is(th, td):last-child) { padding-inline-end: 0.9rem }
+.scores :global(td:last-child) { color: var(--convoy); font-weight: 700 }

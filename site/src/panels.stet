@@ -1,0 +1,85 @@
+// The figures beside the chart.
+import fields
+import extra/data_table
+import ./chart { channel_name }
+import ./game { Game, Player }
+import ./session
+import ./winter { sailing_days }
+import ./words
+
+const log_length = 5
+
+pub view Forecast() {
+  live winter = session.game.winter
+
+  <section class="panel forecast">
+    <h2>"If the convoy sailed now"</h2>
+    <p class="figure">{words.ships(@winter.survey.ships)}</p>
+    if @winter.survey.bottleneck.is_empty() {
+      <p>"Every lane to the sea is locked."</p>
+    } else {
+      <p>"That's the width of the " <mark>"bottleneck"</mark> ":"</p>
+    }
+    <ul>
+      for at in @winter.survey.bottleneck {
+        channel = @winter.channels[at]
+        <li>
+          <span>{channel_name(channel)}</span>
+          <span class="pips" style.--count={channel.width}></span>
+          <b>"{channel.width}"</b>
+        </li>
+      }
+    </ul>
+  </section>
+}
+
+data Score { name: Text, first: Text, second: Text, third: Text, total: Int }
+Score is fields.Fields
+
+fn score(game: Game, player: Player) -> Score {
+  convoys = game.convoys_of(player).map(ships => "{ships}")
+  Score {
+    name: words.player_name(game.setup, player),
+    first: convoys.get(0) else "–",
+    second: convoys.get(1) else "–",
+    third: convoys.get(2) else "–",
+    total: game.total_of(player),
+  }
+}
+
+pub view Scores() {
+  live opener = session.game.setup.first_captain
+  live rows = [@opener, @opener.other()].map(player => score(session.game, player))
+  live columns = [
+    data_table.column("name", "Captain", sortable: false),
+    data_table.column("first", "Day {sailing_days[0]}", sortable: false, numeric: true),
+    data_table.column("second", "Day {sailing_days[1]}", sortable: false, numeric: true),
+    data_table.column("third", "Day {sailing_days[2]}", sortable: false, numeric: true),
+    data_table.column("total", "Total", sortable: false),
+  ]
+  live table = data_table.table(@rows, row => row.name, @columns)
+
+  <data_table.Table table={@table} label="Ships brought through" cards={false} class="scores"/>
+}
+
+pub view Logbook() {
+  <section class="panel logbook">
+    <h2>"Log of chart {session.game.chart.number}"</h2>
+    if session.game.log.is_empty() {
+      <p>
+        "The icebreaker is in the harbor. Break a lane to the sea, and keep the bottleneck wide for "
+        "the three convoys. Then the roles swap."
+      </p>
+    }
+    <ul>
+      for i, effect in session.game.log.reversed() key i {
+        if i >= log_length { continue }
+        <li class={effect.deed.name}>
+          <small>"{if effect.deed == :widen { "Day" } else { "Night" }} {effect.day}"</small>
+          <span>{words.log_entry(effect)}</span>
+          <b>{words.gain(effect)}</b>
+        </li>
+      }
+    </ul>
+  </section>
+}
