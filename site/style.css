@@ -5,13 +5,25 @@
 :root {
   --font-heading: "Iowan Old Style", "Palatino Linotype", Palatino, Georgia, serif;
   --panel: #11263b;
-  --edge: #23405c;
+  --panel-edge: #23405c;
   --quiet: #9db6cb;
   --captain: #ff8a78;
   --frost: #8fd3ff;
   --bottleneck: #ffb020;
   --convoy: #8ff0c8;
   color-scheme: dark;
+}
+
+/* The look's buttons, dialogs and toasts take the colors of the sea at night. */
+.page {
+  --background: #0a1828;
+  --card: var(--panel);
+  --popover: #152e47;
+  --secondary: #1f3c5a;
+  --muted: #1a3450;
+  --accent: #27496b;
+  --border: var(--panel-edge);
+  --muted-foreground: var(--quiet);
 }
 
 html, body { background: #0a1828 }
@@ -45,7 +57,7 @@ main {
 
 .panel {
   padding: 0.75rem 0.9rem;
-  border: 1px solid var(--edge);
+  border: 1px solid var(--panel-edge);
   border-radius: 12px;
   background: var(--panel);
 }

@@ -10,15 +10,17 @@ import ./picture { paint_game }
 import ./point { Point }
 import ./session
 import ./words
+import ./voyage { Ship }
 
 live line = dividing_line(session.game.chart, session.game.winter.survey.is_inside)
 
 pub view Board() {
   <div class="board {session.game.winter.turn().name}">
+    <p class="sr-only">"The icebreaker is at {place_names[session.game.winter.icebreaker]}."</p>
+    // The markers do all that a click on the canvas does, so a screen reader can pass over it.
     <canvas
-      role="img"
-      aria-label="A chart of the islands. The icebreaker is at {place_names[session.game.winter.icebreaker]}."
-      class.is-pointing={session.pointed is some(at) and can_choose(at)}
+      role="presentation"
+      class.is-pointing={session.considered is not none}
       on.mount={await animate(element)}
       on.pointermove={session.point_at(channel_under(event))}
       on.pointerleave={session.point_at(none)}
@@ -44,15 +46,15 @@ view Marker(at: Int, channel: Channel) {
 
   <button
     class="plain marker"
-    class.is-allowed={can_choose(at)}
-    class.is-pointed={session.pointed == at}
+    class.is-allowed={session.can_choose(at)}
+    class.is-pointed={session.considered == at}
     class.is-locked={channel.width == 0}
-    class.is-lockable={can_choose(at) and session.game.winter.deed(channel) == :lock}
+    class.is-lockable={session.can_choose(at) and session.game.winter.deed(channel) == :lock}
     class.in-bottleneck={session.game.winter.survey.bottleneck.has(at)}
     style.--along={@middle.x / chart_width}
     style.--across={@middle.y / chart_height}
     aria-label={words.channel_label(channel)}
-    tabindex={if can_choose(at) { 0 } else { -1 }}
+    tabindex={if session.can_choose(at) { 0 } else { -1 }}
     on.pointerenter={session.point_at(at)}
     on.pointerleave={session.point_at(none)}
     on.focus={session.point_at(at)}
@@ -63,8 +65,6 @@ view Marker(at: Int, channel: Channel) {
   </button>
 }
 
-fn can_choose(at: Int) -> Bool { session.awaits_person and session.game.winter.allows(at) }
-
 fn channel_under(event: PointerEvent) -> Int? {
   (x, y) = (event.x / event.width, event.y / event.height)
   (along, across) = if event.height > event.width { (y, x) } else { (x, y) }
@@ -73,27 +73,26 @@ fn channel_under(event: PointerEvent) -> Int? {
 
 fn animate(canvas: HTMLCanvasElement) {
   var easel = Easel(canvas)
-  var motion = at_rest(session.game)
+  var motion = at_rest(session.game, session.is_night)
   var last_frame = await Window.next_frame()
   loop {
     now = await Window.next_frame()
-    goal = at_rest(session.game)
-    if Window.matches_media("(prefers-reduced-motion: reduce)") {
-      motion = goal
+    is_still = Window.matches_media("(prefers-reduced-motion: reduce)")
+    if is_still {
+      motion = at_rest(session.game, session.is_night)
     } else {
-      // A new winter's icebreaker starts in the harbor, and doesn't sail there over land.
-      if session.game.winter.moves_made == 0 { motion.icebreaker = goal.icebreaker }
-      motion.follow(goal, max(now - last_frame, 0.0) / 1000.0)
+      motion.follow(session.game, session.is_night, max(now - last_frame, 0.0) / 1000.0)
     }
 
     last_frame = now
     brush = easel.begin_frame(session.game.chart) else continue
-    paint_game(
-      brush,
-      session.game,
-      motion,
-      @line,
-      if session.awaits_person { session.pointed } else { none },
-    )
+    paint_game(brush, session.game, motion, @line, session.considered, ships_under_way(is_still))
   }
+}
+
+// Someone who has asked for less motion sees the convoy stand still, halfway to the sea.
+fn ships_under_way(is_still: Bool) -> List<Ship> {
+  sailing = session.sailing else return []
+  time = if is_still { sailing.voyage.duration() / 2 } else { Clock.now() - sailing.departure }
+  sailing.voyage.ships_at(F64(time.ms()) / 1000.0)
 }

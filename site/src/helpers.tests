@@ -27,3 +27,14 @@ pub fn color_at(tab: BrowserTab, point: Point) -> Text {
 }
 
 pub fn turn_says(tab: BrowserTab) -> List<Text> { tab.texts(css(".turn h2, .turn p")) }
+
+// Plays the captain's first four days. The frost locks Eider–Ivory, and narrows Dunlin–Hare and
+// Krill–Narwhal to 2. Then 2 ships can go by Hare, and 7 by Narwhal.
+pub fn play_to_first_convoy(tab: BrowserTab) {
+  for channel in ["Harbor–Bear, width 7", "Bear–Fox, width 5", "Fox–Jaeger, width 5"] {
+    tab.click(channel)
+    wait(1s)
+  }
+
+  tab.click("Jaeger–Narwhal, width 4")
+}

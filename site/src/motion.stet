@@ -15,15 +15,16 @@ pub data Motion {
 }
 
 // The picture once it has caught up.
-pub fn at_rest(game: Game) -> Motion {
+pub fn at_rest(game: Game, is_night: Bool) -> Motion {
   Motion {
     widths: game.winter.channels.map(channel => F64(channel.width)),
     icebreaker: game.chart.spots[game.winter.icebreaker],
-    darkness: if game.winter.turn() == :frost and not game.winter.is_over() { 1.0 } else { 0.0 },
+    darkness: if is_night { 1.0 } else { 0.0 },
   }
 }
 
-pub fn Motion.follow(edit self, goal: Motion, seconds: F64) {
+pub fn Motion.follow(edit self, game: Game, is_night: Bool, seconds: F64) {
+  goal = at_rest(game, is_night)
   @seconds += seconds
   @darkness = approach(@darkness, goal.darkness, 1.6 * seconds)
   if @widths.size != goal.widths.size { @widths = goal.widths }
@@ -31,11 +32,17 @@ pub fn Motion.follow(edit self, goal: Motion, seconds: F64) {
     @widths[at] = approach(@widths[at], width, seconds * (3.0 + 2.0 * (width - @widths[at]).abs()))
   }
 
-  distance = @icebreaker.distance_to(goal.icebreaker)
+  // A new winter's icebreaker starts in the harbor, and doesn't sail there over land.
+  if game.winter.moves_made == 0 { (@icebreaker, @heading) = (goal.icebreaker, goal.heading) }
+  @sail_toward(goal.icebreaker, seconds)
+}
+
+fn Motion.sail_toward(edit self, berth: Point, seconds: F64) {
+  distance = @icebreaker.distance_to(berth)
   if distance < 0.01 { return }
-  turn = (@icebreaker.heading_to(goal.icebreaker) - @heading + 2.0 * tau + pi) % tau - pi
+  turn = (@icebreaker.heading_to(berth) - @heading + 2.0 * tau + pi) % tau - pi
   @heading = (@heading + approach(0.0, turn, 14.0 * seconds)) % tau
-  @icebreaker = @icebreaker.toward(goal.icebreaker, min(icebreaker_speed * seconds / distance, 1.0))
+  @icebreaker = @icebreaker.toward(berth, min(icebreaker_speed * seconds / distance, 1.0))
 }
 
 fn approach(value: F64, goal: F64, step: F64) -> F64 { goal.clamp(value - step, value + step) }

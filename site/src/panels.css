@@ -6,7 +6,7 @@ h2 {
   text-transform: uppercase;
 }
 
-p { color: var(--quiet) }
+p { margin: 0; color: var(--quiet) }
 ul { margin: 0.3rem 0 0; padding: 0; list-style: none }
 li { display: grid; align-items: center; gap: 0.4rem; margin: 0; line-height: 1.6 }
 li b { text-align: end }
@@ -28,8 +28,6 @@ mark { padding: 0; background: none; color: var(--bottleneck); font-weight: 700 
 .logbook :is(small, b) { color: var(--frost) }
 .logbook .widen :is(small, b) { color: var(--captain) }
 
-.scores { flex: none; border: 1px solid var(--edge); border-radius: 12px; background: var(--panel) }
-.scores :global(:is(th, td)) { padding-inline: 0.3rem; border-color: var(--edge); background: none }
-.scores :global(:is(th, td):first-child) { padding-inline-start: 0.9rem }
-.scores :global(:is(th, td):last-child) { padding-inline-end: 0.9rem }
+.scores { padding-block: 0.2rem }
+.scores :global(:is(th, td)) { height: 2rem; padding: 0 0.3rem; background: none }
 .scores :global(td:last-child) { color: var(--convoy); font-weight: 700 }

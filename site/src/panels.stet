@@ -59,7 +59,9 @@ pub view Scores() {
   ]
   live table = data_table.table(@rows, row => row.name, @columns)
 
-  <data_table.Table table={@table} label="Ships brought through" cards={false} class="scores"/>
+  <section class="panel scores">
+    <data_table.Table table={@table} label="Ships brought through" cards={false}/>
+  </section>
 }
 
 pub view Logbook() {

@@ -5,22 +5,36 @@ import ./chart { chart_height, chart_width }
 import ./game { Game }
 import ./motion { Motion }
 import ./point { Point }
-import ./vessels { paint_icebreaker }
+import ./vessels { paint_freighter, paint_icebreaker, paint_traffic }
+import ./voyage { Ship }
 import ./waterways { half_width, paint_dividing_line, paint_ridge, paint_water }
 
-pub fn paint_game(brush: Brush, game: Game, motion: Motion, line: [Point], pointed: Int?) {
+// `line` is the bottleneck's, and `ships` are those of a convoy that's under way.
+pub fn paint_game(
+  brush: Brush,
+  game: Game,
+  motion: Motion,
+  line: [Point],
+  pointed: Int?,
+  ships: [Ship],
+) {
   paint_night(brush, motion)
   for at, width in motion.widths {
     if width < 1.0 { paint_ridge(brush, game.chart.course(at), 1.0 - width) }
   }
 
   paint_water(brush, game.chart, motion.widths, game.winter.survey.bottleneck)
-  if pointed is some(at) and game.winter.allows(at) {
+  if pointed is some(at) {
     course = game.chart.course(at)
     brush.line([course.from, course.to], 1.5 * half_width(motion.widths[at]), "#3f86bd")
   }
 
+  for at, traffic in game.winter.survey.traffic {
+    paint_traffic(brush, game.chart.course(at), traffic, motion.seconds)
+  }
+
   paint_dividing_line(brush, line, motion.seconds)
+  for ship in ships { paint_freighter(brush, ship.spot, ship.heading) }
   paint_icebreaker(brush, motion.icebreaker, motion.heading)
 }
 

@@ -33,13 +33,16 @@ pub fn Segment.distance_to(self, point: Point) -> F64 {
   point.distance_to(@at(share.clamp(0.0, 1.0)))
 }
 
-// Rounds a line's corners by cutting them off twice over. Its two ends stay where they are.
-pub fn rounded(line: [Point]) -> List<Point> { cut_corners(cut_corners(line)) }
+// Rounds a line's corners by cutting them off twice over, beginning with this share of each side.
+// Its two ends stay where they are.
+pub fn rounded(line: [Point], share: F64 = 0.25) -> List<Point> {
+  cut_corners(cut_corners(line, share), 0.25)
+}
 
-fn cut_corners(line: [Point]) -> List<Point> {
+fn cut_corners(line: [Point], share: F64) -> List<Point> {
   var cut: List<Point> = [line[0]]
   for i in 1..line.size - 1 {
-    cut.extend([line[i].toward(line[i - 1], 0.25), line[i].toward(line[i + 1], 0.25)])
+    cut.extend([line[i].toward(line[i - 1], share), line[i].toward(line[i + 1], share)])
   }
 
   cut + [line[line.size - 1]]

@@ -2,6 +2,7 @@
 import widgets/toasts
 import ./game { Setup, Step, replay }
 import ./opponent
+import ./voyage { Voyage }
 import ./words
 
 const thinking_time = 900ms
@@ -11,11 +12,20 @@ data Record { setup: Setup = Setup {}, steps: List<Step> = [] }
 
 var record = Record {}
 
-pub live game = replay(@record.setup, @record.steps)
-pub live awaits_person = @game.awaits_person()
+pub data Sailing { voyage: Voyage, departure: Moment }
+
+// Nobody moves while a convoy is under way, so the ships pass through the widths that set its size.
+pub var sailing: Sailing? = none
 
 // The channel that the pointer or the focus is on.
-pub var pointed: Int? = none
+var pointed: Int? = none
+
+pub live game = replay(@record.setup, @record.steps)
+pub live awaits_person = @game.awaits_person() and @sailing is none
+pub live considered = if @pointed is some(at) and can_choose(at) { @pointed } else { none }
+pub live is_night = @game.stage() == :playing and @game.winter.turn() == :frost and @sailing is none
+
+pub fn can_choose(channel: Int) -> Bool { @awaits_person and @game.winter.allows(channel) }
 
 pub fn point_at(channel: Int?) { @pointed = channel }
 
@@ -29,12 +39,25 @@ pub fn choose(channel: Int) {
 }
 
 fn advance(step: Step) {
+  convoys_before = @game.winter.convoys.size
   @record.steps.push(step)
   @pointed = none
+  if @game.winter.convoys.size > convoys_before {
+    @sailing = Sailing { voyage: Voyage(@game.chart, @game.winter.survey), departure: Clock.now() }
+  }
+}
+
+pub fn end_sailing() { @sailing = none }
+
+task see_convoy_out {
+  run while @sailing is not none
+
+  await sleep(@sailing?.voyage.duration() else 0s)
+  end_sailing()
 }
 
 task play_for_computer {
-  run while @game.awaits_computer()
+  run while @game.awaits_computer() and @sailing is none
   restart on @record
 
   await sleep(thinking_time)

@@ -3,20 +3,28 @@ import icons { Icon }
 import ./session
 import ./words
 
-live preview = if session.awaits_person and session.pointed is some(at) {
-  session.game.winter.effect_of(at).map(words.preview)
-} else {
-  none
-}
+live preview = if session.considered is some(at) { session.game.winter.effect_of(at) } else { none }
 
 pub view Turn() {
-  live role = session.game.winter.turn()
+  live winter = session.game.winter
+  live is_moving = session.sailing is none and not @winter.is_over()
 
-  <section class="panel turn {@role.name}" role="status">
-    <h2>
-      <Icon name={if @role == :captain { icons.ship_wheel } else { icons.snowflake }}/>
-      {words.turn(session.game)}
-    </h2>
-    <p>{@preview else words.instruction(session.game)}</p>
+  <section
+    class="panel turn {if @is_moving { @winter.turn().name } else { "convoy" }}"
+    role="status"
+  >
+    if session.sailing is not none {
+      <h2><Icon name={icons.ship}/>"Day {@winter.day()} is a sailing day"</h2>
+      <div>
+        <p>{words.departure(@winter.survey.ships)}</p>
+        <button on.click={session.end_sailing()}>"Skip"</button>
+      </div>
+    } else {
+      <h2>
+        <Icon name={if @winter.turn() == :captain { icons.ship_wheel } else { icons.snowflake }}/>
+        {words.turn(session.game)}
+      </h2>
+      <div><p>{@preview.map(words.preview) else words.instruction(session.game)}</p></div>
+    }
   </section>
 }

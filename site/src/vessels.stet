@@ -1,6 +1,9 @@
 // Paints the ships, as they're seen from above.
+import browser
 import ./brush { Brush }
-import ./point { Point }
+import ./point { Point, Segment }
+
+const convoy_color = "#8ff0c8"
 
 pub fn paint_icebreaker(brush: Brush, spot: Point, heading: F64) {
   brush.facing(spot, heading, () => {
@@ -18,4 +21,27 @@ pub fn paint_icebreaker(brush: Brush, spot: Point, heading: F64) {
     brush.disc(Point(-4.0, 0.0), 4.0, "#e0402f")
     brush.disc(Point(-4.0, 0.0), 2.2, "#1b2633")
   })
+}
+
+pub fn paint_freighter(brush: Brush, spot: Point, heading: F64) {
+  brush.facing(spot, heading, () => {
+    brush.pen.scale(1.2, 1.2)
+    brush.shape([(8, 0), (-34, -8), (-20, 0), (-34, 8)], "rgb(255 255 255 / 0.3)")
+    brush.shape([(16, 0), (9, -5), (-13, -5), (-15, 0), (-13, 5), (9, 5)], convoy_color)
+    for x in [-4, 3] {
+      brush.shape([(x, -3), (x + 5, -3), (x + 5, 3), (x, 3)], "#23806b")
+    }
+
+    brush.shape([(-12, -4), (-7, -4), (-7, 4), (-12, 4)], "#ffffff")
+  })
+}
+
+// A speck drifts along a channel for each ship that would take it.
+pub fn paint_traffic(brush: Brush, course: Segment, traffic: Int, seconds: F64) {
+  count = traffic.abs()
+  for i in 0..count {
+    share = (0.11 * seconds + F64(i) / F64(count)) % 1.0
+    spot = course.at(if traffic > 0 { share } else { 1.0 - share })
+    brush.disc(spot, 2.0, "rgb(143 240 200 / {3.0 * share * (1.0 - share)})")
+  }
 }

@@ -73,3 +73,7 @@ pub fn gain(effect: Effect) -> Text {
 }
 
 pub fn ships(count: Int) -> Text { count.with_noun("ship", "ships") }
+
+pub fn departure(count: Int) -> Text {
+  if count == 0 { "No ship can get through." } else { "A convoy of {ships(count)} puts to sea." }
+}
