@@ -62,6 +62,10 @@ main {
   background: var(--panel);
 }
 
+dialog { border: 1px solid var(--panel-edge); background: var(--popover) }
+dialog h2 { font: 700 1.6rem / 1.2 var(--font-heading) }
+dialog footer { display: flex; justify-content: end; gap: 0.5rem; margin-top: 1rem }
+
 @media (width < 900px) {
   main { display: flex; flex-direction: column }
   .page { padding-inline: 0.5rem }

@@ -38,3 +38,12 @@ pub fn play_to_first_convoy(tab: BrowserTab) {
 
   tab.click("Jaeger–Narwhal, width 4")
 }
+
+// Starts a match on chart 1.
+pub fn start_match(tab: BrowserTab, opponent: Str, role: Str = "Captain") {
+  tab.click("New match")
+  tab.click(css("label b", text: opponent))
+  tab.type("Your role in the first winter", role)
+  tab.type(css("input[inputmode]"), "1")
+  tab.click("Cast off")
+}

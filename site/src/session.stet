@@ -23,6 +23,7 @@ var pointed: Int? = none
 pub live game = replay(@record.setup, @record.steps)
 pub live awaits_person = @game.awaits_person() and @sailing is none
 pub live considered = if @pointed is some(at) and can_choose(at) { @pointed } else { none }
+pub live is_resting = @game.stage() != :playing and @sailing is none
 pub live is_night = @game.stage() == :playing and @game.winter.turn() == :frost and @sailing is none
 
 pub fn can_choose(channel: Int) -> Bool { @awaits_person and @game.winter.allows(channel) }
@@ -38,10 +39,21 @@ pub fn choose(channel: Int) {
   }
 }
 
+pub fn swap_roles() {
+  if @game.stage() == :half_time { advance(:swap_roles) }
+}
+
+pub fn start(setup: Setup) { go_to(Record { setup }) }
+
+fn go_to(next: Record) {
+  @record = next
+  @sailing = none
+  @pointed = none
+}
+
 fn advance(step: Step) {
   convoys_before = @game.winter.convoys.size
-  @record.steps.push(step)
-  @pointed = none
+  go_to(Record { ..@record, steps: @record.steps + [step] })
   if @game.winter.convoys.size > convoys_before {
     @sailing = Sailing { voyage: Voyage(@game.chart, @game.winter.survey), departure: Clock.now() }
   }

@@ -1,5 +1,6 @@
 // Says whose move it is, and what the channel that they're pointing at would do.
 import icons { Icon }
+import ./dialogs { GoOn }
 import ./session
 import ./words
 
@@ -19,6 +20,9 @@ pub view Turn() {
         <p>{words.departure(@winter.survey.ships)}</p>
         <button on.click={session.end_sailing()}>"Skip"</button>
       </div>
+    } else if session.is_resting {
+      <h2><Icon name={icons.anchor}/>{words.outcome(session.game)}</h2>
+      <div><p>{words.outcome_detail(session.game)}</p><GoOn/></div>
     } else {
       <h2>
         <Icon name={if @winter.turn() == :captain { icons.ship_wheel } else { icons.snowflake }}/>

@@ -77,3 +77,16 @@ pub fn ships(count: Int) -> Text { count.with_noun("ship", "ships") }
 pub fn departure(count: Int) -> Text {
   if count == 0 { "No ship can get through." } else { "A convoy of {ships(count)} puts to sea." }
 }
+
+pub fn outcome(game: Game) -> Text {
+  if game.stage() == :half_time { return "The first winter is over" }
+  winner = game.leader() else return "It's a draw"
+  if game.setup.computer is not none and winner == :one { return "You win!" }
+  "{player_name(game.setup, winner)} wins"
+}
+
+pub fn outcome_detail(game: Game) -> Text {
+  (one, two) = (game.total_of(:one), game.total_of(:two))
+  if game.stage() == :half_time { return "The total to beat is {ships(game.winter.total())}." }
+  "The final count is {ships(max(one, two))} to {min(one, two)}."
+}

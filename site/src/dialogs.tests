@@ -1,0 +1,88 @@
+import test_tabs { BrowserTab, css, wait }
+import ./helpers { open_game, play_to_first_convoy, start_match, turn_says }
+
+with test_tabs
+
+// The captain shuttles between the harbor and Auk, which never helps, while the frost takes the
+// channels that are named.
+fn play_winter(tab: BrowserTab, nights: [Str]) {
+  for day in 1..=12 {
+    tab.click(css("[aria-label^='Harbor–Auk']"))
+    if day % 4 == 0 { tab.click("Skip") }
+    if nights.get(day - 1) is some(name) { tab.click(css("[aria-label^='{name}']")) }
+  }
+}
+
+// This leaves 11, then 6, and then 0 for the three channels to the sea, which begin at 4, 5 and 5.
+const hard_frost: List<Str> = [
+  "Mink–Sea", "Mink–Sea", "Mink–Sea",
+  "Mink–Sea", "Narwhal–Sea", "Narwhal–Sea", "Narwhal–Sea",
+  "Narwhal–Sea", "Loon–Sea", "Loon–Sea", "Loon–Sea",
+]
+
+// Even with these channels locked, 5 ships can go by Auk, 5 by Bear and 2 by Cod.
+const mild_frost: List<Str> = [
+  "Bear–Cod", "Auk–Bear", "Bear–Cod",
+  "Auk–Bear", "Hare–Ivory", "Hare–Ivory", "Dunlin–Eider",
+  "Dunlin–Eider", "Dunlin–Eider", "Eider–Fox", "Eider–Fox",
+]
+
+test "two friends play both winters, and the larger total wins" {
+  set_time_limit(300s)
+  tab = open_game()
+  start_match(tab, "A friend")
+  play_winter(tab, hard_frost)
+  expect tab.texts(css("dialog > :is(h2, p)"))
+    == ["The first winter is over", "The total to beat is 17 ships."]
+  expect tab.texts(css(".forecast p")) == ["0 ships", "Every lane to the sea is locked."]
+  tab.click(css("dialog button", text: "Swap roles"))
+  expect turn_says(tab)[0] == "Player 2's move, as captain"
+  expect tab.is_visible("Mink–Sea, width 5") and tab.count(css(".logbook li")) == 0
+
+  play_winter(tab, mild_frost)
+  expect tab.texts(css(".fleet")) == ["Player 1 17 11 6 0", "Player 2 36 12 12 12"]
+  expect tab.count(css(".fleet svg")) == 17 + 36
+  tab.click("See the chart")
+  expect turn_says(tab) == ["Player 2 wins", "The final count is 36 ships to 17."]
+  expect tab.texts(css("tbody tr")) == ["Player 1 11 6 0 17", "Player 2 12 12 12 36"]
+  expect tab.count(css(".is-allowed")) == 0
+  tab.click("Play again")
+  tab.click("Cast off")
+  expect tab.texts(css("tbody tr")) == ["Player 1 – – – 0", "Player 2 – – – 0"]
+}
+
+test "a person can open as the frost, and has to keep away from the icebreaker" {
+  tab = open_game()
+  start_match(tab, "Ice master", role: "Frost")
+  expect tab.texts(css("tbody tr")) == ["Ice master – – – 0", "You – – – 0"]
+  wait(1s)
+  expect turn_says(tab)[0] == "Your move, as frost"
+  tab.click("Auk–Bear, width 3")
+  expect tab.is_visible("The frost can't touch a channel that's beside the icebreaker.")
+  tab.hover("Dunlin–Hare, width 3")
+  expect turn_says(tab)[1] == "Narrow Dunlin–Hare, 3 → 2. The convoy shrinks to 11."
+  tab.hover("Eider–Ivory, width 2")
+  expect turn_says(tab)[1] == "Lock Eider–Ivory for good. The convoy shrinks to 10."
+}
+
+test "a chart that doesn't exist is refused, and Cancel keeps the match" {
+  tab = open_game()
+  tab.click("Harbor–Auk, width 5")
+  tab.click("New match")
+  for text in ["", "0", "10000", "ice"] {
+    tab.type(css("input[inputmode]"), text)
+    expect tab.is_disabled("Cast off")
+  }
+
+  tab.click("Cancel")
+  expect tab.is_visible("Harbor–Auk, width 8")
+}
+
+test "a new match calls off a convoy that's under way" {
+  tab = open_game()
+  play_to_first_convoy(tab)
+  start_match(tab, "Pilot")
+  expect turn_says(tab)[0] == "Your move, as captain"
+  wait(7s)
+  expect tab.count(css(".logbook li")) == 0
+}
