@@ -2,18 +2,20 @@ import widgets/toasts
 import ./board { Board }
 import ./calendar { Calendar }
 import ./dialogs { Dialogs }
+import ./help { Legend }
 import ./panels { Forecast, Logbook, Scores }
+import ./toolbar { Toolbar }
 import ./turn { Turn }
 
 view Page() {
-  <div class="page dark">
+  <div class="page dark" on.keydown={toolbar.press(event)}>
     <header>
       <h1>"A Lane for the Convoy"</h1>
-      <button on.click={dialogs.open(:new_match)}>"New match"</button>
+      <Toolbar/>
     </header>
     <main>
       <Turn/>
-      <div class="chart-column"><Calendar/><Board/></div>
+      <div class="chart-column"><Calendar/><Board/><Legend/></div>
       <aside><Forecast/><Scores/><Logbook/></aside>
     </main>
     <Dialogs/>

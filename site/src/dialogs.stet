@@ -2,11 +2,12 @@
 import icons { Icon }
 import widgets/dialog { Dialog }
 import ./game { Player }
+import ./help { Rules }
 import ./new_match { NewMatch }
 import ./session
 import ./words
 
-pub type Topic = new_match
+pub type Topic = new_match | rules
 
 var topic: Topic? = none
 
@@ -15,6 +16,7 @@ pub fn open(chosen: Topic) { @topic = chosen }
 pub view Dialogs() {
   match @topic {
     some(:new_match) => <NewMatch on.close={@topic = none}/>
+    some(:rules) => <Rules on.close={@topic = none}/>
     none => if session.is_resting { <Outcome/> }
   }
 }

@@ -1,6 +1,6 @@
 // The match that's being played, and everything that can change it.
 import widgets/toasts
-import ./game { Setup, Step, replay }
+import ./game { Setup, Step, replay, undo_point }
 import ./opponent
 import ./voyage { Voyage }
 import ./words
@@ -19,10 +19,13 @@ pub var sailing: Sailing? = none
 
 // The channel that the pointer or the focus is on.
 var pointed: Int? = none
+pub var hint: Int? = none
 
 pub live game = replay(@record.setup, @record.steps)
 pub live awaits_person = @game.awaits_person() and @sailing is none
-pub live considered = if @pointed is some(at) and can_choose(at) { @pointed } else { none }
+pub live considered = if @pointed is some(at) and can_choose(at) { @pointed } else { @hint }
+live steps_after_undo = undo_point(@record.setup, @record.steps)
+pub live can_undo = @steps_after_undo is not none
 pub live is_resting = @game.stage() != :playing and @sailing is none
 pub live is_night = @game.stage() == :playing and @game.winter.turn() == :frost and @sailing is none
 
@@ -45,10 +48,21 @@ pub fn swap_roles() {
 
 pub fn start(setup: Setup) { go_to(Record { setup }) }
 
+pub fn undo() {
+  count = @steps_after_undo else return
+  go_to(Record { ..@record, steps: @record.steps[..count] })
+}
+
+pub fn ask_for_hint() {
+  @pointed = none
+  @hint = opponent.choose(@game.winter, :ice_master)
+}
+
 fn go_to(next: Record) {
   @record = next
   @sailing = none
   @pointed = none
+  @hint = none
 }
 
 fn advance(step: Step) {

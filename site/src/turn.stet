@@ -28,7 +28,12 @@ pub view Turn() {
         <Icon name={if @winter.turn() == :captain { icons.ship_wheel } else { icons.snowflake }}/>
         {words.turn(session.game)}
       </h2>
-      <div><p>{@preview.map(words.preview) else words.instruction(session.game)}</p></div>
+      <div>
+        <p>
+          if session.hint is not none and session.considered == session.hint { <b>"Hint: "</b> }
+          {@preview.map(words.preview) else words.instruction(session.game)}
+        </p>
+      </div>
     }
   </section>
 }

@@ -1,0 +1,45 @@
+// The rules in a player's words, and the key to the chart.
+import icons { Icon }
+import widgets/dialog { Dialog }
+import widgets/shortcuts
+import ./toolbar { commands }
+import ./winter { sailing_days, widening, widest_lockable }
+
+pub view Rules(on.close) {
+  <Dialog aria-label="The rules" on.close={on.close()}>
+    <h2>"How to play"</h2>
+    <p>"The number on a channel is its width, which is how many ships it can carry."</p>
+    <p>
+      <b class="captain">"Each day, the captain"</b>
+      " sails the icebreaker along one channel, which gets {widening} wider."
+    </p>
+    <p>
+      <b class="frost">"Each night, the frost"</b>
+      " narrows one channel by 1, or locks it for good if it's only {widest_lockable} wide. "
+      "It can't touch the channels beside the icebreaker."
+    </p>
+    <p>
+      <b class="convoy">
+        "On days {sailing_days[0]}, {sailing_days[1]} and {sailing_days[2]}, a convoy"
+      </b>
+      " follows the captain's move, with as many ships as can get from the harbor to the sea."
+    </p>
+    <p>
+      <b class="bottleneck">"The bottleneck"</b>
+      " is the amber line that every ship has to cross. Its channels add up to the size of the "
+      "convoy. Narrowing one always costs ships, and widening one helps until another line is as tight."
+    </p>
+    <p>"Then you swap roles on the same chart. The captain with the larger total wins."</p>
+    <div class="wide-only"><shortcuts.Sheet commands={commands}/></div>
+    <footer><button class="primary" on.click={on.close()}>"Aye aye"</button></footer>
+  </Dialog>
+}
+
+pub view Legend() {
+  <ul class="legend" aria-label="The key to the chart">
+    <li><span class="width">"3"</span>"Room for 3 ships"</li>
+    <li><span class="line"></span>"The bottleneck"</li>
+    <li><span class="specks"></span>"The way ships would go"</li>
+    <li><Icon name={icons.lock}/>"Locked for good"</li>
+  </ul>
+}

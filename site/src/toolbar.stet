@@ -1,0 +1,58 @@
+// The commands. One list feeds their buttons, their keys and the help.
+import icons { Icon }
+import widgets/shortcuts { Command }
+import ./dialogs
+import ./session
+
+pub type Order = undo | hint | rules | new_match
+
+pub const commands: List<Command<Order>> = [
+  Command { id: :undo, label: "Undo", keys: "u" },
+  Command { id: :hint, label: "Hint", keys: "h" },
+  Command { id: :rules, label: "How to play", keys: "?" },
+  Command { id: :new_match, label: "New match", keys: "n" },
+]
+
+var listener = shortcuts.Listener()
+
+pub fn press(event: KeyEvent) {
+  if @listener.press(event, commands) is some(order) and is_available(order) { carry_out(order) }
+}
+
+fn is_available(order: Order) -> Bool {
+  match order {
+    :undo => session.can_undo
+    :hint => session.awaits_person
+    else => true
+  }
+}
+
+fn carry_out(order: Order) {
+  match order {
+    :undo => session.undo()
+    :hint => session.ask_for_hint()
+    :rules => dialogs.open(:rules)
+    :new_match => dialogs.open(:new_match)
+  }
+}
+
+pub view Toolbar() {
+  <div class="toolbar">
+    for command in commands key command.label {
+      <button
+        class="ghost"
+        aria-label={command.label}
+        disabled={not is_available(command.id)}
+        on.click={carry_out(command.id)}
+      >
+        match command.id {
+          :undo => <Icon name={icons.undo_2}/>
+          :hint => <Icon name={icons.lightbulb}/>
+          :rules => <Icon name={icons.book_open}/>
+          :new_match => <Icon name={icons.map}/>
+        }
+        <span>{command.label}</span>
+      </button>
+    }
+  </div>
+}

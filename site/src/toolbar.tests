@@ -1,0 +1,48 @@
+import test_tabs { css, role, wait }
+import ./helpers { open_game, play_to_first_convoy, turn_says }
+
+with test_tabs
+
+test "Undo takes back a move, whether or not the computer has answered" {
+  tab = open_game()
+  expect tab.is_disabled("Undo")
+  start = tab.texts(css(".marker"))
+  tab.click("Harbor–Auk, width 5")
+  wait(each(500ms, 1s))
+  tab.press("u")
+  tab.press("u")
+  wait(2s)
+  expect tab.texts(css(".marker")) == start and tab.is_disabled("Undo")
+}
+
+test "Undo calls back a convoy, along with its score" {
+  tab = open_game()
+  play_to_first_convoy(tab)
+  tab.click("Undo")
+  expect turn_says(tab)[0] == "Your move, as captain"
+  expect tab.texts(css("tbody tr"))[0] == "You – – – 0"
+  tab.click("Jaeger–Krill, width 4")
+  expect tab.texts(css("tbody tr"))[0] == "You 8 – – 8"
+}
+
+test "a hint names a move without making it, and lasts for one turn" {
+  tab = open_game()
+  play_to_first_convoy(tab)
+  expect tab.is_disabled("Hint")
+  tab.click("Undo")
+  tab.click("Hint")
+  expect turn_says(tab)[1] == "Hint: Sail Jaeger–Narwhal, 4 → 7. The convoy grows to 9."
+  tab.click(css(".is-pointed"))
+  tab.press("h")
+  expect tab.count(css(".is-pointed")) == 0
+}
+
+test "the rules open by their key, and other keys don't reach the game behind them" {
+  tab = open_game()
+  tab.click("Harbor–Auk, width 5")
+  tab.press("?")
+  expect tab.has_text(role(:dialog), "On days 4, 8 and 12, a convoy")
+  tab.press("u")
+  tab.click("Aye aye")
+  expect tab.count(role(:dialog)) == 0 and tab.is_visible("Harbor–Auk, width 8")
+}
