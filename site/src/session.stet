@@ -1,4 +1,6 @@
 // The match that's being played, and everything that can change it.
+import json { Json }
+import storage
 import widgets/toasts
 import ./game { Setup, Step, replay, undo_point }
 import ./opponent
@@ -9,8 +11,12 @@ const thinking_time = 900ms
 
 // A match is its setup and its steps. The board is always worked out from those.
 data Record { setup: Setup = Setup {}, steps: List<Step> = [] }
+Record is Json
 
-var record = Record {}
+live saved = storage.slot("match", Record {})
+
+// Each tab plays on from its own copy, so that two of them never both move for the computer.
+var record = @saved.value
 
 pub data Sailing { voyage: Voyage, departure: Moment }
 
@@ -59,6 +65,7 @@ pub fn ask_for_hint() {
 }
 
 fn go_to(next: Record) {
+  @saved.set(next)
   @record = next
   @sailing = none
   @pointed = none

@@ -1,6 +1,6 @@
 import test_tabs { css, wait }
 import ./chart { Chart }
-import ./helpers { color_at, open_game, play_to_first_convoy, turn_says }
+import ./helpers { color_at, open_game, play_to_first_convoy, start_match, turn_says }
 
 with test_tabs
 
@@ -36,4 +36,42 @@ test "the canvas shows ships in a channel that the convoy takes, and none in one
     colors = List.filled_by(25, i => color_at(tab, course.at(0.3 + 0.015 * F64(i))))
     expect colors.has("#23806b") == is_taken
   }
+}
+
+test "a reload keeps the match, even while the computer is thinking" {
+  tab = open_game()
+  play_to_first_convoy(tab)
+  tab.click("Skip")
+  tab.reload()
+  wait(1s)
+  expect tab.texts(css("tbody tr"))[0] == "You 9 – – 9"
+  expect tab.texts(css(".logbook li"))[0] == "Night 4 Dunlin–Hare locked −2"
+}
+
+test "two tabs that play at once don't disturb each other, and the later move is the one saved" {
+  (first, second) = (open_game(), open_game())
+  first.click("Harbor–Auk, width 5")
+  wait(300ms)
+  second.click("Harbor–Cod, width 3")
+  wait(2s)
+  expect first.texts(css(".marker"))[..3] == ["8", "7", "3"]
+  expect first.count(css(".logbook li")) == 2 and second.count(css(".logbook li")) == 2
+  first.reload()
+  expect first.texts(css(".marker"))[..3] == ["5", "7", "6"]
+}
+
+test "a damaged save still gives a match that can be played" {
+  tab = open_game()
+  damaged = each("ice", `{"setup":{"chart":0}}`, `{"steps":[{"choose":99},"swap_roles"]}`)
+  tab.store(:local, "match", damaged)
+  tab.reload()
+  tab.click("Harbor–Auk, width 5")
+  expect tab.texts(css(".logbook li")) == ["Day 1 Harbor–Auk widened to 8"]
+}
+
+test "a match between friends is still one after a reload" {
+  tab = open_game()
+  start_match(tab, "A friend")
+  tab.reload()
+  expect turn_says(tab)[0] == "Player 1's move, as captain"
 }
