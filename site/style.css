@@ -30,7 +30,7 @@ html, body { background: #0a1828 }
 
 /* The page is only as wide as lets the whole chart fit in the window's height. */
 .page {
-  max-width: max(62rem, (100dvh - 9.5rem) * 1000 / 660 + 23.5rem);
+  max-width: max(62rem, (100dvh - 10.5rem) * 1000 / 660 + 23.5rem);
   margin-inline: auto;
   padding: 0.75rem 1rem 1rem;
   background: none;
@@ -44,7 +44,7 @@ html, body { background: #0a1828 }
   margin-bottom: 0.75rem;
 }
 
-h1 { font-size: clamp(1.05rem, 4.4vw, 1.7rem) }
+h1 { margin: 0; font-size: clamp(1.05rem, 4.4vw, 1.7rem) }
 
 main {
   display: grid;

@@ -11,7 +11,7 @@
 canvas { position: absolute; width: 100%; height: 100%; touch-action: manipulation }
 canvas.is-pointing { cursor: pointer }
 
-.place, .marker {
+.place, .marker, .splash {
   position: absolute;
   left: calc(var(--along) * 100%);
   top: calc(var(--across) * 100%);
@@ -61,12 +61,50 @@ canvas.is-pointing { cursor: pointer }
   to { box-shadow: 0 0 0 0.7em transparent }
 }
 
+.splash {
+  padding: 0 0.45em;
+  border-radius: 1em;
+  background: white;
+  box-shadow: 0 2px 8px rgb(10 24 40 / 0.4);
+  color: #1670d0;
+  font-size: max(14px, 2cqmax);
+  font-weight: 700;
+  opacity: 0;
+  pointer-events: none;
+  animation: rise 2.4s ease-out;
+}
+
+.splash.widen { color: #d23422 }
+
+@keyframes rise {
+  10%, 75% { opacity: 1 }
+  25%, to { transform: translateY(-1.7em) }
+}
+
+/* This stands in for the forecast, where that's too far down the page to see. */
+.tally {
+  position: absolute;
+  inset: auto 0.4rem 0.4rem auto;
+  margin: 0;
+  padding: 0.1rem 0.6rem;
+  border-radius: 1rem;
+  background: var(--background);
+  font-size: 0.85rem;
+}
+
+.tally b { color: var(--convoy) }
+
+@media (width >= 900px) {
+  .tally { display: none }
+}
+
 @media (prefers-reduced-motion: reduce) {
   .captain .marker.is-allowed { animation: none }
+  .splash { animation-timing-function: step-start }
 }
 
 /* On a phone the chart is turned, with the harbor at the top. The canvas goes by its own shape. */
 @media (width < 640px) and (orientation: portrait) {
   .board { aspect-ratio: 660 / 1000 }
-  .place, .marker { left: calc(var(--across) * 100%); top: calc(var(--along) * 100%) }
+  .place, .marker, .splash { left: calc(var(--across) * 100%); top: calc(var(--along) * 100%) }
 }

@@ -9,6 +9,7 @@ import ./network { Channel }
 import ./picture { paint_game }
 import ./point { Point }
 import ./session
+import ./winter { Effect }
 import ./words
 import ./voyage { Ship }
 
@@ -38,7 +39,30 @@ pub view Board() {
       </span>
     }
     for at, channel in session.game.winter.channels key at { <Marker at={at} channel={channel}/> }
+    if session.game.log.last() is some(effect) {
+      <Splash key={session.game.log.size} effect={effect}/>
+    }
+    <p class="tally">"Room for " <b>{words.ships(session.game.winter.survey.ships)}</b></p>
   </div>
+}
+
+// Draws the eye to the channel that has just changed.
+view Splash(effect: Effect) {
+  live spots = session.game.chart.spots
+  live middle = @spots[effect.channel.from].toward(@spots[effect.channel.to], 0.5)
+
+  <span
+    class="splash {effect.deed.name}"
+    aria-hidden="true"
+    style.--along={@middle.x / chart_width}
+    style.--across={@middle.y / chart_height}
+  >
+    if effect.deed == :lock {
+      "Locked"
+    } else {
+      {words.signed(effect.new_width - effect.channel.width)}
+    }
+  </span>
 }
 
 view Marker(at: Int, channel: Channel) {

@@ -42,7 +42,7 @@ pub view NewMatch(on.close) {
         "Chart number"
         <input inputmode="numeric" required value={edit @number}/>
         <small>
-          "Each number from 1 to {chart_count} has its own islands. You're on chart {session.game.chart.number}."
+          "There are charts from 1 to {chart_count}. You're on {session.game.chart.number}."
         </small>
       </label>
       <footer>

@@ -24,10 +24,11 @@ mark { padding: 0; background: none; color: var(--bottleneck); font-weight: 700 
 }
 
 .logbook { flex: 1 }
-.logbook li { grid-template-columns: 3.1rem 1fr auto; font-size: 0.82rem }
+.logbook li { grid-template-columns: 3.4rem 1fr auto; font-size: 0.82rem }
 .logbook :is(small, b) { color: var(--frost) }
 .logbook .widen :is(small, b) { color: var(--captain) }
 
 .scores { padding-block: 0.2rem }
 .scores :global(:is(th, td)) { height: 2rem; padding: 0 0.3rem; background: none }
 .scores :global(td:last-child) { color: var(--convoy); font-weight: 700 }
+.scores :global(tr:last-child td) { border: none; box-shadow: none }

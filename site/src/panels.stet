@@ -7,7 +7,7 @@ import ./session
 import ./winter { sailing_days }
 import ./words
 
-const log_length = 5
+const log_length = 6
 
 pub view Forecast() {
   live winter = session.game.winter
@@ -69,8 +69,9 @@ pub view Logbook() {
     <h2>"Log of chart {session.game.chart.number}"</h2>
     if session.game.log.is_empty() {
       <p>
-        "The icebreaker is in the harbor. Break a lane to the sea, and keep the bottleneck wide for "
-        "the three convoys. Then the roles swap."
+        "The icebreaker lies in the harbor. Each day it widens one channel, and each night the "
+        "frost narrows another. Three convoys will sail for the sea, and then the roles swap. "
+        "The captain who gets more ships through wins."
       </p>
     }
     <ul>
@@ -79,7 +80,7 @@ pub view Logbook() {
         <li class={effect.deed.name}>
           <small>"{if effect.deed == :widen { "Day" } else { "Night" }} {effect.day}"</small>
           <span>{words.log_entry(effect)}</span>
-          <b>{words.gain(effect)}</b>
+          <b>{words.signed(effect.new_ships - effect.old_ships)}</b>
         </li>
       }
     </ul>

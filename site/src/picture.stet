@@ -1,5 +1,6 @@
 // Paints one frame, over the backdrop.
 import browser
+import random
 import ./brush { Brush }
 import ./chart { chart_height, chart_width }
 import ./game { Game }
@@ -36,6 +37,7 @@ pub fn paint_game(
   paint_dividing_line(brush, line, motion.seconds)
   for ship in ships { paint_freighter(brush, ship.spot, ship.heading) }
   paint_icebreaker(brush, motion.icebreaker, motion.heading)
+  paint_snow(brush, motion)
 }
 
 // Night falls everywhere but in the icebreaker's lamplight.
@@ -44,7 +46,24 @@ fn paint_night(brush: Brush, motion: Motion) {
   Point { x, y } = motion.icebreaker
   night = brush.pen.create_radial_gradient(x, y, 50, x, y, 190)
   night.add_color_stop(0, "rgb(255 224 150 / {0.2 * motion.darkness})")
-  night.add_color_stop(1, "rgb(24 44 120 / {0.3 * motion.darkness})")
+  night.add_color_stop(1, "rgb(24 58 135 / {0.3 * motion.darkness})")
+
+  // Both colors are lighter than the water, so the sea still matches the channels.
+  brush.pen.global_composite_operation = :darken
   brush.pen.fill_style = night
   brush.pen.fill_rect(0, 0, chart_width, chart_height)
+  brush.pen.global_composite_operation = :source_over
+}
+
+// The snow falls on a slant, which looks right whichever way the chart is turned.
+fn paint_snow(brush: Brush, motion: Motion) {
+  if motion.darkness == 0.0 { return }
+  var rng = random.new(0)
+  for _ in 0..140 {
+    size = 1.0 + 1.4 * rng.float()
+    drift = 16.0 * size * motion.seconds
+    x = (rng.float() * chart_width + drift) % chart_width
+    y = (rng.float() * chart_height + drift) % chart_height
+    brush.disc(Point(x, y), size, "rgb(255 255 255 / {0.75 * motion.darkness})")
+  }
 }

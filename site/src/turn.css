@@ -15,3 +15,4 @@ div {
 }
 
 button { flex: none }
+p { margin: 0 }

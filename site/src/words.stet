@@ -66,10 +66,9 @@ pub fn log_entry(effect: Effect) -> Text {
   }
 }
 
-pub fn gain(effect: Effect) -> Text {
-  ships = effect.new_ships - effect.old_ships
-  if ships == 0 { return "" }
-  if ships > 0 { "+{ships}" } else { "−{-ships}" }
+pub fn signed(change: Int) -> Text {
+  if change == 0 { return "" }
+  if change > 0 { "+{change}" } else { "−{-change}" }
 }
 
 pub fn ships(count: Int) -> Text { count.with_noun("ship", "ships") }

@@ -1,0 +1,50 @@
+import test_tabs { BrowserTab, css, role, wait }
+import ./helpers { open_game, play_to_first_convoy }
+
+with test_tabs
+
+fn sum_of(tab: BrowserTab, selector: Str) -> Int {
+  tab.texts(css(selector)).sum(text => text.to_int() else panic("that isn't a number"))
+}
+
+// Takes every hint until the winter is over. All along, what's highlighted has to add up.
+fn follow_hints(tab: BrowserTab) {
+  while tab.count(role(:dialog)) == 0 {
+    width = sum_of(tab, ".in-bottleneck")
+    expect tab.texts(css(".figure")) == [width.with_noun("ship", "ships")]
+    expect sum_of(tab, ".forecast li b") == width
+    if tab.is_visible("Skip") {
+      expect tab.texts(css("[aria-current=step] b")) == tab.texts(css(".figure"))
+      tab.click("Skip")
+    } else if tab.is_enabled("Hint") {
+      tab.click("Hint")
+      tab.click(css(".is-pointed"))
+    } else {
+      wait(1s)
+    }
+  }
+}
+
+test "someone who follows the hints beats the deckhand" {
+  set_time_limit(300s)
+  tab = open_game()
+  follow_hints(tab)
+  tab.press("enter")
+  follow_hints(tab)
+  expect tab.texts(css("dialog h2")) == ["You win!"]
+}
+
+test "the page fits a small phone, and the chart says how many ships there's room for" {
+  tab = open_game()
+  tab.resize(320, 640)
+  tab.set_reduced_motion(each(false, true))
+  play_to_first_convoy(tab)
+  wait(1s)
+  expect tab.texts(css(".tally")) == ["Room for 9 ships"]
+  expect not tab.overflows_horizontally(css("html"))
+}
+
+test "clicking about at random breaks nothing" {
+  set_time_limit(300s)
+  open_game().run_random_steps(80)
+}
