@@ -4,6 +4,10 @@ import json { Json }
 import ./network { place_count }
 import ./winter { Winter, sailing_days }
 
+// If the icebreaker guards the whole bottleneck, the frost has some twenty other moves. To look
+// ahead through them all would hold up the page.
+const most_frost_candidates = 6
+
 // `foresight` is how many moves it looks ahead, counting both sides'.
 pub table Skill | title: Str   | foresight: Int {
   deckhand      | "Deckhand"   | 1
@@ -36,8 +40,9 @@ fn candidates(winter: Winter) -> List<Int> {
   allowed = winter.allowed_moves()
   if winter.turn() == :captain { return toward_bottleneck(winter, allowed) }
   telling = allowed.filter(at => winter.survey.bottleneck.has(at))
-  worthwhile = if telling.is_empty() { allowed } else { telling }
-  worthwhile.sorted_by(at => winter.channels[at].width)
+  var worthwhile = if telling.is_empty() { allowed } else { telling }
+  worthwhile.sort_by(at => winter.channels[at].width)
+  worthwhile[..min(worthwhile.size, most_frost_candidates)]
 }
 
 // The captain would rather sail the bottleneck, or else toward it, and widen what's narrowest.
