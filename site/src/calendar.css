@@ -20,6 +20,6 @@ li {
 .is-sailing[aria-current="step"] { background: var(--convoy) }
 
 @media (width < 1050px) {
-  li { flex-wrap: wrap; align-content: center; font-size: 0.75rem; line-height: 1.2 }
+  li { flex-wrap: wrap; align-content: center; font-size: min(0.75rem, 3.2vw); line-height: 1.2 }
   b { width: 100%; text-align: center }
 }

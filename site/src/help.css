@@ -1,3 +1,4 @@
+h2 { outline: none }
 p { margin-block: 0.7rem }
 .captain { color: var(--captain) }
 .frost { color: var(--frost) }

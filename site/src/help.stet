@@ -7,7 +7,7 @@ import ./winter { sailing_days, widening, widest_lockable }
 
 pub view Rules(on.close) {
   <Dialog aria-label="The rules" on.close={on.close()}>
-    <h2>"How to play"</h2>
+    <h2 tabindex="-1" autofocus>"How to play"</h2>
     <p>"The number on a channel is its width, which is how many ships it can carry."</p>
     <p>
       <b class="captain">"Each day, the captain"</b>

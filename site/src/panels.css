@@ -23,7 +23,10 @@ mark { padding: 0; background: none; color: var(--bottleneck); font-weight: 700 
   background: linear-gradient(90deg, var(--bottleneck) 78%, transparent 0) 0 / calc(100% / var(--count));
 }
 
-.logbook { flex: 1 }
+.logbook { display: flex; flex: 1; flex-direction: column }
+
+/* The log takes the room that's left, and then scrolls. */
+.logbook ul:has(li) { flex: 1 0 6.6rem; contain: size; overflow-y: auto; scrollbar-width: thin }
 .logbook li { grid-template-columns: 3.4rem 1fr auto; font-size: 0.82rem }
 .logbook :is(small, b) { color: var(--frost) }
 .logbook .widen :is(small, b) { color: var(--captain) }

@@ -7,8 +7,6 @@ import ./session
 import ./winter { sailing_days }
 import ./words
 
-const log_length = 6
-
 pub view Forecast() {
   live winter = session.game.winter
 
@@ -76,7 +74,6 @@ pub view Logbook() {
     }
     <ul>
       for i, effect in session.game.log.reversed() key i {
-        if i >= log_length { continue }
         <li class={effect.deed.name}>
           <small>"{if effect.deed == :widen { "Day" } else { "Night" }} {effect.day}"</small>
           <span>{words.log_entry(effect)}</span>

@@ -2,7 +2,7 @@
 import ./chart { channel_name }
 import ./game { Game, Player, Setup }
 import ./network { Channel }
-import ./winter { Effect, Refusal, widening, widest_lockable }
+import ./winter { Effect, Refusal, widening }
 
 pub table refusal(reason: Refusal) -> Str {
   :winter_is_over  => "This winter is over."
@@ -32,7 +32,7 @@ pub fn instruction(game: Game) -> Text {
   if game.awaits_computer() { return "Studying the bottleneck…" }
   match game.winter.turn() {
     :captain => "Pick a red number to sail that channel. It gets {widening} wider."
-    :frost => "Pick a blue number to narrow that channel by 1, or to lock it if it's {widest_lockable} wide."
+    :frost => "Pick a blue number to narrow it by 1. A square one gets locked."
   }
 }
 
