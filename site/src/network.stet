@@ -70,3 +70,14 @@ pub spec fn carries_at_most(channels: [Channel], limit: Int) -> Bool {
     }
   }
 }
+
+pub spec fn is_no_narrower(wide: [Channel], narrow: [Channel]) -> Bool {
+  wide.size == narrow.size and every i, channel in narrow {
+    wide[i].from == channel.from and wide[i].to == channel.to and wide[i].width >= channel.width
+  }
+}
+
+pub proof fn wider_carries_it_too(narrow: [Channel], wide: [Channel], traffic: [Int], ships: Int) {
+  require is_convoy(narrow, traffic, ships)
+  claim if is_no_narrower(wide, narrow) { is_convoy(wide, traffic, ships) }
+}

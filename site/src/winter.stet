@@ -1,6 +1,6 @@
 // The rules of one winter. The captain moves by day and the frost by night, and a convoy follows
 // the captain's move on each sailing day.
-import ./network { Channel, Place, harbor }
+import ./network { Channel, Place, harbor, wider_carries_it_too }
 import ./survey { Survey }
 
 pub const last_day = 12
@@ -107,6 +107,13 @@ pub fn Winter.play(edit self, at: Int) {
     if channel.width == 0 { @channels[i].width == 0 }
   }
 
+  // Neither side's move can ever help the other.
+  claim if before.turn() == :captain {
+    @survey.ships >= before.survey.ships
+  } else {
+    @survey.ships <= before.survey.ships
+  }
+
   if @refusal(at) is some(refusal) { fail refusal }
   is_sailing = @turn() == :captain and sailing_days.has(@day())
   match @deed(@channels[at]) {
@@ -119,6 +126,8 @@ pub fn Winter.play(edit self, at: Int) {
   }
 
   @survey = Survey(@channels)
+  proof wider_carries_it_too(before.channels, @channels, before.survey.traffic, before.survey.ships)
+  proof wider_carries_it_too(@channels, before.channels, @survey.traffic, @survey.ships)
   @moves_made += 1
   if is_sailing { @convoys.push(@survey.ships) }
 }
