@@ -44,7 +44,6 @@ pub fn Survey.new(channels: [Channel]) -> Survey {
 
   var traffic = List.filled(channels.size, 0)
   var ships: Size = 0
-  proof empty_convoy(channels, traffic)
   loop {
     invariant is_convoy(channels, traffic, ships)
     decreases harbor_width(channels) - ships
@@ -103,13 +102,11 @@ fn explore(channels: [Channel], traffic: [Int]) -> Search {
 
   search.is_reached[harbor] = true
   loop {
-    invariant search.leads_home(channels, traffic)
     decreases unreached(search.is_reached)
 
     spec left = unreached(search.is_reached)
     var has_spread = false
     for i, channel in channels {
-      invariant search.leads_home(channels, traffic)
       invariant unreached(search.is_reached) <= left - (if has_spread { 1 } else { 0 })
       invariant has_spread
         or every j in 0..i { is_full(channels[j], traffic[j], search.is_reached) }
@@ -149,6 +146,7 @@ fn add_ship(channels: [Channel], edit traffic: List<Int>, search: Search) {
         or max(search.steps[channel.from], search.steps[channel.to]) > search.steps[at]
     }
 
+    // So far, the new ship goes from `at` to the sea.
     invariant every place in 0..place_count {
       outflow(channels, traffic, place)
         == outflow(channels, old traffic, place) + loss(place, at, sea, 1)

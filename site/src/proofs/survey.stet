@@ -26,20 +26,6 @@ spec fn harbor_alone() -> [Bool] { range_list(0, place_count).map(place => place
 
 spec fn harbor_width(channels: [Channel]) -> Int { width_across(channels, harbor_alone()) }
 
-proof fn empty_convoy(channels: [Channel], traffic: [Int]) {
-  require traffic.size == channels.size and every ships in traffic { ships == 0 }
-  claim is_convoy(channels, traffic, 0)
-
-  prove every place in 0..place_count { outflow(channels, traffic, place) == 0 } by {
-    sum_bounds(
-      range_list(0, channels.size),
-      i => loss(place, channels[i].from, channels[i].to, traffic[i]),
-      0,
-      0,
-    )
-  }
-}
-
 // Changing one channel's traffic only affects the places at its ends.
 proof fn outflow_after_change(channels: [Channel], before: [Int], after: [Int], at: Int) {
   require before.size == channels.size and after.size == channels.size and 0 <= at < channels.size
@@ -87,13 +73,6 @@ proof fn convoy_crosses(channels: [Channel], traffic: [Int], ships: Int, is_insi
 
   places = range_list(0, place_count)
   positions = range_list(0, channels.size)
-  prove every place in places {
-    loss_inside(is_inside, place, harbor, sea, ships)
-      == positions.sum(i => share(channels, traffic, is_inside, place, i))
-  } by {
-    prove outflow(channels, traffic, place) == loss(place, harbor, sea, ships)
-    cases is_inside[place]
-  }
 
   prove every i in positions {
     outward(channels[i], traffic[i], is_inside)
@@ -117,11 +96,6 @@ proof fn divide_limits_convoy(channels: [Channel], traffic: [Int], ships: Int, i
   claim ships <= width_across(channels, is_inside)
 
   convoy_crosses(channels, traffic, ships, is_inside)
-  sum_le(
-    range_list(0, channels.size),
-    i => outward(channels[i], traffic[i], is_inside),
-    i => if channels[i].crosses(is_inside) { channels[i].width } else { 0 },
-  )
 }
 
 proof fn harbor_limits_convoy(channels: [Channel], traffic: [Int], ships: Int) {
