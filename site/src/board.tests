@@ -1,7 +1,7 @@
 import math { tau }
 import test_tabs { BrowserTab, css, wait }
 import ./chart { Chart }
-import ./helpers { color_at, on_canvas, open_game, turn_says }
+import ./helpers { color_at, on_canvas, open_game, start_match, turn_says }
 
 with test_tabs
 
@@ -22,7 +22,7 @@ test "the captain sails, and the computer answers at the bottleneck" {
     == ["Your move, as captain", "Sail Harbor–Auk, 5 → 8. The convoy stays at 12."]
   tab.click("Harbor–Auk, width 5")
   expect tab.is_visible("Harbor–Auk, width 8")
-  expect tab.count(css(".splash.widen")) == 1
+  expect tab.texts(css(".splash.widen")) == ["+3"]
   expect turn_says(tab) == ["Deckhand's move, as frost", "Studying the bottleneck…"]
   wait(1s)
   expect tab.is_visible("Eider–Ivory, locked")
@@ -106,4 +106,29 @@ test "the canvas highlights the bottleneck, and no other channel" {
   }
 
   expect tab.texts(css(".in-bottleneck")) == ["3", "4", "3"]
+}
+
+// Whether the dashed line runs ashore beside a channel of the north coast.
+fn has_line_beside(tab: BrowserTab, at: Int) -> Bool {
+  course = Chart(1).course(at)
+  north = course.heading() - tau / 4.0
+  colors = List.filled_by(10, i => color_at(tab, course.middle().moved(north, 30.0 + 2.0 * F64(i))))
+  colors.has("#d97400")
+}
+
+test "the dashed line moves with the bottleneck" {
+  tab = open_game()
+  start_match(tab, "A friend")
+  wait(1s)
+  expect has_line_beside(tab, 12) and not has_line_beside(tab, 24)
+
+  // The channels to the sea come down from 14 to 11.
+  for width in [5, 4, 3] {
+    tab.click(css("[aria-label^='Harbor–Auk']"))
+    tab.click("Mink–Sea, width {width}")
+  }
+
+  tab.click("Harbor–Auk, width 14")
+  wait(2s)
+  expect has_line_beside(tab, 24) and not has_line_beside(tab, 12)
 }

@@ -75,3 +75,16 @@ test "a match between friends is still one after a reload" {
   tab.reload()
   expect turn_says(tab)[0] == "Player 1's move, as captain"
 }
+
+test "a friend can't freeze a channel under a convoy" {
+  tab = open_game()
+  start_match(tab, "A friend")
+  for width in [5, 4, 3, 2] {
+    tab.click(css("[aria-label^='Harbor–Auk']"))
+    tab.click("Mink–Sea, width {width}")
+  }
+
+  tab.click("Skip")
+  tab.click("Mink–Sea, width 2")
+  expect tab.is_visible("Mink–Sea, locked")
+}

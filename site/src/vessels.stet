@@ -36,12 +36,20 @@ pub fn paint_freighter(brush: Brush, spot: Point, heading: F64) {
   })
 }
 
-// A speck drifts along a channel for each ship that would take it.
 pub fn paint_traffic(brush: Brush, course: Segment, traffic: Int, seconds: F64) {
-  count = traffic.abs()
-  for i in 0..count {
-    share = (0.11 * seconds + F64(i) / F64(count)) % 1.0
-    spot = course.at(if traffic > 0 { share } else { 1.0 - share })
-    brush.disc(spot, 2.0, "rgb(143 240 200 / {3.0 * share * (1.0 - share)})")
+  for share in specks(traffic, seconds) {
+    brush.disc(course.at(share), 2.0, "rgb(143 240 200 / {3.0 * share * (1.0 - share)})")
   }
 }
+
+// A speck drifts along a channel for each ship that would take it. This says how far along each is.
+fn specks(traffic: Int, seconds: F64) -> List<F64> {
+  List.filled_by(traffic.abs(), i => {
+    share = (seconds / 8.0 + F64(i) / F64(traffic.abs())) % 1.0
+    if traffic > 0 { share } else { 1.0 - share }
+  })
+}
+
+expect specks(2, 1.0) == [0.125, 0.625]
+expect specks(-1, 1.0) == [0.875]
+expect specks(0, 1.0) == []
