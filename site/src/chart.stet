@@ -1,6 +1,7 @@
 // Makes up an archipelago from a number. Its pools stand in four ranks, each from north to south,
 // between the harbor in the west and the sea in the east.
 import random { Rng }
+import ./lands { has_room_for_islands }
 import ./network { Channel, Place, harbor, sea }
 import ./point { Point, Segment }
 import ./survey { Survey }
@@ -31,10 +32,11 @@ pub data Chart { number: ChartNumber, spots: List<Point>, channels: List<Channel
 
 pub fn Chart.new(number: ChartNumber) -> Chart {
   var rng = random.new(number)
-  spots = scatter_places(edit rng)
   loop {
-    channels = dig_channels(edit rng)
-    if Survey(channels).ships >= smallest_first_convoy { return Chart { number, spots, channels } }
+    spots = scatter_places(edit rng)
+    chart = Chart { number, spots, channels: dig_channels(edit rng) }
+    is_open = Survey(chart.channels).ships >= smallest_first_convoy
+    if is_open and has_room_for_islands(chart) { return chart }
   }
 }
 

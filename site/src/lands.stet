@@ -5,6 +5,8 @@ import ./chart { Chart, ranks }
 import ./network { Channel, Place, harbor, sea }
 import ./point { Point, Segment, rounded }
 
+const least_island_room = 31.0
+
 // A piece of land is known by the places that lie round it.
 pub data Land { corners: List<Place> }
 
@@ -32,6 +34,18 @@ pub fn islands(chart: Chart) -> List<Land> {
   }
 
   found
+}
+
+// A gap that's very thin or bent has no room at its center, which is where its island grows from.
+pub fn has_room_for_islands(chart: Chart) -> Bool {
+  centers = islands(chart).map(land => land.center(chart))
+  for at in 0..chart.channels.size {
+    if centers.any(center => chart.course(at).distance_to(center) < least_island_room) {
+      return false
+    }
+  }
+
+  true
 }
 
 // Taking the sharpest turn to the same side at every place leads round one piece of land.

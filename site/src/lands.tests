@@ -4,7 +4,7 @@ import ./network { place_count }
 import ./point { Segment, intersect }
 import ./winter { Winter }
 
-test "every gap between the channels has an island" (number: ChartNumber) {
+fn check_islands(number: ChartNumber) {
   chart = Chart(number)
 
   // This is Euler's formula for a map whose lines don't cross.
@@ -15,6 +15,10 @@ test "every gap between the channels has an island" (number: ChartNumber) {
     }
   }
 }
+
+test "every gap between the channels has an island" (number: ChartNumber) { check_islands(number) }
+
+test "a chart whose first layout has too tight a gap is laid out again" { check_islands(7227) }
 
 fn meets(line: [Point], course: Segment) -> Bool {
   for i in 1..line.size {

@@ -10,6 +10,9 @@ import ./point { Point, rounded }
 // No coast comes closer than this to the middle of a channel.
 pub const clearance = 24.0
 
+// Even the tightest gap between channels has room for a rock of this size.
+const least_radius = 6.0
+
 pub type Kind = pine | peak | house | lighthouse
 pub data Landmark { kind: Kind, spot: Point, size: F64 }
 pub data Scenery { coasts: List<List<Point>>, landmarks: List<Landmark> }
@@ -60,7 +63,7 @@ fn island_coast(chart: Chart, center: Point) -> List<Point> {
     nearby = List.filled_by(5, j => center.distance_to(limits[(i + j - 2).floor_mod(rays)]))
     reach = min(nearby[2], ((nearby.min() else 0.0) + nearby.sum() / 5.0) / 2.0)
     inlet = 9.0 * roughness(Point(limits[i].y * 1.7, limits[i].x * 1.7))
-    center.moved(tau * F64(i) / F64(rays), max(reach - inlet, 0.85 * reach))
+    center.moved(tau * F64(i) / F64(rays), max(reach - min(inlet, 0.15 * reach), least_radius))
   })
 }
 
