@@ -1,7 +1,8 @@
-import random
 import ./chart { ChartNumber }
 import ./network { place_count }
+import ./opponent { icebound_winter, wandering_winter }
 import ./point { Segment, intersect }
+import ./survey { Survey }
 import ./winter { Winter }
 
 fn check_islands(number: ChartNumber) {
@@ -28,20 +29,37 @@ fn meets(line: [Point], course: Segment) -> Bool {
   false
 }
 
-fn check_lines(number: ChartNumber, seed: u32) {
-  chart = Chart(number)
-  var winter = Winter(chart.channels)
-  var rng = random.new(seed)
-  while rng.choice(winter.allowed_moves()) is some(chosen) {
-    winter.play(chosen)
+fn check_lines(chart: Chart, boards: [Winter]) {
+  for winter in boards {
     line = dividing_line(chart, winter.survey.is_inside)
     for at, channel in winter.channels {
       if channel.width == 0 { continue }
       expect meets(line, chart.course(at)) == winter.survey.bottleneck.has(at)
     }
+
+    // With every lane locked, a line that crossed nothing would get this far. So it also has to
+    // keep to the divide, and bar every lane that the chart began with.
+    var uncrossed = List<Channel>()
+    for at, channel in chart.channels {
+      if meets(line, chart.course(at)) {
+        expect channel.crosses(winter.survey.is_inside)
+      } else {
+        uncrossed.push(channel)
+      }
+    }
+
+    expect Survey(uncrossed).ships == 0
   }
 }
 
 test "the line crosses the bottleneck, and no other open channel" (number: ChartNumber, seed: u32) {
-  check_lines(number, seed)
+  check_lines(Chart(number), wandering_winter(number, seed, none))
+}
+
+test "the line is right against the computer's frost too" (number: ChartNumber, seed: u32) {
+  check_lines(Chart(number), wandering_winter(number, seed, :deckhand))
+}
+
+test "the line still runs from shore to shore when every lane is locked" {
+  for number in 1..=3 { check_lines(Chart(number), icebound_winter(number)) }
 }

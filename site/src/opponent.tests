@@ -1,6 +1,33 @@
+import random
 import ./chart { Chart, ChartNumber }
 import ./network { Channel, harbor, sea }
 import ./winter { played }
+
+// Every board of a winter, from the first to the last. The captain wanders at random, as a beginner
+// might. The frost is the computer, or else moves at random too.
+pub fn wandering_winter(number: ChartNumber, seed: u32, frost: Skill?) -> List<Winter> {
+  var winter = Winter(Chart(number).channels)
+  var rng = random.new(seed)
+  var boards: List<Winter> = [winter]
+  while not winter.is_over() {
+    move = match (winter.turn(), frost) {
+      (:frost, some(skill)) => choose(winter, skill)
+      else => rng.choice(winter.allowed_moves())
+    }
+
+    winter.play(move else panic("there's always a move"))
+    boards.push(winter)
+  }
+
+  boards
+}
+
+// A winter in which the deckhand locks every lane, as it does on the first three charts.
+pub fn icebound_winter(number: ChartNumber) -> List<Winter> {
+  boards = wandering_winter(number, u32(number), :deckhand)
+  expect boards.last()?.survey.ships == 0
+  boards
+}
 
 fn total_between(number: ChartNumber, captain: Skill, frost: Skill) -> Int {
   var winter = Winter(Chart(number).channels)

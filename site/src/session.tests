@@ -38,6 +38,25 @@ test "the canvas shows ships in a channel that the convoy takes, and none in one
   }
 }
 
+test "a beginner whose every lane is locked sends an empty convoy, and can play on" {
+  set_time_limit(120s)
+  tab = open_game()
+  for day in 1..12 {
+    tab.click(css("[aria-label^='Harbor–Auk']"))
+    if day % 4 == 0 { tab.click("Skip") }
+    wait(1s)
+  }
+
+  expect tab.texts(css(".forecast p")) == ["0 ships", "Every lane to the sea is locked."]
+  expect tab.count(css(".in-bottleneck")) == 0
+  tab.click("Hint")
+  tab.click(css(".is-pointed"))
+  expect turn_says(tab) == ["Day 12 is a sailing day", "No ship can get through."]
+  expect tab.texts(css(".is-sailing"))[2] == "12 0 ships"
+  wait(3s)
+  expect tab.texts(css("dialog h2")) == ["The first winter is over"]
+}
+
 test "a reload keeps the match, even while the computer is thinking" {
   tab = open_game()
   play_to_first_convoy(tab)

@@ -1,14 +1,12 @@
-import random
 import ./chart { ChartNumber }
+import ./opponent { icebound_winter, wandering_winter }
 import ./winter { Winter }
 
-test "the ships that are drawn never crowd a channel" (number: ChartNumber, seed: u32) {
-  var winter = Winter(Chart(number).channels)
-  var rng = random.new(seed)
-  while rng.choice(winter.allowed_moves()) is some(chosen) {
-    winter.play(chosen)
+fn check_routes(chart: Chart, boards: [Winter]) {
+  for winter in boards {
     found = routes(winter.channels, winter.survey)
     expect found.size == winter.survey.ships
+    expect Voyage(chart, winter.survey).tracks.size == winter.survey.ships
     var room = winter.channels.map(channel => Int(channel.width))
     for route in found {
       expect route.first() == harbor and route.last() == sea
@@ -20,6 +18,29 @@ test "the ships that are drawn never crowd a channel" (number: ChartNumber, seed
 
     expect room.all(left => left >= 0)
   }
+}
+
+test "the ships that are drawn never crowd a channel" (number: ChartNumber, seed: u32) {
+  check_routes(Chart(number), wandering_winter(number, seed, none))
+}
+
+test "the routes are right against the computer's frost too" (number: ChartNumber, seed: u32) {
+  check_routes(Chart(number), wandering_winter(number, seed, :deckhand))
+}
+
+test "when every lane is locked, no ship sets out, but there's a pause to say so" {
+  number = each(1..=3)
+  boards = icebound_winter(number)
+  check_routes(Chart(number), boards)
+  voyage = Voyage(Chart(number), boards[boards.size - 1].survey)
+  expect voyage.ships_at(0.0).is_empty() and voyage.duration() == 2s
+}
+
+test "no ship follows traffic that goes round an island and comes back" {
+  ends: List<(Place, Place)> = [(harbor, 2), (2, 3), (3, 4), (4, 2), (2, sea)]
+  channels = ends.map(((from, to)) => Channel { from, to, width: 1 })
+  survey = Survey { ..Survey(channels), traffic: [1, 1, 1, 1, 1] }
+  expect routes(channels, survey) == [[harbor, 2, sea]]
 }
 
 test "the ships leave one by one, and have all gone by the end" {
