@@ -37,7 +37,8 @@ These hold for any channels between up to 16 places, and after any moves.
 - The convoy is the largest whole number of ships that can be sent like that. The search for it
   always ends.
 - The bottleneck is all the open channels across a divide between the harbor and the sea, and their
-  widths add up to the convoy.
+  widths add up to the convoy. Of several equally tight divides, it's the one nearest the harbor:
+  every place on its harbor side is on the harbor side of all the others.
 - A board's convoy and bottleneck are never out of date. The convoy that's recorded on each sailing
   day is that board's, and none is recorded on another day.
 - Just the moves above are allowed, and each changes one channel by just that much. A lock is never

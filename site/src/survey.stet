@@ -17,13 +17,27 @@ pub data Survey {
 }
 
 // The brief's rules: the convoy fits the channels, no larger one would, and the bottleneck is
-// exactly as wide as the convoy.
+// exactly as wide as the convoy. Of several such bottlenecks, it's the one nearest the harbor.
 pub spec fn Survey.describes(self, channels: [Channel]) -> Bool {
   is_convoy(channels, @traffic, @ships)
     and carries_at_most(channels, @ships)
     and is_divide(@is_inside)
     and lists_crossings(@bottleneck, channels, @is_inside)
     and @bottleneck.sum(i => channels[i].width) == @ships
+    and is_nearest(@is_inside, channels, @ships)
+}
+
+// Whether every divide of this width has at least these places on the harbor's side.
+pub spec fn is_nearest(is_inside: [Bool], channels: [Channel], width: Int) -> Bool {
+  require is_inside.size == place_count
+
+  every other: List<Bool> {
+    if is_divide(other) and width_across(channels, other) == width {
+      every place in 0..place_count {
+        if is_inside[place] { other[place] }
+      }
+    }
+  }
 }
 
 // Whether `listed` has each open channel that crosses the divide, once, and no other.
@@ -52,6 +66,7 @@ pub fn Survey.new(channels: [Channel]) -> Survey {
     search = explore(channels, traffic)
     if not search.is_reached[sea] {
       proof full_divide_is_narrowest(channels, traffic, ships, search.is_reached)
+      proof search_stops_at_nearest(channels, traffic, ships, search)
       bottleneck = crossings(channels, search.is_reached)
       return Survey { ships, traffic, is_inside: search.is_reached, bottleneck }
     }

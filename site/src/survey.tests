@@ -27,6 +27,20 @@ test "with no way through, there's no convoy" {
   expect survey.ships == 0 and survey.bottleneck == []
 }
 
+test "of several equally tight lines, the bottleneck is the one nearest the harbor" {
+  expect Survey(network([(harbor, 2, 3), (2, 3, 3), (3, sea, 3)])).bottleneck == [0]
+  expect Survey(network([(sea, 3, 3), (3, 2, 3), (2, harbor, 4)])).bottleneck == [1]
+
+  // Each of two lanes has a tie of its own, which makes four lines of width 5.
+  lanes = network([(2, sea, 2), (harbor, 2, 2), (harbor, 3, 9), (3, 4, 3), (4, sea, 3)])
+  expect Survey(lanes).bottleneck == [1, 3]
+}
+
+test "of two lines of locks, the divide is at the one nearest the harbor" {
+  survey = Survey(network([(harbor, 2, 5), (2, 3, 0), (3, sea, 0)]))
+  expect survey.is_inside[2] and not survey.is_inside[3]
+}
+
 type FewPlaces = Int where 0 <= it < 6
 type SmallWidth = Int where 0 <= it <= 9
 

@@ -131,3 +131,69 @@ proof fn full_divide_is_narrowest(
     divide_limits_convoy(channels, other, count, is_inside)
   }
 }
+
+// A divide that's only as wide as the convoy has no room left in any of its channels.
+proof fn tight_divide_is_full(channels: [Channel], traffic: [Int], is_inside: [Bool], at: Int) {
+  require is_divide(is_inside) and 0 <= at < channels.size
+  require is_convoy(channels, traffic, width_across(channels, is_inside))
+  claim is_full(channels[at], traffic[at], is_inside)
+
+  convoy_crosses(channels, traffic, width_across(channels, is_inside), is_inside)
+
+  // The other channels carry no more than their widths, so they can't make up for this one.
+  positions = range_list(0, channels.size)
+  sum_without(positions, at, i => outward(channels[i], traffic[i], is_inside))
+  sum_without(positions, at, i => if channels[i].crosses(is_inside) {
+    channels[i].width
+  } else {
+    0
+  })
+
+  sum_le(
+    positions.without(at),
+    i => outward(channels[i], traffic[i], is_inside),
+    i => if channels[i].crosses(is_inside) { channels[i].width } else { 0 },
+  )
+}
+
+// The search only takes channels that have room, so it never gets across a full divide.
+proof fn search_stays_inside(
+  channels: [Channel],
+  traffic: [Int],
+  search: Search,
+  is_inside: [Bool],
+  place: Place,
+) {
+  require search.leads_home(channels, traffic) and search.is_reached[place] and is_divide(is_inside)
+  require every i in 0..channels.size { is_full(channels[i], traffic[i], is_inside) }
+  claim is_inside[place]
+  decreases search.steps[place]
+
+  if place != harbor {
+    came_from = channels[search.via[place]].other_end(place)
+    search_stays_inside(channels, traffic, search, is_inside, came_from)
+  }
+}
+
+proof fn search_stops_at_nearest(channels: [Channel], traffic: [Int], ships: Int, search: Search) {
+  require is_convoy(channels, traffic, ships) and search.leads_home(channels, traffic)
+  claim is_nearest(search.is_reached, channels, ships)
+
+  prove every other: List<Bool> {
+    if is_divide(other) and width_across(channels, other) == ships {
+      every place in 0..place_count {
+        if search.is_reached[place] { other[place] }
+      }
+    }
+  } by {
+    prove every i in 0..channels.size { is_full(channels[i], traffic[i], other) } by {
+      tight_divide_is_full(channels, traffic, other, i)
+    }
+
+    prove every place in 0..place_count {
+      if search.is_reached[place] { other[place] }
+    } by {
+      search_stays_inside(channels, traffic, search, other, place)
+    }
+  }
+}
