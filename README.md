@@ -46,7 +46,10 @@ These hold for any channels between up to 16 places, and after any moves.
   frost's never grows it.
 - The computer picks an allowed move whenever there is one. As the frost, it picks a channel of the
   current bottleneck whenever it may.
-- The second captain starts from the chart's first widths, and the first captain's convoys are kept.
+- A match accepts every allowed choice, and plays and logs just that one move. It accepts a swap of
+  roles once, at the end of the first winter. Anything else is refused, and changes nothing.
+- Both captains start in the harbor, with the chart's first widths. Each convoy goes to the player
+  who's captain when it sails, and no later move or swap changes it.
 
 The proofs are about calls that return. They don't rule out a panic.
 

@@ -2,6 +2,7 @@
 // more ships through as captain wins.
 import json { Json }
 import ./chart { Chart, ChartNumber }
+import ./network { harbor }
 import ./opponent { Skill }
 import ./winter { Effect, Role, Winter, moves_per_winter }
 
@@ -35,8 +36,20 @@ pub type Game {
   // The first winter's convoys, once the roles have been swapped.
   pub readonly first_convoys: List<Int>?,
 }
+  claim @chart.number == @setup.chart
+  // The roles are never swapped until all three of the first captain's convoys have sailed.
+  claim if @first_convoys is some(convoys) { convoys.size == 3 }
+  claim @log.size == @winter.moves_made
+
+// How both captains find the board.
+spec fn Game.is_untouched(self) -> Bool {
+  @winter.channels == @chart.channels and @winter.icebreaker == harbor and @winter.moves_made == 0
+}
 
 pub fn Game.new(setup: Setup) -> Game {
+  claim result.setup == setup and result.is_untouched() and result.captain() == setup.first_captain
+  claim every player: Player { result.convoys_of(player).is_empty() }
+
   chart = Chart(setup.chart)
   Game { setup, winter: Winter(chart.channels), chart, first_convoys: none }
 }
@@ -49,15 +62,40 @@ pub fn replay(setup: Setup, steps: [Step]) -> Game {
 
 // Returns false if the rules don't allow the step.
 pub fn Game.advance(edit self, step: Step) -> Bool {
-  claim result or identical(self, old self)
-  claim @setup == old @setup and identical(@chart, old @chart)
+  spec before = old self
+
+  // Every allowed choice is accepted. So is one swap, at the end of the first winter.
+  claim result == match step {
+    :choose(at) => before.winter.allows(at)
+    :swap_roles => before.winter.moves_made == 23 and before.captain() == @setup.first_captain
+  }
+
+  claim result or identical(self, before)
+  claim @setup == before.setup and identical(@chart, before.chart)
+
+  // A choice plays that one move, and logs it. The roles stay as they were.
+  claim if result and step is :choose(at) {
+    @winter.follows(before.winter, at)
+      and @captain() == before.captain()
+      and @log.last() is some(entry)
+      and entry.reports(before.winter, @winter, at)
+      and @log == before.log + [entry]
+  }
 
   // The second captain gets the same start as the first, whose convoys stay on the board.
-  claim if step is :swap_roles and old @stage() == :half_time {
-    @captain() != old @captain()
-      and @winter.channels == @chart.channels
-      and @winter.moves_made == 0
-      and @convoys_of(old @captain()) == old @winter.convoys
+  claim if result and step is :swap_roles {
+    @captain() != before.captain()
+      and @is_untouched()
+      and @convoys_of(before.captain()) == before.winter.convoys
+  }
+
+  // Nobody ever loses a convoy that has sailed, or is given one that the other captain sent.
+  claim every player: Player {
+    if player == before.captain() and @winter.convoys.size > before.winter.convoys.size {
+      @convoys_of(player) == before.convoys_of(player) + [Int(@winter.survey.ships)]
+    } else {
+      @convoys_of(player) == before.convoys_of(player)
+    }
   }
 
   match step {
@@ -78,6 +116,12 @@ pub fn Game.advance(edit self, step: Step) -> Bool {
 }
 
 pub fn Game.stage(self) -> Stage {
+  spec sailed = @convoys_of(:one).size + @convoys_of(:two).size
+  claim (result == :playing) == (@winter.moves_made < 23)
+
+  // The match isn't over until both players have had all three of their convoys.
+  claim (result == :finished) == (sailed == 6)
+
   if not @winter.is_over() { return :playing }
   if @first_convoys is none { :half_time } else { :finished }
 }

@@ -21,6 +21,19 @@ test "the roles swap once, after the first winter, and equal play is a draw" {
   expect not game.advance(:swap_roles)
 }
 
+test "the first captain's convoys last through the second winter, which can't be cut short" {
+  var game = Game(Setup {})
+  finish_winter(edit game, :deckhand)
+  convoys = copy game.winter.convoys
+  expect not game.advance(:choose(0)) and game.advance(:swap_roles)
+  while choose(game.winter, :deckhand) is some(at) {
+    expect not game.advance(:swap_roles) and game.advance(:choose(at))
+    expect game.convoys_of(:one) == convoys and game.convoys_of(:two) == game.winter.convoys
+  }
+
+  expect game.log.size == 23
+}
+
 test "the better captain wins" {
   var game = Game(Setup {})
   finish_winter(edit game, :deckhand)

@@ -91,16 +91,7 @@ pub fn Winter.deed(self, channel: Channel) -> Deed {
 pub fn Winter.play(edit self, at: Int) {
   spec before = old self
   claim succeeds == before.allows(at)
-  claim if fails { identical(self, before) } else { @moves_made == before.moves_made + 1 }
-  claim if succeeds and before.turn() == :captain { has_sailed(before, self, at) }
-  claim if succeeds and before.turn() == :frost { has_frozen(before, self, at) }
-  claim if succeeds {
-    if before.turn() == :captain and before.day() is 4 | 8 | 12 {
-      @convoys == before.convoys + [Int(@survey.ships)]
-    } else {
-      @convoys == before.convoys
-    }
-  }
+  claim if fails { identical(self, before) } else { @follows(before, at) }
 
   // A lock is for good.
   claim every i, channel in before.channels {
@@ -134,6 +125,8 @@ pub fn Winter.play(edit self, at: Int) {
 
 // The winter as it would be after a move, or none if that isn't allowed.
 pub fn Winter.after(self, at: Int) -> Winter? {
+  claim if result is some(winter) { winter.follows(self, at) } else { not @allows(at) }
+
   var next = self
   next.play(at) catch _ { return none }
   next
@@ -150,6 +143,13 @@ pub data Effect {
 }
 
 pub fn Winter.effect_of(self, at: Int) -> Effect? {
+  claim (result is not none) == @allows(at)
+
+  // A preview tells the truth about the move.
+  claim if result is some(effect) and @after(at) returns some(winter) {
+    effect.reports(self, winter, at)
+  }
+
   next = try @after(at)
   Effect {
     day: @day(),
@@ -159,6 +159,31 @@ pub fn Winter.effect_of(self, at: Int) -> Effect? {
     old_ships: @survey.ships,
     new_ships: next.survey.ships,
   }
+}
+
+// Just this one move has been played, and a convoy has sailed after it if one was due.
+pub spec fn Winter.follows(self, before: Winter, at: Int) -> Bool {
+  is_day = before.turn() == :captain
+  is_sailing_day = before.day() is 4 | 8 | 12
+  @moves_made == before.moves_made + 1
+    and (if is_day { has_sailed(before, self, at) } else { has_frozen(before, self, at) })
+    and if is_day and is_sailing_day {
+      @convoys == before.convoys + [Int(@survey.ships)]
+    } else {
+      @convoys == before.convoys
+    }
+}
+
+// Whether this is a true account of the move that led from one board to the other.
+pub spec fn Effect.reports(self, before: Winter, after: Winter, at: Int) -> Bool {
+  @day == before.day()
+    and (@deed == :widen) == (@new_width > @channel.width)
+    and (@deed == :lock) == (@new_width == 0)
+    and before.channels.get(at) == @channel
+    and at < after.channels.size
+    and @new_width == after.channels[at].width
+    and @old_ships == before.survey.ships
+    and @new_ships == after.survey.ships
 }
 
 // The icebreaker has gone from one end of an open channel to the other, and widened it by 3.
