@@ -50,12 +50,14 @@ These hold for any channels between up to 16 places, and after any moves.
   roles once, at the end of the first winter. Anything else is refused, and changes nothing.
 - Both captains start in the harbor, with the chart's first widths. Each convoy goes to the player
   who's captain when it sails, and no later move or swap changes it.
+- A player's total is the sum of their convoys. The match ends when both have had three, and the
+  larger total wins, or else it's a draw. The words that announce the winner and the totals say so.
 
 The proofs are about calls that return. They don't rule out a panic.
 
 ## What's only tested
 
-- All that the page shows: its figures, the totals and the winner, and what's on the canvas.
+- That the page shows those figures and words in the right places, and all that's on the canvas.
 - That the amber line crosses the bottleneck and no other open channel.
 - That the ships which are drawn number the convoy, and crowd no channel.
 - That a chart's channels don't cross, and that the frost always has a move on it.

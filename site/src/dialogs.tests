@@ -51,6 +51,25 @@ test "two friends play both winters, and the larger total wins" {
   expect tab.texts(css("tbody tr")) == ["Player 1 – – – 0", "Player 2 – – – 0"]
 }
 
+test "with Player 2 as the first captain, each total goes to its own player, and a tie is a draw" {
+  set_time_limit(300s)
+  is_tie = each(false, true)
+  tab = open_game()
+  start_match(tab, "A friend", role: "Frost")
+  play_winter(tab, mild_frost)
+  tab.click(css("dialog button", text: "Swap roles"))
+  tab.reload()
+  play_winter(tab, if is_tie { mild_frost } else { hard_frost })
+  tab.click("See the chart")
+  if is_tie {
+    expect turn_says(tab) == ["It's a draw", "The final count is 36 ships to 36."]
+    expect tab.texts(css("tbody tr")) == ["Player 2 12 12 12 36", "Player 1 12 12 12 36"]
+  } else {
+    expect turn_says(tab) == ["Player 2 wins", "The final count is 36 ships to 17."]
+    expect tab.texts(css("tbody tr")) == ["Player 2 12 12 12 36", "Player 1 11 6 0 17"]
+  }
+}
+
 test "a person can open as the frost, and has to keep away from the icebreaker" {
   tab = open_game()
   start_match(tab, "Ice master", role: "Frost")

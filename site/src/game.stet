@@ -135,6 +135,8 @@ pub fn Game.role_of(self, player: Player) -> Role {
 }
 
 pub fn Game.player_to_move(self) -> Player {
+  claim (result == @captain()) == (@winter.moves_made % 2 == 0)
+
   if @winter.turn() == :captain { @captain() } else { @captain().other() }
 }
 
@@ -149,10 +151,30 @@ pub fn Game.convoys_of(self, player: Player) -> List<Int> {
   if player == @captain() { @winter.convoys } else { @first_convoys else [] }
 }
 
-pub fn Game.total_of(self, player: Player) -> Int { @convoys_of(player).sum() }
+pub fn Game.total_of(self, player: Player) -> Int {
+  spec went_first = player == @setup.first_captain
+  claim result == match @first_convoys {
+    none => if went_first { @winter.convoys.sum() } else { 0 }
+    some(first) => if went_first { first[0] + first[1] + first[2] } else { @winter.convoys.sum() }
+  }
+
+  @convoys_of(player).sum()
+}
 
 // The player with more ships, or none if they're level.
 pub fn Game.leader(self) -> Player? {
+  spec lead = @convoys_of(:one).sum() - @convoys_of(:two).sum()
+  claim match result {
+    some(:one) => lead > 0
+    some(:two) => lead < 0
+    none => lead == 0
+  }
+
+  // A player whose every convoy was as large as the other's never loses, whoever went first.
+  claim if @stage() == :finished and result is some(winner) {
+    any i in 0..3 { @convoys_of(winner)[i] > @convoys_of(winner.other())[i] }
+  }
+
   Player.all.first_where(player => @total_of(player) > @total_of(player.other()))
 }
 

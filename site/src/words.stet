@@ -78,6 +78,18 @@ pub fn departure(count: Int) -> Text {
 }
 
 pub fn outcome(game: Game) -> Text {
+  spec lead = game.convoys_of(:one).sum() - game.convoys_of(:two).sum()
+  claim if game.stage() == :half_time { result == "The first winter is over" }
+  claim if game.stage() == :finished {
+    match game.setup.computer {
+      _ if lead == 0 => result == "It's a draw"
+      some(_) if lead > 0 => result == "You win!"
+      some(skill) => result == "{skill.title} wins"
+      none if lead > 0 => result == "Player 1 wins"
+      none => result == "Player 2 wins"
+    }
+  }
+
   if game.stage() == :half_time { return "The first winter is over" }
   winner = game.leader() else return "It's a draw"
   if game.setup.computer is not none and winner == :one { return "You win!" }
@@ -85,6 +97,13 @@ pub fn outcome(game: Game) -> Text {
 }
 
 pub fn outcome_detail(game: Game) -> Text {
+  spec first = game.convoys_of(game.setup.first_captain).sum()
+  spec second = game.convoys_of(game.setup.first_captain.other()).sum()
+  claim if game.stage() == :half_time { result == "The total to beat is {ships(first)}." }
+  claim if game.stage() == :finished {
+    result == "The final count is {ships(max(first, second))} to {min(first, second)}."
+  }
+
   (one, two) = (game.total_of(:one), game.total_of(:two))
   if game.stage() == :half_time { return "The total to beat is {ships(game.winter.total())}." }
   "The final count is {ships(max(one, two))} to {min(one, two)}."
