@@ -44,6 +44,8 @@ These hold for any channels between up to 16 places, and after any moves.
 - Just the moves above are allowed, and each changes one channel by just that much. A lock is never
   undone, the icebreaker is never shut in, the captain's move never shrinks the convoy, and the
   frost's never grows it.
+- The bottleneck is a true guide. Narrowing or locking one of its channels always costs ships, and
+  widening any other channel gains none on that move.
 - The computer picks an allowed move whenever there is one. As the frost, it picks a channel of the
   current bottleneck whenever it may.
 - A match accepts every allowed choice, and plays and logs just that one move. It accepts a swap of

@@ -71,6 +71,15 @@ pub spec fn carries_at_most(channels: [Channel], limit: Int) -> Bool {
   }
 }
 
+// One channel has a new width, and nothing else has changed.
+pub spec fn has_set_width(before: [Channel], after: [Channel], at: Int, width: Int) -> Bool {
+  after.size == before.size and every i, channel in before {
+    after[i].from == channel.from
+      and after[i].to == channel.to
+      and after[i].width == if i == at { width } else { channel.width }
+  }
+}
+
 pub spec fn is_no_narrower(wide: [Channel], narrow: [Channel]) -> Bool {
   wide.size == narrow.size and every i, channel in narrow {
     wide[i].from == channel.from and wide[i].to == channel.to and wide[i].width >= channel.width

@@ -1,8 +1,8 @@
 // Finds the largest convoy and its bottleneck, by Ford and Fulkerson's method: add a ship for as
 // long as there's a way through, and then see where the search was stopped.
 import ./network {
-  Channel, Place, carries_at_most, fits, harbor, is_convoy, is_divide, loss, outflow, place_count,
-  sea, width_across,
+  Channel, Place, carries_at_most, fits, harbor, has_set_width, is_convoy, is_divide, loss, outflow,
+  place_count, sea, width_across,
 }
 
 part proofs/survey
@@ -24,6 +24,7 @@ pub spec fn Survey.describes(self, channels: [Channel]) -> Bool {
     and is_divide(@is_inside)
     and lists_crossings(@bottleneck, channels, @is_inside)
     and @bottleneck.sum(i => channels[i].width) == @ships
+    and width_across(channels, @is_inside) == @ships
     and is_nearest(@is_inside, channels, @ships)
 }
 

@@ -1,7 +1,7 @@
 // The rules of one winter. The captain moves by day and the frost by night, and a convoy follows
 // the captain's move on each sailing day.
-import ./network { Channel, Place, harbor, wider_carries_it_too }
-import ./survey { Survey }
+import ./network { Channel, Place, harbor, has_set_width, wider_carries_it_too }
+import ./survey { Survey, old_bottleneck_limits_convoy }
 
 pub const last_day = 12
 pub const sailing_days = [4, 8, last_day]
@@ -105,6 +105,17 @@ pub fn Winter.play(edit self, at: Int) {
     @survey.ships <= before.survey.ships
   }
 
+  // The bottleneck is a true guide. Widening any other channel gains nothing, and whatever width
+  // the frost takes from it costs as many ships.
+  spec is_in_bottleneck = before.survey.bottleneck.has(at)
+  claim if before.turn() == :captain and not is_in_bottleneck {
+    @survey.ships == before.survey.ships
+  }
+
+  claim if before.turn() == :frost and is_in_bottleneck {
+    before.survey.ships - @survey.ships >= before.channels[at].width - @channels[at].width
+  }
+
   if @refusal(at) is some(refusal) { fail refusal }
   is_sailing = @turn() == :captain and sailing_days.has(@day())
   match @deed(@channels[at]) {
@@ -119,6 +130,7 @@ pub fn Winter.play(edit self, at: Int) {
   @survey = Survey(@channels)
   proof wider_carries_it_too(before.channels, @channels, before.survey.traffic, before.survey.ships)
   proof wider_carries_it_too(@channels, before.channels, @survey.traffic, @survey.ships)
+  proof old_bottleneck_limits_convoy(before.channels, before.survey, @channels, @survey, at)
   @moves_made += 1
   if is_sailing { @convoys.push(@survey.ships) }
 }
@@ -204,13 +216,4 @@ spec fn has_frozen(before: Winter, after: Winter, at: Int) -> Bool {
     and not channel.touches(before.icebreaker)
     and after.icebreaker == before.icebreaker
     and has_set_width(before.channels, after.channels, at, width)
-}
-
-// One channel has a new width, and nothing else has changed.
-spec fn has_set_width(before: [Channel], after: [Channel], at: Int, width: Int) -> Bool {
-  after.size == before.size and every i, channel in before {
-    after[i].from == channel.from
-      and after[i].to == channel.to
-      and after[i].width == if i == at { width } else { channel.width }
-  }
 }

@@ -197,3 +197,28 @@ proof fn search_stops_at_nearest(channels: [Channel], traffic: [Int], ships: Int
     }
   }
 }
+
+// After one channel's width changes, the new convoy still has to cross the old bottleneck's divide.
+pub proof fn old_bottleneck_limits_convoy(
+  before: [Channel],
+  old_survey: Survey,
+  after: [Channel],
+  new_survey: Survey,
+  at: Int,
+) {
+  require old_survey.describes(before) and new_survey.describes(after)
+  require 0 <= at < after.size and has_set_width(before, after, at, after[at].width)
+  require before[at].width > 0
+
+  spec gain = if old_survey.bottleneck.has(at) { after[at].width - before[at].width } else { 0 }
+  claim new_survey.ships <= old_survey.ships + gain
+
+  is_inside = old_survey.is_inside
+  divide_limits_convoy(after, new_survey.traffic, new_survey.ships, is_inside)
+  sum_differs_at(
+    range_list(0, before.size),
+    at,
+    i => if before[i].crosses(is_inside) { before[i].width } else { 0 },
+    i => if after[i].crosses(is_inside) { after[i].width } else { 0 },
+  )
+}
