@@ -48,6 +48,12 @@ These hold for any channels between up to 16 places, and after any moves.
   widening any other channel gains none on that move.
 - The computer picks an allowed move whenever there is one. As the frost, it picks a channel of the
   current bottleneck whenever it may.
+- As captain, the deckhand sails a channel of the current bottleneck if it can, and otherwise ends
+  its move as few open channels from one as it can. On days 3, 6, 9 and 12 it takes the least direct
+  move instead, to give a beginner a chance.
+- As captain, the pilot and the ice master take the move that their look-ahead rates highest, and
+  break a tie by that same steering. So they may turn away from the bottleneck. The ratings
+  themselves are only tested.
 - A match accepts every allowed choice, and plays and logs just that one move. It accepts a swap of
   roles once, at the end of the first winter. Anything else is refused, and changes nothing.
 - Both captains start in the harbor, with the chart's first widths. Each convoy goes to the player
@@ -63,7 +69,8 @@ The proofs are about calls that return. They don't rule out a panic.
 - That the amber line crosses the bottleneck and no other open channel.
 - That the ships which are drawn number the convoy, and crowd no channel.
 - That a chart's channels don't cross, and that the frost always has a move on it.
-- That the computer's captain steers for the bottleneck, and scores more at a higher level.
+- That the computer's look-ahead agrees with a plain search, that its frost takes the move that it
+  rates best, and that its captain scores more at a higher level.
 - Undo, hints, saving, the keys and the layout on a phone.
 
 ## The code

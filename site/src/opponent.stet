@@ -1,8 +1,10 @@
 // The computer's play, for either role. It reads the bottleneck from the board to find the moves
 // that matter, and looks ahead to choose among them.
 import json { Json }
-import ./network { place_count }
+import ./network { Channel, place_count }
 import ./winter { Winter, sailing_days }
+
+part proofs/opponent
 
 // If the icebreaker guards the whole bottleneck, the frost has some twenty other moves. To look
 // ahead through them all would hold up the page.
@@ -27,12 +29,66 @@ pub fn choose(winter: Winter, skill: Skill) -> Int? {
     result is some(chosen) and winter.survey.bottleneck.has(chosen)
   }
 
+  // The captain takes the move for which it foresees the most ships. Of several, it takes the one
+  // that leads most directly to the current bottleneck.
+  spec is_mistake = skill == :deckhand and winter.day() is 3 | 6 | 9 | 12
+  claim if winter.turn() == :captain and not is_mistake and result is some(chosen) {
+    every other in 0..winter.channels.size {
+      if winter.allows(other)
+          and outlook(winter, other, skill.foresight, Bounds {}) returns its_total
+          and outlook(winter, chosen, skill.foresight, Bounds {}) returns total {
+        total > its_total or (total == its_total and steers_as_well(winter, chosen, other))
+      }
+    }
+  }
+
+  // The deckhand sees no further than the bottleneck. It takes the most direct way there, and its
+  // mistake is to take the least.
+  claim if winter.turn() == :captain and skill == :deckhand and result is some(chosen) {
+    every other in 0..winter.channels.size {
+      if winter.allows(other) {
+        if is_mistake {
+          steers_as_well(winter, other, chosen)
+        } else {
+          steers_as_well(winter, chosen, other)
+        }
+      }
+    }
+  }
+
   moves = candidates(winter)
 
   // Just following the bottleneck is strong play, so the deckhand gives a beginner some chances.
   if skill == :deckhand and winter.day() % 3 == 0 { return moves.last() }
   sign = if winter.turn() == :captain { -1 } else { 1 }
   moves.min_by(at => sign * outlook(winter, at, skill.foresight, Bounds {}))
+}
+
+// Whether the icebreaker could get from this place to an end of a channel in the bottleneck, by
+// sailing open channels for at most this many days.
+spec fn is_within(winter: Winter, place: Int, days: Int) -> Bool {
+  is_there = any at in winter.survey.bottleneck {
+    winter.channels[at].from == place or winter.channels[at].to == place
+  }
+
+  if is_there { return true }
+  days > 0 and any channel in winter.channels {
+    channel.width > 0
+      and ((channel.from == place and is_within(winter, channel.to, days - 1))
+        or (channel.to == place and is_within(winter, channel.from, days - 1)))
+  }
+}
+
+// To sail the bottleneck itself is best. Otherwise, the nearer to it that a move ends, the better.
+spec fn steers_as_well(winter: Winter, at: Int, other: Int) -> Bool {
+  require 0 <= at < winter.channels.size and 0 <= other < winter.channels.size
+
+  if winter.survey.bottleneck.has(at) { return true }
+  not winter.survey.bottleneck.has(other) and every days in 0..place_count {
+    if is_within(winter, winter.channels[other].other_end(winter.icebreaker), days) {
+      is_within(winter, winter.channels[at].other_end(winter.icebreaker), days)
+    }
+  }
 }
 
 // The moves that are worth a look. The likeliest come first, and so win a tie.
@@ -47,6 +103,12 @@ fn candidates(winter: Winter) -> List<Int> {
 
 // The captain would rather sail the bottleneck, or else toward it, and widen what's narrowest.
 fn toward_bottleneck(winter: Winter, moves: [Int]) -> List<Int> {
+  proved require every at in moves { 0 <= at < winter.channels.size }
+  claim is_permutation(result, moves)
+  claim every later in 0..result.size {
+    every earlier in 0..=later { steers_as_well(winter, result[earlier], result[later]) }
+  }
+
   days = days_from_bottleneck(winter)
   moves.sorted_by(at => {
     channel = winter.channels[at]
@@ -57,19 +119,41 @@ fn toward_bottleneck(winter: Winter, moves: [Int]) -> List<Int> {
 
 // How long the icebreaker would take from each place to an end of a channel in the bottleneck.
 fn days_from_bottleneck(winter: Winter) -> List<Int> {
+  claim result.size == place_count and every place in 0..place_count {
+    every limit in 0..place_count { (result[place] <= limit) == is_within(winter, place, limit) }
+  }
+
   var days = List.filled(place_count, place_count)
   for at in winter.survey.bottleneck {
+    invariant are_enough(winter, days)
+
     days[winter.channels[at].from] = 0
     days[winter.channels[at].to] = 0
   }
 
+  spec var rounds = 0
   for day in 0..place_count {
+    invariant rounds == day and are_enough(winter, days) and are_settled(winter, days, day)
+
     if not days.has(day) { break }
-    for channel in winter.channels {
+    for i, channel in winter.channels {
+      invariant are_enough(winter, days) and are_settled(winter, days, day)
+      invariant every j in 0..i { is_settled(winter.channels[j], days, day + 1) }
+
       if channel.width == 0 { continue }
       days[channel.to] = min(days[channel.to], days[channel.from] + 1)
       days[channel.from] = min(days[channel.from], days[channel.to] + 1)
     }
+
+    spec rounds += 1
+  }
+
+  prove every place in 0..place_count {
+    every limit in 0..place_count {
+      if is_within(winter, place, limit) { days[place] <= limit }
+    }
+  } by {
+    settled_days_are_fewest(winter, days, rounds, place, limit)
   }
 
   days
@@ -80,6 +164,14 @@ data Bounds { floor: Int = 0, ceiling: Int = Int.max_value() }
 
 // The winter's likely total after a move, if both sides then play well. This is alpha-beta search.
 fn outlook(before: Winter, at: Int, foresight: Int, given: Bounds) -> Int {
+  proved require before.allows(at)
+
+  // One move ahead, the captain sees no loss anywhere, and no gain outside the bottleneck.
+  spec as_it_stands = before.convoys.sum() + before.survey.ships * (3 - before.convoys.size)
+  claim if foresight == 1 and before.turn() == :captain {
+    if before.survey.bottleneck.has(at) { result >= as_it_stands } else { result == as_it_stands }
+  }
+
   winter = before.after(at) else panic("a candidate wasn't allowed")
   if foresight <= 1 or winter.is_over() {
     return winter.total() + winter.survey.ships * (sailing_days.size - winter.convoys.size)
