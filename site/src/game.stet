@@ -179,13 +179,14 @@ pub fn Game.leader(self) -> Player? {
 }
 
 // How many steps Undo would keep. It takes back the last one that a person made, along with the
-// computer's reply.
+// computer's reply. A damaged save may hold steps that the rules refuse, and those don't count.
 pub fn undo_point(setup: Setup, steps: [Step]) -> Int? {
   var game = Game(setup)
   var latest: Int? = none
   for count, step in steps {
-    if not game.awaits_computer() { latest = count }
-    _ = game.advance(step)
+    is_by_person = not game.awaits_computer()
+    was_played = game.advance(step)
+    if is_by_person and was_played { latest = count }
   }
 
   latest

@@ -1,3 +1,4 @@
+import random
 import ./opponent { choose }
 
 fn finish_winter(edit game: Game, skill: Skill) {
@@ -50,4 +51,32 @@ test "Undo goes back to the last choice that a person made" {
   expect undo_point(Setup { computer: none }, steps[..2]) == 1
   expect undo_point(Setup { first_captain: :two }, steps[..1]) is none
   expect undo_point(Setup { first_captain: :two }, steps) == 1
+}
+
+test "Undo passes over the steps of a damaged save that were never played" {
+  expect undo_point(Setup {}, [:choose(99), :swap_roles]) is none
+  expect undo_point(Setup {}, [:choose(0), :choose(20), :choose(99)]) == 0
+}
+
+test "a reload and Undo each bring back the right board, all through a match" (
+  setup: Setup,
+  seed: u32,
+) {
+  var rng = random.new(seed)
+  var game = Game(setup)
+  var steps = List<Step>()
+  var before_person_moved: Game? = none
+  while game.stage() != :finished {
+    step = rng.choice(game.winter.allowed_moves()).map(at => Step.choose(at)) else Step.swap_roles
+    is_computers =
+      setup.computer is not none and step is :choose(_) and game.role_of(:two) == game.winter.turn()
+    if not is_computers { before_person_moved = game }
+    expect game.advance(step)
+    steps.push(step)
+    expect replay(setup, steps) == game
+    expect undo_point(setup, steps).map(count => replay(setup, steps[..count]))
+      == before_person_moved
+  }
+
+  expect steps.size == 23 + 1 + 23
 }

@@ -84,6 +84,7 @@ test "a damaged save still gives a match that can be played" {
   damaged = each("ice", `{"setup":{"chart":0}}`, `{"steps":[{"choose":99},"swap_roles"]}`)
   tab.store(:local, "match", damaged)
   tab.reload()
+  expect tab.is_disabled("Undo")
   tab.click("Harbor–Auk, width 5")
   expect tab.texts(css(".logbook li")) == ["Day 1 Harbor–Auk widened to 8"]
 }
