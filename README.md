@@ -68,7 +68,9 @@ The proofs are about calls that return. They don't rule out a panic.
 - That the page shows those figures and words in the right places, and all that's on the canvas.
 - That the amber line crosses the bottleneck and no other open channel.
 - That the ships which are drawn number the convoy, and crowd no channel.
-- That a chart's channels don't cross, and that the frost always has a move on it.
+- That a chart's channels don't cross, that it has room for its islands, and that it has too many
+  channels for the frost to run out of moves. These are tried on all 9,999 charts, and a checksum
+  pins every chart's channels, since a saved match depends on them.
 - That the computer's look-ahead agrees with a plain search, that its frost takes the move that it
   rates best, and that its captain scores more at a higher level.
 - Undo, hints, saving, the keys and the layout on a phone.

@@ -1,13 +1,11 @@
-import ./chart { ChartNumber }
+import ./chart { ChartNumber, all_charts }
 import ./network { place_count }
 import ./opponent { icebound_winter, wandering_winter }
 import ./point { Segment, intersect }
 import ./survey { Survey }
 import ./winter { Winter }
 
-fn check_islands(number: ChartNumber) {
-  chart = Chart(number)
-
+fn check_islands(chart: Chart) {
   // This is Euler's formula for a map whose lines don't cross.
   expect islands(chart).size == chart.channels.size - place_count + 1
   for land in islands(chart) {
@@ -17,9 +15,14 @@ fn check_islands(number: ChartNumber) {
   }
 }
 
-test "every gap between the channels has an island" (number: ChartNumber) { check_islands(number) }
+test "every gap between the channels has an island" {
+  set_time_limit(120s)
+  for chart in all_charts() { check_islands(chart) }
+}
 
-test "a chart whose first layout has too tight a gap is laid out again" { check_islands(7227) }
+test "a chart whose first layout has too tight a gap is laid out again" {
+  check_islands(Chart(7227))
+}
 
 fn meets(line: [Point], course: Segment) -> Bool {
   for i in 1..line.size {
