@@ -125,8 +125,6 @@ fn days_from_bottleneck(winter: Winter) -> List<Int> {
 
   var days = List.filled(place_count, place_count)
   for at in winter.survey.bottleneck {
-    invariant are_enough(winter, days)
-
     days[winter.channels[at].from] = 0
     days[winter.channels[at].to] = 0
   }

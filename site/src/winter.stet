@@ -129,7 +129,6 @@ pub fn Winter.play(edit self, at: Int) {
 
   @survey = Survey(@channels)
   proof wider_carries_it_too(before.channels, @channels, before.survey.traffic, before.survey.ships)
-  proof wider_carries_it_too(@channels, before.channels, @survey.traffic, @survey.ships)
   proof old_bottleneck_limits_convoy(before.channels, before.survey, @channels, @survey, at)
   @moves_made += 1
   if is_sailing { @convoys.push(@survey.ships) }

@@ -143,17 +143,6 @@ proof fn tight_divide_is_full(channels: [Channel], traffic: [Int], is_inside: [B
   // The other channels carry no more than their widths, so they can't make up for this one.
   positions = range_list(0, channels.size)
   sum_without(positions, at, i => outward(channels[i], traffic[i], is_inside))
-  sum_without(positions, at, i => if channels[i].crosses(is_inside) {
-    channels[i].width
-  } else {
-    0
-  })
-
-  sum_le(
-    positions.without(at),
-    i => outward(channels[i], traffic[i], is_inside),
-    i => if channels[i].crosses(is_inside) { channels[i].width } else { 0 },
-  )
 }
 
 // The search only takes channels that have room, so it never gets across a full divide.
