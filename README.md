@@ -21,7 +21,8 @@ to make it. Tab and Enter work too, as do U for Undo, H for a hint and N for a n
   locked for the rest of the winter, and otherwise it gets 1 narrower.
 - **On days 4, 8 and 12, a convoy** sails straight after the captain's move.
 - **The bottleneck** is the amber line. Where several lines are equally tight, the page shows the
-  one nearest the harbor, so widening it may only move it.
+  one nearest the harbor, so widening it may only move it. When every lane is locked, the line runs
+  over the locks, and the convoys are empty.
 - After day 12, the players swap roles on a fresh copy of the chart. The larger total wins.
 
 The browser keeps the match. Two tabs each play their own, and the last one to change is kept.
@@ -61,13 +62,23 @@ These hold for any channels between up to 16 places, and after any moves.
 - A player's total is the sum of their convoys. The match ends when both have had three, and the
   larger total wins, or else it's a draw. The words that announce the winner and the totals say so.
 
-The proofs are about calls that return. They don't rule out a panic.
+## Where the proofs stop
+
+- They're about calls that return, and don't rule out a panic. Three things are checked at run time,
+  and would panic if they failed: that the computer has a move, that the amber line reaches the
+  south shore, and that each drawn ship has a way on to the sea.
+- They cover one step of a match at a time. Which steps the page takes, saves, replays and undoes
+  is only tested, and so is whether it lets the person or the computer move.
+- They end at the figures and the words of the result. No claim says what a view draws.
+- The claims share a few one-line definitions with the code, such as whether a channel touches a
+  place or crosses a divide, which day it is, and how "3 ships" is spelled. Those are only tested.
 
 ## What's only tested
 
 - That the page shows those figures and words in the right places, and all that's on the canvas.
-- That the amber line crosses the bottleneck and no other open channel.
-- That the ships which are drawn number the convoy, and crowd no channel.
+- That the amber line crosses the bottleneck and no other open channel, and bars every lane.
+- That the ships which are drawn number the convoy, and crowd no channel. These and the line are
+  tried against both a random frost and the computer's, which often locks every lane.
 - That a chart's channels don't cross, that it has room for its islands, and that it has too many
   channels for the frost to run out of moves. These are tried on all 9,999 charts, and a checksum
   pins every chart's channels, since a saved match depends on them.
@@ -77,7 +88,7 @@ The proofs are about calls that return. They don't rule out a panic.
 
 ## The code
 
-It's in site/src, with each file's tests beside it.
+It's in site/src, with each file's tests beside it, and the longer proofs in site/src/proofs.
 
 | Part | Files |
 |-|-|
