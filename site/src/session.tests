@@ -79,6 +79,28 @@ test "two tabs that play at once don't disturb each other, and the later move is
   expect first.texts(css(".marker"))[..3] == ["5", "7", "6"]
 }
 
+test "a move in a tab that was left open doesn't wipe out what was played in another" {
+  (left_open, tab) = (open_game(), open_game())
+  play_to_first_convoy(tab)
+  tab.click("Skip")
+  wait(1s)
+  left_open.click("Hint")
+  left_open.click(css(".is-pointed"))
+  tab.reload()
+  expect tab.texts(css("tbody tr"))[0] == "You 9 – – 9"
+}
+
+test "the computer in a tab that nobody touches doesn't save over a later move" {
+  tab = open_game()
+  play_to_first_convoy(tab)
+  _ = open_game()
+  tab.click("Undo")
+  tab.click("Jaeger–Krill, width 4")
+  wait(1s)
+  tab.reload()
+  expect tab.texts(css("tbody tr"))[0] == "You 8 – – 8"
+}
+
 test "a damaged save still gives a match that can be played" {
   tab = open_game()
   damaged = each("ice", `{"setup":{"chart":0}}`, `{"steps":[{"choose":99},"swap_roles"]}`)
