@@ -1,3 +1,4 @@
+import random
 import test_tabs { css, wait }
 import ./chart { Chart }
 import ./helpers { color_at, open_game, play_to_first_convoy, start_match, turn_says }
@@ -99,6 +100,35 @@ test "the computer in a tab that nobody touches doesn't save over a later move" 
   wait(1s)
   tab.reload()
   expect tab.texts(css("tbody tr"))[0] == "You 8 – – 8"
+}
+
+// The model is one list of steps, which only Undo shortens.
+test "whichever tabs a match is played, undone and reloaded in, they all have every move of it" {
+  set_time_limit(300s)
+  var rng = random.new(each(1, 2))
+  tabs = [open_game(), open_game()]
+  for tab in tabs { tab.resize(390, 800) }
+  var steps = List<Step>()
+  for _ in 0..12 {
+    tab = tabs[rng.below(2)]
+    if rng.below(4) == 0 { tab.reload() }
+    if rng.below(5) == 0 and not steps.is_empty() {
+      tab.click("Undo")
+      steps.truncate(steps.size - 2)
+    } else {
+      var winter = replay(Setup {}, steps).winter
+      at = rng.choice(winter.allowed_moves()) else panic("there's always a move")
+      tab.click(words.channel_label(winter.channels[at]))
+      if winter.day() % 4 == 0 { tab.click("Skip") }
+      winter.play(at)
+      steps.push(:choose(at))
+      if opponent.choose(winter, :deckhand) is some(reply) { steps.push(:choose(reply)) }
+    }
+
+    wait(1s)
+    log = replay(Setup {}, steps).log.reversed().map(words.log_entry)
+    for either in tabs { expect either.texts(css(".logbook li span")) == log }
+  }
 }
 
 test "a damaged save still gives a match that can be played" {
