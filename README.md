@@ -25,7 +25,7 @@ to make it. Tab and Enter work too, as do U for Undo, H for a hint and N for a n
   over the locks, and the convoys are empty.
 - After day 12, the players swap roles on a fresh copy of the chart. The larger total wins.
 
-The browser keeps the match. Two tabs each play their own, and the last one to change is kept.
+The browser keeps the match. Every tab shows the same one, and it can be played on in any of them.
 
 SPEC.md doesn't say whether a channel has to be distant to be locked. Here it does, which gives the
 captain a way to defend a narrow one.

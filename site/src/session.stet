@@ -13,9 +13,9 @@ const thinking_time = 900ms
 data Record { setup: Setup = Setup {}, steps: List<Step> = [] }
 Record is Json
 
-live saved = storage.slot("match", Record {})
+live saved = storage.slot("match", Record {}, on.outside_change: show_saved())
 
-// Each tab plays on from its own copy, so that two of them never both move for the computer.
+// The match that this tab shows. It follows the saved one, whichever tab changes that.
 var record = @saved.value
 
 pub data Sailing { voyage: Voyage, departure: Moment }
@@ -64,18 +64,23 @@ pub fn ask_for_hint() {
   @hint = opponent.choose(@game.winter, :ice_master)
 }
 
+fn advance(step: Step) { go_to(Record { ..@record, steps: @record.steps + [step] }) }
+
+// If another tab has changed the match and this one hasn't heard yet, it catches up instead.
 fn go_to(next: Record) {
-  @saved.set(next)
-  @record = next
+  shown = @record
+  @saved.change(newest => if newest == shown { newest = copy next })
+  show_saved()
+}
+
+fn show_saved() {
+  is_one_step_on = @saved.value.steps.size == @record.steps.size + 1
+  convoys_before = @game.winter.convoys.size
+  @record = @saved.value
   @sailing = none
   @pointed = none
   @hint = none
-}
-
-fn advance(step: Step) {
-  convoys_before = @game.winter.convoys.size
-  go_to(Record { ..@record, steps: @record.steps + [step] })
-  if @game.winter.convoys.size > convoys_before {
+  if is_one_step_on and @game.winter.convoys.size > convoys_before {
     @sailing = Sailing { voyage: Voyage(@game.chart, @game.winter.survey), departure: Clock.now() }
   }
 }

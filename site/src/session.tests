@@ -68,19 +68,43 @@ test "a reload keeps the match, even while the computer is thinking" {
   expect tab.texts(css(".logbook li"))[0] == "Night 4 Dunlin–Hare locked −2"
 }
 
-test "two tabs that play at once don't disturb each other, and the later move is the one saved" {
-  (first, second) = (open_game(), open_game())
-  first.click("Harbor–Auk, width 5")
+test "when two tabs both think for the computer, it moves once" {
+  set_time_limit(120s)
+  tabs = [open_game(), open_game()]
+  tabs[0].click("Harbor–Auk, width 5")
   wait(300ms)
-  second.click("Harbor–Cod, width 3")
+  tabs[1].click("Harbor–Cod, width 3")
   wait(2s)
-  expect first.texts(css(".marker"))[..3] == ["8", "7", "3"]
-  expect first.count(css(".logbook li")) == 2 and second.count(css(".logbook li")) == 2
-  first.reload()
-  expect first.texts(css(".marker"))[..3] == ["5", "7", "6"]
+  for tab in tabs {
+    expect tab.texts(css(".logbook li span")) == ["Eider–Ivory locked", "Harbor–Auk widened to 8"]
+    expect tab.stored(:local, "match") == json.encode(Record { steps: [:choose(0), :choose(13)] })
+  }
+}
+
+test "the computer in another tab waits for the convoy too" {
+  set_time_limit(120s)
+  (tab, other) = (open_game(), open_game())
+  play_to_first_convoy(tab)
+  wait(2s)
+  for either in [tab, other] {
+    expect turn_says(either)[1] == "A convoy of 9 ships puts to sea."
+  }
+}
+
+test "a match goes on while it can't be saved, and is all saved once it can be" {
+  tab = open_game()
+  tab.set_storage_full(true)
+  play_to_first_convoy(tab)
+  expect tab.is_visible("Your changes couldn't be saved on this device.")
+  tab.set_storage_full(false)
+  tab.click("Skip")
+  wait(1s)
+  tab.reload()
+  expect tab.count(css(".logbook li")) == 8
 }
 
 test "a move in a tab that was left open doesn't wipe out what was played in another" {
+  set_time_limit(120s)
   (left_open, tab) = (open_game(), open_game())
   play_to_first_convoy(tab)
   tab.click("Skip")
@@ -92,6 +116,7 @@ test "a move in a tab that was left open doesn't wipe out what was played in ano
 }
 
 test "the computer in a tab that nobody touches doesn't save over a later move" {
+  set_time_limit(120s)
   tab = open_game()
   play_to_first_convoy(tab)
   _ = open_game()
