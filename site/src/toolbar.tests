@@ -15,6 +15,17 @@ test "Undo takes back a move, whether or not the computer has answered" {
   expect tab.texts(css(".marker")) == start and tab.is_disabled("Undo")
 }
 
+test "holding U a moment too long takes back just one move" {
+  tab = open_game()
+  play_to_first_convoy(tab)
+  tab.key_down("u")
+  for _ in 0..5 { tab.key_repeat("u") }
+  tab.key_up("u")
+  expect tab.count(css(".logbook li")) == 6
+  tab.press("u")
+  expect tab.count(css(".logbook li")) == 4
+}
+
 test "Undo calls back a convoy, along with its score" {
   tab = open_game()
   play_to_first_convoy(tab)
