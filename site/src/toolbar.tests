@@ -26,6 +26,20 @@ test "holding U a moment too long takes back just one move" {
   expect tab.count(css(".logbook li")) == 4
 }
 
+test "holding any command's key does no more than its first press did" {
+  set_time_limit(120s)
+  key = each(commands).keys
+  tab = open_game()
+  play_to_first_convoy(tab)
+  tab.click("Undo")
+  tab.key_down(key)
+  after_one_press = tab.screen()
+  for _ in 0..3 {
+    tab.key_repeat(key)
+    expect tab.screen() == after_one_press
+  }
+}
+
 test "Undo calls back a convoy, along with its score" {
   tab = open_game()
   play_to_first_convoy(tab)
