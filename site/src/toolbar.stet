@@ -15,7 +15,9 @@ pub const commands: List<Command<Order>> = [
 
 var listener = shortcuts.Listener()
 
+// A key that's held down counts once, or Undo would run back through the whole match.
 pub fn press(event: KeyEvent) {
+  if event.repeat { return }
   if @listener.press(event, commands) is some(order) and is_available(order) { carry_out(order) }
 }
 
