@@ -70,6 +70,23 @@ test "with Player 2 as the first captain, each total goes to its own player, and
   }
 }
 
+// Opens the page at half time, and puts the result away.
+fn look_at_final_board() -> BrowserTab {
+  tab = open_game()
+  start_match(tab, "A friend")
+  play_winter(tab, mild_frost)
+  tab.click("See the chart")
+  tab
+}
+
+test "a result that was put away doesn't come back when the rules are closed" {
+  set_time_limit(120s)
+  tab = look_at_final_board()
+  tab.click("How to play")
+  tab.click("Aye aye")
+  expect tab.texts(css("dialog h2")) == []
+}
+
 test "a person can open as the frost, and has to keep away from the icebreaker" {
   tab = open_game()
   start_match(tab, "Ice master", role: "Frost")
