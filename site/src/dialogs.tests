@@ -87,6 +87,29 @@ test "a result that was put away doesn't come back when the rules are closed" {
   expect tab.texts(css("dialog h2")) == []
 }
 
+test "a result shows once each time a winter ends, however other dialogs come and go" {
+  set_time_limit(120s)
+  tab = look_at_final_board()
+  for other in Topic.all {
+    (opener, closer) = match other {
+      :rules => ("How to play", "Aye aye")
+      :new_match => ("New match", "Cancel")
+    }
+
+    for is_by_key in [false, true] {
+      tab.click(opener)
+      expect tab.count(css("dialog")) == 1
+      if is_by_key { tab.press("escape") } else { tab.click(closer) }
+      expect tab.texts(css("dialog h2")) == []
+    }
+  }
+
+  tab.click("Undo")
+  tab.click(css("[aria-label^='Harbor–Auk']"))
+  tab.click("Skip")
+  expect tab.texts(css("dialog h2")) == ["The first winter is over"]
+}
+
 test "a person can open as the frost, and has to keep away from the icebreaker" {
   tab = open_game()
   start_match(tab, "Ice master", role: "Frost")
