@@ -17,8 +17,9 @@ pub view Dialogs() {
   match @topic {
     some(:new_match) => <NewMatch on.close={@topic = none}/>
     some(:rules) => <Rules on.close={@topic = none}/>
-    none => if session.is_resting { <Outcome/> }
+    none => {}
   }
+  if session.is_resting { <Outcome/> }
 }
 
 // This can be put away, for a look at the final board.
@@ -26,7 +27,7 @@ view Outcome() {
   var is_dismissed = false
   live opener = session.game.setup.first_captain
 
-  if not @is_dismissed {
+  if @topic is none and not @is_dismissed {
     <Dialog class="outcome" aria-label="The winter's result" on.close={@is_dismissed = true}>
       <h2>{words.outcome(session.game)}</h2>
       <p>{words.outcome_detail(session.game)}</p>
