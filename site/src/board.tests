@@ -57,6 +57,27 @@ test "a click on a channel's water sails it, whichever way the chart is turned" 
   expect tab.is_visible("Harbor–Cod, width 6")
 }
 
+// Moves the pointer to a point of the chart, whether that's on a number or on the canvas.
+fn point_to(tab: BrowserTab, point: Point) {
+  (x, y) = on_canvas(tab, point)
+  tab.point_at(css(".board"), x, y)
+}
+
+test "a pointer that has stayed on a number since the last move gets its preview" {
+  tab = open_game()
+  tab.click("Harbor–Auk, width 5")
+  wait(1s)
+  point_to(tab, Chart(1).course(0).at(0.51))
+  expect turn_says(tab)[1] == "Sail Harbor–Auk, 8 → 11. The convoy stays at 10."
+}
+
+test "a hint doesn't make the land look as if it could be clicked" {
+  tab = open_game()
+  tab.click("Hint")
+  point_to(tab, Point(50.0, 50.0))
+  expect tab.count(css("canvas.is-pointing")) == 0
+}
+
 test "each number stands on its own channel" {
   tab = open_game()
   tab.resize(each(1280, 390), 800)
