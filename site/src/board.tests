@@ -1,6 +1,8 @@
 import math { tau }
+import random
 import test_tabs { BrowserTab, css, wait }
 import ./chart { Chart }
+import ./game { Game, Setup }
 import ./helpers { color_at, on_canvas, open_game, start_match, turn_says }
 
 with test_tabs
@@ -76,6 +78,29 @@ test "a hint doesn't make the land look as if it could be clicked" {
   tab.click("Hint")
   point_to(tab, Point(50.0, 50.0))
   expect tab.count(css("canvas.is-pointing")) == 0
+}
+
+test "wherever the pointer moves, it offers just the move that a click there makes" {
+  set_time_limit(120s)
+  winter = Game(Setup {}).winter
+  var rng = random.new(1)
+  tab = open_game()
+  for _ in 0..16 {
+    // Only the first three channels are allowed. A number is at 0.5, and a pool at 1.
+    at = rng.below(5)
+    share = [0.5, 0.72, 1.0][rng.below(3)]
+    effect = if share < 1.0 { winter.effect_of(at) } else { none }
+    point_to(tab, Chart(1).course(at).at(share - 0.02))
+    if rng.below(2) == 0 { tab.press("h") }
+    point_to(tab, Chart(1).course(at).at(share))
+    expect (tab.count(css("canvas.is-pointing")) == 1) == (effect is not none)
+    if effect is some(move) { expect turn_says(tab)[1].ends_with(words.preview(move)) }
+
+    tab.pointer_down()
+    tab.pointer_up()
+    expect tab.texts(css(".logbook li span")).first() == effect.map(words.log_entry)
+    tab.press("u")
+  }
 }
 
 test "each number stands on its own channel" {
