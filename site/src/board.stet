@@ -21,7 +21,7 @@ pub view Board() {
     // The markers do all that a click on the canvas does, so a screen reader can pass over it.
     <canvas
       role="presentation"
-      class.is-pointing={session.considered is not none}
+      class.is-pointing={session.points_at_move}
       on.mount={await animate(element)}
       on.pointermove={session.point_at(channel_under(event))}
       on.pointerleave={session.point_at(none)}
@@ -80,6 +80,7 @@ view Marker(at: Int, channel: Channel) {
     aria-label={words.channel_label(channel)}
     tabindex={if session.can_choose(at) { 0 } else { -1 }}
     on.pointerenter={session.point_at(at)}
+    on.pointermove={session.point_at(at)}
     on.pointerleave={session.point_at(none)}
     on.focus={session.point_at(at)}
     on.blur={session.point_at(none)}

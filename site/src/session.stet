@@ -29,7 +29,8 @@ pub var hint: Int? = none
 
 pub live game = replay(@record.setup, @record.steps)
 pub live awaits_person = @game.awaits_person() and @sailing is none
-pub live considered = if @pointed is some(at) and can_choose(at) { @pointed } else { @hint }
+pub live points_at_move = @pointed is some(at) and can_choose(at)
+pub live considered = if @points_at_move { @pointed } else { @hint }
 live steps_after_undo = undo_point(@record.setup, @record.steps)
 pub live can_undo = @steps_after_undo is not none
 pub live is_resting = @game.stage() != :playing and @sailing is none
