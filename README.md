@@ -57,6 +57,8 @@ These hold for any channels between up to 16 places, and after any moves.
   themselves are only tested.
 - A match accepts every allowed choice, and plays and logs just that one move. It accepts a swap of
   roles once, at the end of the first winter. Anything else is refused, and changes nothing.
+- Against the computer, it has the days of one winter and the nights of the other, and the person
+  has every other turn. Between friends, it has none.
 - Both captains start in the harbor, with the chart's first widths. Each convoy goes to the player
   who's captain when it sails, and no later move or swap changes it.
 - A player's total is the sum of their convoys. The match ends when both have had three, and the
@@ -68,10 +70,10 @@ These hold for any channels between up to 16 places, and after any moves.
   and would panic if they failed: that the computer has a move, that the amber line reaches the
   south shore, and that each drawn ship has a way on to the sea.
 - They cover one step of a match at a time. Which steps the page takes, saves, replays and undoes
-  is only tested, and so is whether it lets the person or the computer move.
+  is only tested, and so is its waiting for whoever has the turn.
 - They end at the figures and the words of the result. No claim says what a view draws.
 - The claims share a few one-line definitions with the code, such as whether a channel touches a
-  place or crosses a divide, which day it is, and how "3 ships" is spelled. Those are only tested.
+  place or crosses a divide, and how "3 ships" is spelled. Those are only tested.
 
 ## What's only tested
 

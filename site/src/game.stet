@@ -141,10 +141,20 @@ pub fn Game.player_to_move(self) -> Player {
 }
 
 pub fn Game.awaits_computer(self) -> Bool {
+  // The computer has every day of one winter and every night of the other, and no other move.
+  spec has_the_days = (@setup.first_captain == :two) == (@first_convoys is none)
+  spec is_its_turn = @winter.moves_made < 23 and (@winter.moves_made % 2 == 0) == has_the_days
+  claim result == (@setup.computer is not none and is_its_turn)
+
   @stage() == :playing and @setup.computer is not none and @player_to_move() == :two
 }
 
-pub fn Game.awaits_person(self) -> Bool { @stage() == :playing and not @awaits_computer() }
+pub fn Game.awaits_person(self) -> Bool {
+  // No turn is left to nobody, or given to both.
+  claim if @winter.moves_made < 23 { result != @awaits_computer() } else { not result }
+
+  @stage() == :playing and not @awaits_computer()
+}
 
 // The convoys that have sailed with this player as captain.
 pub fn Game.convoys_of(self, player: Player) -> List<Int> {

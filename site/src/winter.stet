@@ -33,6 +33,7 @@ pub type Winter {
 pub fn Winter.new(take channels: List<Channel>) -> Winter {
   require channels.any(channel => channel.touches(harbor) and channel.width > 0)
   claim result.channels == old channels and result.icebreaker == harbor and result.moves_made == 0
+  claim result.day() == 1
 
   survey = Survey(channels)
   Winter { channels, icebreaker: harbor, moves_made: 0, convoys: [], survey }
@@ -92,6 +93,9 @@ pub fn Winter.play(edit self, at: Int) {
   spec before = old self
   claim succeeds == before.allows(at)
   claim if fails { identical(self, before) } else { @follows(before, at) }
+
+  // A night has the date of the day before it, and the next day begins once the frost has moved.
+  claim @day() == before.day() + (if succeeds and before.turn() == :frost { 1 } else { 0 })
 
   // A lock is for good.
   claim every i, channel in before.channels {
