@@ -48,7 +48,8 @@ These hold for any channels between up to 16 places, and after any moves.
 - The bottleneck is a true guide. Narrowing or locking one of its channels always costs ships, and
   widening any other channel gains none on that move.
 - The computer picks an allowed move whenever there is one. As the frost, it picks a channel of the
-  current bottleneck whenever it may.
+  current bottleneck whenever it may, and of those, the one that its look-ahead rates worst for the
+  captain. On nights 3, 6 and 9 the deckhand needn't take that one.
 - As captain, the deckhand sails a channel of the current bottleneck if it can, and otherwise ends
   its move as few open channels from one as it can. On days 3, 6, 9 and 12 it takes the least direct
   move instead, to give a beginner a chance.
@@ -84,8 +85,9 @@ These hold for any channels between up to 16 places, and after any moves.
 - That a chart's channels don't cross, that it has room for its islands, and that it has too many
   channels for the frost to run out of moves. These are tried on all 9,999 charts, and a checksum
   pins every chart's channels, since a saved match depends on them.
-- That the computer's look-ahead agrees with a plain search, that its frost takes the move that it
-  rates best, and that its captain scores more at a higher level.
+- That the computer's look-ahead agrees with a plain search of the same moves, that the deckhand's
+  frost takes the bottleneck's widest channel on nights 3, 6 and 9, and that its captain scores more
+  at a higher level.
 - Undo, hints, saving, the keys and the layout on a phone.
 
 ## The code

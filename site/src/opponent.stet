@@ -42,6 +42,17 @@ pub fn choose(winter: Winter, skill: Skill) -> Int? {
     }
   }
 
+  // Of the bottleneck's channels, the frost takes the one for which it foresees the fewest ships.
+  claim if winter.turn() == :frost and not is_mistake and result is some(chosen) {
+    every other in winter.survey.bottleneck {
+      if winter.allows(other)
+          and outlook(winter, other, skill.foresight, Bounds {}) returns its_total
+          and outlook(winter, chosen, skill.foresight, Bounds {}) returns total {
+        total <= its_total
+      }
+    }
+  }
+
   // The deckhand sees no further than the bottleneck. It takes the most direct way there, and its
   // mistake is to take the least.
   claim if winter.turn() == :captain and skill == :deckhand and result is some(chosen) {
@@ -96,9 +107,8 @@ fn candidates(winter: Winter) -> List<Int> {
   allowed = winter.allowed_moves()
   if winter.turn() == :captain { return toward_bottleneck(winter, allowed) }
   telling = allowed.filter(at => winter.survey.bottleneck.has(at))
-  var worthwhile = if telling.is_empty() { allowed } else { telling }
-  worthwhile.sort_by(at => winter.channels[at].width)
-  worthwhile[..min(worthwhile.size, most_frost_candidates)]
+  if not telling.is_empty() { return telling.sorted_by(at => winter.channels[at].width) }
+  allowed.sorted_by(at => winter.channels[at].width)[..min(allowed.size, most_frost_candidates)]
 }
 
 // The captain would rather sail the bottleneck, or else toward it, and widen what's narrowest.

@@ -143,6 +143,19 @@ test "in either role, the pilot makes the move that a plain search of two days f
   }
 }
 
+test "as the frost, the deckhand does the most damage that it can, except on every third night" {
+  for winter in wandering_winter(each(1, 2, 3), 1, :deckhand) {
+    targets = winter.survey.bottleneck.filter_map(at => winter.effect_of(at))
+    if winter.turn() == :captain or targets.is_empty() { continue }
+    chosen = winter.effect_of(choose(winter, :deckhand) else panic("there's always a move"))
+    if winter.day() is 3 | 6 | 9 {
+      expect chosen?.channel.width == targets.map(effect => effect.channel.width).max()
+    } else {
+      expect chosen?.new_ships == targets.map(effect => effect.new_ships).min()
+    }
+  }
+}
+
 test "a more skillful captain brings more ships through" {
   set_time_limit(120s)
   charts: List<ChartNumber> = [1, 2, 3, 4]
