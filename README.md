@@ -32,7 +32,8 @@ captain a way to defend a narrow one.
 
 ## What's proved
 
-These hold for any channels between up to 16 places, and after any moves.
+These hold for any channels between up to 16 places, if an open one leaves the harbor at the start,
+and after any moves.
 
 - No channel carries more than its width, and no ship appears or vanishes on the way.
 - The convoy is the largest whole number of ships that can be sent like that. The search for it
@@ -67,9 +68,11 @@ These hold for any channels between up to 16 places, and after any moves.
 
 ## Where the proofs stop
 
-- They're about calls that return, and don't rule out a panic. Three things are checked at run time,
-  and would panic if they failed: that the computer has a move, that the amber line reaches the
-  south shore, and that each drawn ship has a way on to the sea.
+- They're about calls that return, and don't rule out a panic. Some indexes and sums are checked at
+  run time, and would panic if they failed. So would the checks that the computer has a move, that
+  the amber line reaches the south shore, and that each drawn ship has a way on to the sea.
+- They don't say that the computer's move, or a hint, is the best there is. For the frost, it weighs
+  only the bottleneck's channels, or the six narrowest others if it may touch none of those.
 - They cover one step of a match at a time. Which steps the page takes, saves, replays and undoes
   is only tested, and so is its waiting for whoever has the turn.
 - They end at the figures and the words of the result. No claim says what a view draws.
@@ -88,7 +91,7 @@ These hold for any channels between up to 16 places, and after any moves.
 - That the computer's look-ahead agrees with a plain search of the same moves, that the deckhand's
   frost takes the bottleneck's widest channel on nights 3, 6 and 9, and that its captain scores more
   at a higher level.
-- Undo, hints, saving, the keys and the layout on a phone.
+- Undo, hints, saving, playing in two tabs, the pointer, the keys and the layout on a phone.
 
 ## The code
 
