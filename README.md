@@ -27,8 +27,19 @@ to make it. Tab and Enter work too, as do U for Undo, H for a hint and N for a n
 
 The browser keeps the match. Every tab shows the same one, and it can be played on in any of them.
 
-SPEC.md doesn't say whether a channel has to be distant to be locked. Here it does, which gives the
-captain a way to defend a narrow one.
+The frost can't lock a channel beside the icebreaker either, which gives the captain a way to defend
+a narrow one.
+
+## How the computer plays
+
+A hint is the move that the ice master would make.
+
+- **As the frost,** it strikes the bottleneck whenever it may, with one exception.
+- **On night 11,** the ice master weighs every channel that the frost may choose, and takes the one
+  that leaves the smallest last convoy after the captain's best reply. A tie goes to a channel of the
+  bottleneck, and then to the narrowest. That hint also says the most ships that can sail on day 12.
+- **As captain,** the pilot and the ice master may turn away from the bottleneck.
+- **The deckhand** makes its mistakes on days 3, 6, 9 and 12, and on nights 3, 6 and 9.
 
 ## What's proved
 
