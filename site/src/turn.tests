@@ -1,0 +1,55 @@
+import test_tabs { BrowserTab, css, wait }
+import ./helpers { open_game, turn_says }
+
+with test_tabs
+
+// Sails Harbor–Auk by the keyboard, and waits for the frost to lock Eider–Ivory.
+fn open_by_keyboard() -> BrowserTab {
+  tab = open_game()
+  tab.focus("Harbor–Auk, width 5")
+  tab.press("enter")
+  wait(1s)
+  expect tab.is_visible("Eider–Ivory, locked")
+  tab
+}
+
+test "a number that keeps the keyboard's focus has its preview after the frost's move, and Undo" {
+  tab = open_by_keyboard()
+  expect turn_says(tab)[1] == "Sail Harbor–Auk, 8 → 11. The convoy stays at 10."
+  tab.press("u")
+  expect turn_says(tab)[1] == "Sail Harbor–Auk, 5 → 8. The convoy stays at 12."
+}
+
+test "a hint takes the focus from another number, so Enter makes the hinted move" {
+  tab = open_by_keyboard()
+  tab.press("h")
+  expect turn_says(tab)[1] == "Hint: Sail Auk–Dunlin, 3 → 6. The convoy stays at 10."
+  expect tab.is_focused("Auk–Dunlin, width 3")
+  tab.press("enter")
+  expect tab.is_visible("Auk–Dunlin, width 6") and tab.is_visible("Harbor–Auk, width 8")
+}
+
+test "the pointer's preview lasts until it leaves, and then the focus has its own again" {
+  tab = open_game()
+  tab.focus("Harbor–Auk, width 5")
+  tab.hover("Harbor–Cod, width 3")
+  expect turn_says(tab)[1] == "Sail Harbor–Cod, 3 → 6. The convoy stays at 12."
+  tab.hover(each(css("h1"), "Bear–Fox, width 5"))
+  expect turn_says(tab)[1] == "Sail Harbor–Auk, 5 → 8. The convoy stays at 12."
+}
+
+const instruction = "Pick a red number to sail that channel. It gets 3 wider."
+
+test "a number that was only clicked or tapped has no preview for keeping the focus" {
+  tab = open_game()
+  if each(false, true) {
+    tab.tap("Harbor–Auk, width 5")
+  } else {
+    tab.click("Harbor–Auk, width 5")
+    tab.hover(css("h1"))
+  }
+
+  wait(1s)
+  expect tab.is_focused("Harbor–Auk, width 8")
+  expect turn_says(tab)[1] == instruction
+}
