@@ -1,5 +1,6 @@
+import random
 import test_tabs { BrowserTab, css, wait }
-import ./helpers { open_game, turn_says }
+import ./helpers { open_game, start_match, turn_says }
 
 with test_tabs
 
@@ -52,4 +53,48 @@ test "a number that was only clicked or tapped has no preview for keeping the fo
   wait(1s)
   expect tab.is_focused("Harbor–Auk, width 8")
   expect turn_says(tab)[1] == instruction
+}
+
+type Press = tab | back_tab | enter | space | hint | undo | rules | nothing
+
+// The name of the channel whose move the page describes. Only such a name has a dash in it.
+fn previewed(tab: BrowserTab) -> Text? { channel_in(turn_says(tab)[1]) }
+
+fn channel_in(text: Str) -> Text? {
+  text.replace(",", "").words().list().first_where(word => word.contains("–")).map(word => "{word}")
+}
+
+test "whatever keys were pressed, a number with the focus previews just the move that it makes" {
+  set_time_limit(300s)
+  (seed, opponent) = each((1, "Deckhand"), (2, "A friend"))
+  var rng = random.new(seed)
+  tab = open_game()
+  start_match(tab, opponent)
+  var moves_made = 0
+  for _ in 0..50 {
+    if tab.count(css(".marker:focus")) == 0 { tab.focus(css("[aria-label^='Harbor–Auk']")) }
+    described = previewed(tab)
+    can_be_chosen = tab.count(css(".is-allowed:focus")) == 1
+    expect described
+      == if can_be_chosen { channel_in(tab.name_of(css(".marker:focus"))) } else { none }
+
+    press = Press.all[rng.below(Press.all.size)]
+    match press {
+      :tab => tab.press("tab")
+      :back_tab => tab.press("shift+tab")
+      :enter | :space => {
+        logged = tab.count(css(".logbook li"))
+        tab.press(press.name)
+        log = tab.texts(css(".logbook li span"))
+        expect described == if log.size > logged { channel_in(log[0]) } else { none }
+        moves_made += log.size - logged
+      }
+      :hint => tab.press("h")
+      :undo => tab.press("u")
+      :rules => for key in ["?", "escape"] { tab.press(key) }
+      :nothing => wait(1s)
+    }
+  }
+
+  expect moves_made >= 4
 }
