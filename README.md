@@ -16,6 +16,11 @@ It's written in Stet, whose pages are experimental. It has only been tried in Ch
 The number on a channel is its width. Point at a channel to see what your move would do, and click
 to make it. Tab and Enter work too, as do U for Undo, H for a hint and N for a new match.
 
+A number that has the keyboard's focus shows its preview whenever it can be chosen. Pointing at
+another move previews that one, until the pointer leaves or the keyboard goes to another number. If a
+number has the focus when you ask for a hint, the focus moves to the hinted one. A number that was
+only clicked or tapped shows no preview for having kept the focus.
+
 - **Each day, the captain** sails one channel beside the icebreaker, which gets 3 wider.
 - **Each night, the frost** picks a channel that isn't beside the icebreaker. If that's 2 wide, it's
   locked for the rest of the winter, and otherwise it gets 1 narrower.
@@ -113,7 +118,7 @@ It's in site/src, with each file's tests beside it, and the longer proofs in sit
 | The rules | network says what a convoy is, and survey finds the largest. Then winter, game and opponent |
 | The map | chart, lands, scenery, voyage and point |
 | The canvas | easel, brush, backdrop, waterways, vessels, motion and picture |
-| The state | session |
+| The state | session and focus |
 | The views | app, board, turn, calendar, panels, toolbar, dialogs, new_match, help and words |
 
 The page uses Stet's look, icons, dialog, toasts, shortcuts and data_table. It leaves out tooltips,

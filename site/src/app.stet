@@ -2,13 +2,20 @@ import widgets/toasts
 import ./board { Board }
 import ./calendar { Calendar }
 import ./dialogs { Dialogs }
+import ./focus
 import ./help { Legend }
 import ./panels { Forecast, Logbook, Scores }
 import ./toolbar { Toolbar }
 import ./turn { Turn }
 
 view Page() {
-  <div class="page dark" on.keydown={toolbar.press(event)}>
+  <div
+    class="page dark"
+    on.keydown={
+      focus.note_key(event)
+      toolbar.press(event)
+    }
+  >
     <header>
       <h1>"A Lane for the Convoy"</h1>
       <Toolbar/>

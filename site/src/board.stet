@@ -3,6 +3,7 @@ import browser
 import icons { Icon }
 import ./chart { chart_height, chart_width, place_names }
 import ./easel { Easel }
+import ./focus
 import ./lands { dividing_line }
 import ./motion { at_rest }
 import ./network { Channel }
@@ -68,7 +69,19 @@ view Splash(effect: Effect) {
 view Marker(at: Int, channel: Channel) {
   live middle = session.game.chart.course(at).middle()
 
+  // A number can slide under a pointer that's lying still, and then the keyboard comes first.
+  fn meet_pointer() {
+    if focus.at_keyboard is none { session.point_at(at) }
+  }
+
+  // The keyboard takes the preview from the pointer, until that moves again.
+  fn take_focus() {
+    focus.note_arrival(at)
+    if focus.at_keyboard == at { session.point_at(none) }
+  }
+
   <button
+    id={focus.marker_id(at)}
     class="plain marker"
     class.is-allowed={session.can_choose(at)}
     class.is-pointed={session.considered == at}
@@ -79,11 +92,12 @@ view Marker(at: Int, channel: Channel) {
     style.--across={@middle.y / chart_height}
     aria-label={words.channel_label(channel)}
     tabindex={if session.can_choose(at) { 0 } else { -1 }}
-    on.pointerenter={session.point_at(at)}
+    on.pointerenter={meet_pointer()}
     on.pointermove={session.point_at(at)}
     on.pointerleave={session.point_at(none)}
-    on.focus={session.point_at(at)}
-    on.blur={session.point_at(none)}
+    on.mousedown={focus.note_click(at)}
+    on.focus={take_focus()}
+    on.blur={focus.note_departure(at)}
     on.click={session.choose(at)}
   >
     if channel.width == 0 { <Icon name={icons.lock}/> } else { "{channel.width}" }

@@ -2,6 +2,7 @@
 import json { Json }
 import storage
 import widgets/toasts
+import ./focus
 import ./game { Setup, Step, replay, undo_point }
 import ./opponent
 import ./voyage { Voyage }
@@ -23,14 +24,19 @@ pub data Sailing { voyage: Voyage, departure: Moment }
 // Nobody moves while a convoy is under way, so the ships pass through the widths that set its size.
 pub var sailing: Sailing? = none
 
-// The channel that the pointer or the focus is on.
+// The channel that the pointer is on.
 var pointed: Int? = none
 pub var hint: Int? = none
 
 pub live game = replay(@record.setup, @record.steps)
 pub live awaits_person = @game.awaits_person() and @sailing is none
 pub live points_at_move = @pointed is some(at) and can_choose(at)
-pub live considered = if @points_at_move { @pointed } else { @hint }
+
+// The move that the page previews.
+pub live considered = [@pointed, focus.at_keyboard, @hint]
+  .filter_map(channel => channel)
+  .first_where(at => can_choose(at))
+
 live steps_after_undo = undo_point(@record.setup, @record.steps)
 pub live can_undo = @steps_after_undo is not none
 pub live is_resting = @game.stage() != :playing and @sailing is none
@@ -63,6 +69,7 @@ pub fn undo() {
 pub fn ask_for_hint() {
   @pointed = none
   @hint = opponent.choose(@game.winter, :ice_master)
+  if @hint is some(at) { focus.pass_to(at) }
 }
 
 fn advance(step: Step) { go_to(Record { ..@record, steps: @record.steps + [step] }) }

@@ -14,6 +14,14 @@ fn open_by_keyboard() -> BrowserTab {
   tab
 }
 
+fn open_by_click() -> BrowserTab {
+  tab = open_game()
+  tab.click("Harbor–Auk, width 5")
+  tab.hover(css("h1"))
+  wait(1s)
+  tab
+}
+
 test "a number that keeps the keyboard's focus has its preview after the frost's move, and Undo" {
   tab = open_by_keyboard()
   expect turn_says(tab)[1] == "Sail Harbor–Auk, 8 → 11. The convoy stays at 10."
@@ -53,6 +61,45 @@ test "a number that was only clicked or tapped has no preview for keeping the fo
   wait(1s)
   expect tab.is_focused("Harbor–Auk, width 8")
   expect turn_says(tab)[1] == instruction
+}
+
+test "a clicked number is no more the keyboard's after a dialog has given its focus back" {
+  tab = open_by_click()
+  for key in ["?", "escape"] { tab.press(key) }
+  expect tab.is_focused("Harbor–Auk, width 8")
+  expect turn_says(tab)[1] == instruction
+}
+
+test "the keyboard can take over a number that was clicked, and the pointer can take it back" {
+  set_time_limit(120s)
+  tab = open_by_click()
+  for key in each(["tab", "shift+tab"], ["shift+tab", "tab"], ["enter", "u"]) { tab.press(key) }
+  expect turn_says(tab)[1] == "Sail Harbor–Auk, 8 → 11. The convoy stays at 10."
+  tab.click("Harbor–Auk, width 8")
+  tab.hover(css("h1"))
+  wait(1s)
+  expect turn_says(tab)[1] == instruction
+}
+
+test "a hint takes the focus from a clicked number too, but not from the Hint button" {
+  tab = open_by_click()
+  is_on_button = each(false, true)
+  if is_on_button { tab.press_in("Hint", "enter") } else { tab.press("h") }
+  expect turn_says(tab)[1] == "Hint: Sail Auk–Dunlin, 3 → 6. The convoy stays at 10."
+  expect tab.is_focused(if is_on_button { "Hint" } else { "Auk–Dunlin, width 3" })
+  tab.focus("Harbor–Auk, width 8")
+  expect turn_says(tab)[1] == "Sail Harbor–Auk, 8 → 11. The convoy stays at 10."
+}
+
+test "a pointer that lies still on a number doesn't take the preview from the keyboard" {
+  tab = open_game()
+  tab.hover("Harbor–Cod, width 3")
+  tab.focus("Harbor–Auk, width 5")
+  expect turn_says(tab)[1] == "Sail Harbor–Auk, 5 → 8. The convoy stays at 12."
+
+  // This is all that a browser sends when the page scrolls, or a number swells, under the pointer.
+  tab.fire_event("Harbor–Cod, width 3", "pointerenter")
+  expect turn_says(tab)[1] == "Sail Harbor–Auk, 5 → 8. The convoy stays at 12."
 }
 
 type Press = tab | back_tab | enter | space | hint | undo | rules | nothing
