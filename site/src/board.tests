@@ -3,7 +3,7 @@ import random
 import test_tabs { BrowserTab, css, wait }
 import ./chart { Chart }
 import ./game { Game, Setup }
-import ./helpers { color_at, on_canvas, open_game, start_match, turn_says }
+import ./helpers { color_at, on_canvas, open_game, start_match, turn_says, voyage_to_sea }
 
 with test_tabs
 
@@ -137,6 +137,29 @@ test "the canvas shows the icebreaker's move and the frost's lock" {
   expect cross_section(tab, 2).count(color => color == water) > before
   expect not cross_section(tab, 13).has(water)
   expect color_at(tab, berth) == "#fff6e6"
+}
+
+// Whether the icebreaker's deckhouse is drawn here, whichever way it faces.
+fn has_icebreaker_at(tab: BrowserTab, spot: Point) -> Bool {
+  List.filled_by(6, i => color_at(tab, spot.moved(tau * F64(i) / 6.0, 3.0))).has("#fff6e6")
+}
+
+test "when a swap of roles is undone, the icebreaker is back at Narwhal in the very next frame" {
+  set_time_limit(120s)
+  (harbor, narwhal) = (Chart(11).spots[0], Chart(11).spots[15])
+  tab = open_game()
+  start_match(tab, "A friend", chart: 11)
+  for name in voyage_to_sea + ["Loon–Mink", "Narwhal–Sea"] {
+    tab.click(css("[aria-label^='{name}']"))
+    if tab.is_visible("Skip") { tab.click("Skip") }
+  }
+
+  tab.click(css("dialog button", text: "Swap roles"))
+  wait(1s)
+  expect has_icebreaker_at(tab, harbor) and not has_icebreaker_at(tab, narwhal)
+  tab.click("Undo")
+  wait(500ms)
+  expect has_icebreaker_at(tab, narwhal) and not has_icebreaker_at(tab, harbor)
 }
 
 test "the canvas highlights the bottleneck, and no other channel" {

@@ -1,6 +1,7 @@
 // What the page tests share. A first visit is on chart 1, as captain, against the deckhand.
 import test_tabs { BrowserTab, css, open_tab, wait }
-import ./chart { chart_width }
+import ./chart { Chart, ChartNumber, channel_name, chart_width }
+import ./game { Step }
 import ./point { Point }
 
 pub fn open_game() -> BrowserTab {
@@ -39,11 +40,24 @@ pub fn play_to_first_convoy(tab: BrowserTab) {
   tab.click("Jaeger–Narwhal, width 4")
 }
 
-// Starts a match on chart 1.
-pub fn start_match(tab: BrowserTab, opponent: Str, role: Str = "Captain") {
+pub fn start_match(tab: BrowserTab, opponent: Str, role: Str = "Captain", chart: ChartNumber = 1) {
   tab.click("New match")
   tab.click(css("label b", text: opponent))
   tab.type("Your role in the first winter", role)
-  tab.type(css("input[inputmode]"), "1")
+  tab.type(css("input[inputmode]"), "{chart}")
   tab.click("Cast off")
 }
+
+// The steps that choose these channels in turn, in the first winter of a chart.
+pub fn steps_on(number: ChartNumber, names: [Str]) -> List<Step> {
+  channels = Chart(number).channels.map(channel_name)
+  names.map(name => Step.choose(channels.find(name) else panic("there's no such channel")))
+}
+
+// A winter on chart 11, up to its last night. The icebreaker is then at the sea.
+pub const voyage_to_sea: List<Str> = [
+  "Harbor–Auk", "Eider–Ivory", "Auk–Dunlin", "Hare–Loon", "Dunlin–Eider", "Gull–Krill",
+  "Eider–Ivory", "Mink–Narwhal", "Ivory–Mink", "Gull–Krill", "Ivory–Mink", "Fox–Jaeger",
+  "Eider–Ivory", "Fox–Jaeger", "Eider–Ivory", "Loon–Mink", "Ivory–Mink", "Narwhal–Sea",
+  "Loon–Mink", "Narwhal–Sea", "Loon–Sea",
+]
