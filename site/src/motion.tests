@@ -1,4 +1,5 @@
-import ./chart { place_names }
+import random
+import ./chart { ChartNumber, chart_count, place_names }
 import ./game { Setup, Step, replay }
 import ./helpers { steps_on, voyage_to_sea }
 
@@ -49,4 +50,63 @@ test "the icebreaker keeps off the land when a swap of roles is undone" {
   game = replay(friends, whole_winter())
   watch(edit motion, game, 90)
   expect is_berthed(motion, game) and place_names[game.winter.icebreaker] == "Narwhal"
+}
+
+// Any number of changes can come between two frames, from another tab or while this one is hidden.
+test "however a match changes, the icebreaker is afloat in every frame, and gets to its place" (
+  number: ChartNumber,
+  seed: u32,
+) {
+  var rng = random.new(seed)
+  var game = Game(Setup { chart: number })
+  var motion = at_rest(game, false)
+  var steps = List<Step>()
+  for _ in 0..100 {
+    match rng.below(40) {
+      0 => {
+        game = Game(Setup { chart: 1 + rng.below(chart_count) })
+        steps.clear()
+      }
+      1..=4 => {
+        steps.truncate(max(steps.size - rng.between(1, 4), 0))
+        game = replay(game.setup, steps)
+      }
+      else => {
+        step = rng.choice(game.winter.allowed_moves()).map(at => Step.choose(at)) else :swap_roles
+        if game.advance(step) { steps.push(step) }
+      }
+    }
+
+    watch(edit motion, game, [0, 0, 1, 10, 30, 60][rng.below(6)])
+  }
+
+  watch(edit motion, game, 90)
+  expect is_berthed(motion, game)
+}
+
+// The icebreaker is at Auk, and in another tab's match it's at Dunlin with Auk–Dunlin locked.
+test "a locked channel is no way for the icebreaker" {
+  setup = Setup { computer: none }
+  var motion = at_rest(replay(setup, steps_on(1, ["Harbor–Auk"])), false)
+  names = [
+    "Harbor–Bear", "Auk–Dunlin", "Harbor–Bear", "Auk–Dunlin", "Harbor–Auk", "Mink–Sea",
+    "Auk–Eider", "Mink–Sea", "Dunlin–Eider",
+  ]
+  game = replay(setup, steps_on(1, names))
+  expect game.log[3].deed == :lock and place_names[game.winter.icebreaker] == "Dunlin"
+  watch(edit motion, game, 90)
+}
+
+test "the icebreaker is seen to sail one channel, either way, and to turn back in it on Undo" {
+  route = ["Harbor–Auk", "Eider–Ivory", "Auk–Dunlin"]
+  (at_auk, at_dunlin) =
+    (replay(friends, steps_on(11, route[..2])), replay(friends, steps_on(11, route)))
+  (first, second) = each((at_auk, at_dunlin), (at_dunlin, at_auk))
+  var motion = at_rest(first, false)
+  watch(edit motion, second, 20)
+  expect not is_berthed(motion, first) and not is_berthed(motion, second)
+  watch(edit motion, first, 15)
+  expect not is_berthed(motion, first)
+  watch(edit motion, first, 6)
+  expect is_berthed(motion, first)
 }
