@@ -30,6 +30,9 @@ only clicked or tapped shows no preview for having kept the focus.
   over the locks, and the convoys are empty.
 - After day 12, the players swap roles on a fresh copy of the chart. The larger total wins.
 
+The icebreaker sails only along open channels. Where one channel won't bring it to its place, as
+after quick moves or an undone swap, it simply appears there.
+
 The browser keeps the match. Every tab shows the same one, and it can be played on in any of them.
 
 The frost can't lock a channel beside the icebreaker either, which gives the captain a way to defend

@@ -32,9 +32,23 @@ pub fn Motion.follow(edit self, game: Game, is_night: Bool, seconds: F64) {
     @widths[at] = approach(@widths[at], width, seconds * (3.0 + 2.0 * (width - @widths[at]).abs()))
   }
 
-  // A new winter's icebreaker starts in the harbor, and doesn't sail there over land.
+  // A new winter's icebreaker starts in the harbor, facing the sea.
   if game.winter.moves_made == 0 { (@icebreaker, @heading) = (goal.icebreaker, goal.heading) }
-  @sail_toward(goal.icebreaker, seconds)
+  if has_channel_to_berth(@icebreaker, game) {
+    @sail_toward(goal.icebreaker, seconds)
+  } else {
+    @icebreaker = goal.icebreaker
+  }
+}
+
+// Whether this spot is on an open channel that leads to the icebreaker's place on the board.
+fn has_channel_to_berth(spot: Point, game: Game) -> Bool {
+  for at, channel in game.winter.channels {
+    leads_there = channel.width > 0 and channel.touches(game.winter.icebreaker)
+    if leads_there and game.chart.course(at).distance_to(spot) < 1.0 { return true }
+  }
+
+  false
 }
 
 fn Motion.sail_toward(edit self, berth: Point, seconds: F64) {
