@@ -67,9 +67,13 @@ and after any moves.
   frost's never grows it.
 - The bottleneck is a true guide. Narrowing or locking one of its channels always costs ships, and
   widening any other channel gains none on that move.
-- The computer picks an allowed move whenever there is one. As the frost, it picks a channel of the
-  current bottleneck whenever it may, and of those, the one that its look-ahead rates worst for the
-  captain. On nights 3, 6 and 9 the deckhand needn't take that one.
+- The computer picks an allowed move whenever there is one.
+- On night 11, no allowed move holds the captain's best last convoy lower than the ice master's
+  does, and a tie goes to a channel of the bottleneck. The figure that's worked out for a move is
+  the largest last convoy that any reply sends.
+- On every other move as the frost, the computer picks a channel of the current bottleneck whenever
+  it may, and of those, the one that its look-ahead rates worst for the captain. On nights 3, 6 and 9
+  the deckhand needn't take that one.
 - As captain, the deckhand sails a channel of the current bottleneck if it can, and otherwise ends
   its move as few open channels from one as it can. On days 3, 6, 9 and 12 it takes the least direct
   move instead, to give a beginner a chance.
@@ -90,8 +94,9 @@ and after any moves.
 - They're about calls that return, and don't rule out a panic. Some indexes and sums are checked at
   run time, and would panic if they failed. So would the checks that the computer has a move, that
   the amber line reaches the south shore, and that each drawn ship has a way on to the sea.
-- They don't say that the computer's move, or a hint, is the best there is. For the frost, it weighs
-  only the bottleneck's channels, or the six narrowest others if it may touch none of those.
+- Apart from the ice master's on night 11, they don't say that the computer's move is the best there
+  is. For the frost, it weighs only the bottleneck's channels, or the six narrowest others if it may
+  touch none of those.
 - They cover one step of a match at a time. Which steps the page takes, saves, replays and undoes
   is only tested, and so is its waiting for whoever has the turn.
 - They end at the figures and the words of the result. No claim says what a view draws.
@@ -118,7 +123,7 @@ It's in site/src, with each file's tests beside it, and the longer proofs in sit
 
 | Part | Files |
 |-|-|
-| The rules | network says what a convoy is, and survey finds the largest. Then winter, game and opponent |
+| The rules | network says what a convoy is, and survey finds the largest. Then winter, game, opponent and last_night |
 | The map | chart, lands, scenery, voyage and point |
 | The canvas | easel, brush, backdrop, waterways, vessels, motion and picture |
 | The state | session and focus |

@@ -1,6 +1,7 @@
 // The computer's play, for either role. It reads the bottleneck from the board to find the moves
 // that matter, and looks ahead to choose among them.
 import json { Json }
+import ./last_night { most_ships_after }
 import ./network { Channel, place_count }
 import ./winter { Winter, sailing_days }
 
@@ -24,8 +25,25 @@ pub fn choose(winter: Winter, skill: Skill) -> Int? {
   claim (result is none) == every at in 0..winter.channels.size { not winter.allows(at) }
   claim if result is some(at) { winter.allows(at) }
 
-  // The frost strikes at the current bottleneck whenever the rules let it.
-  claim if winter.turn() == :frost and winter.survey.bottleneck.any(at => winter.allows(at)) {
+  // On night 11, no allowed move holds the last convoy lower than the ice master's. On a tie, the
+  // bottleneck comes first.
+  spec weighs_all = skill == :ice_master and winter.turn() == :frost and winter.day() == 11
+  claim if weighs_all and result is some(chosen) {
+    every other in 0..winter.channels.size {
+      if winter.allows(other)
+          and most_ships_after(winter, other) returns its_ships
+          and most_ships_after(winter, chosen) returns ships {
+        ships < its_ships
+          or (ships == its_ships
+            and (winter.survey.bottleneck.has(chosen) or not winter.survey.bottleneck.has(other)))
+      }
+    }
+  }
+
+  // Otherwise, the frost strikes at the current bottleneck whenever the rules let it.
+  spec can_strike =
+    winter.turn() == :frost and winter.survey.bottleneck.any(at => winter.allows(at))
+  claim if can_strike and not weighs_all {
     result is some(chosen) and winter.survey.bottleneck.has(chosen)
   }
 
@@ -43,7 +61,10 @@ pub fn choose(winter: Winter, skill: Skill) -> Int? {
   }
 
   // Of the bottleneck's channels, the frost takes the one for which it foresees the fewest ships.
-  claim if winter.turn() == :frost and not is_mistake and result is some(chosen) {
+  claim if winter.turn() == :frost
+      and not is_mistake
+      and not weighs_all
+      and result is some(chosen) {
     every other in winter.survey.bottleneck {
       if winter.allows(other)
           and outlook(winter, other, skill.foresight, Bounds {}) returns its_total
@@ -67,6 +88,7 @@ pub fn choose(winter: Winter, skill: Skill) -> Int? {
     }
   }
 
+  if skill == :ice_master and winter.is_last_night() { return last_night.best_move(winter) }
   moves = candidates(winter)
 
   // Just following the bottleneck is strong play, so the deckhand gives a beginner some chances.

@@ -47,6 +47,12 @@ pub fn Winter.turn(self) -> Role {
   if @moves_made % 2 == 0 { :captain } else { :frost }
 }
 
+pub fn Winter.is_last_night(self) -> Bool {
+  claim result == (@day() == 11 and @turn() == :frost)
+
+  @moves_made == moves_per_winter - 2
+}
+
 pub fn Winter.total(self) -> Int { @convoys.sum() }
 
 // Why the side whose turn it is can't choose this channel, or none if it can.

@@ -1,0 +1,36 @@
+// On the last night, only the captain's reply is left, so the frost's best move can be known.
+import ./winter { Winter }
+
+// The frost's move that leaves the smallest last convoy, of all that it may choose.
+pub fn best_move(night: Winter) -> Int? {
+  require night.is_last_night()
+
+  night.allowed_moves().min_by(at => {
+    (most_ships_after(night, at), not night.survey.bottleneck.has(at), night.channels[at].width)
+  })
+}
+
+// The last convoy if the frost chooses this channel, and the captain makes the best reply.
+pub fn most_ships_after(night: Winter, at: Int) -> Int {
+  require night.is_last_night() and night.allows(at)
+
+  // No reply sends more ships than this, and one sends just this many.
+  claim if night.after(at) returns some(day) {
+    every reply: Int {
+      if day.after(reply) returns some(end) { end.convoys[2] <= result }
+    }
+  }
+
+  claim if night.after(at) returns some(day) {
+    any reply in 0..day.channels.size {
+      day.allows(reply) and if day.after(reply) returns some(end) { end.convoys[2] == result }
+    }
+  }
+
+  day = night.after(at) else panic("that move was allowed")
+  convoys = day.allowed_moves().map(reply => {
+    (day.after(reply) else panic("that reply was allowed")).survey.ships
+  })
+
+  convoys.max() else panic("the icebreaker is never shut in")
+}

@@ -1,0 +1,63 @@
+import ./chart { ChartNumber, channel_name }
+import ./game { Setup, replay }
+import ./helpers { steps_on, voyage_to_sea }
+import ./opponent { choose, wandering_winter }
+
+fn board_after(number: ChartNumber, names: [Str]) -> Winter {
+  replay(Setup { chart: number }, steps_on(number, names)).winter
+}
+
+fn ships_after(night: Winter, name: Str) -> Int? {
+  most_ships_after(night, try night.channels.find_where(channel => channel_name(channel) == name))
+}
+
+fn name_of_move(night: Winter, move: Int?) -> Text? { channel_name(night.channels[try move]) }
+
+test "the ice master looks outside the bottleneck on the last night, and the pilot doesn't" {
+  night = board_after(11, voyage_to_sea)
+  expect name_of_move(night, choose(night, :ice_master)) == "Fox–Jaeger"
+  expect name_of_move(night, choose(night, :pilot)) == "Loon–Mink"
+  expect ships_after(night, "Fox–Jaeger") == 11 and ships_after(night, "Loon–Mink") == 13
+}
+
+test "of two moves that hold the last convoy as low, it takes the one in the bottleneck" {
+  night = board_after(9, [
+    "Harbor–Cod", "Dunlin–Hare", "Cod–Gull", "Dunlin–Hare", "Gull–Krill", "Fox–Jaeger",
+    "Krill–Narwhal", "Fox–Jaeger", "Krill–Narwhal", "Eider–Ivory", "Gull–Krill", "Eider–Ivory",
+    "Gull–Krill", "Eider–Ivory", "Krill–Narwhal", "Eider–Ivory", "Krill–Narwhal", "Fox–Gull",
+    "Gull–Krill", "Bear–Cod", "Fox–Gull",
+  ])
+  expect ships_after(night, "Harbor–Cod") == 11 and ships_after(night, "Jaeger–Narwhal") == 11
+  expect name_of_move(night, choose(night, :ice_master)) == "Harbor–Cod"
+}
+
+// Plays the winter out with every channel as the reply, and reads the last convoy from the score.
+fn plain_most_ships(night: Winter, at: Int) -> Int? {
+  var most: Int? = none
+  for reply in 0..night.channels.size {
+    var winter = night
+    winter.play(at) catch _ { return none }
+    winter.play(reply) catch _ { continue }
+    most = max(most else 0, winter.convoys[2])
+  }
+
+  most
+}
+
+test "no move holds the last convoy lower than the ice master's" (
+  number: ChartNumber,
+  seed: u32,
+  faces_deckhand: Bool,
+) {
+  night = wandering_winter(number, seed, if faces_deckhand { :deckhand } else { none })[21]
+  chosen = choose(night, :ice_master) else panic("there's always a move")
+  ships = most_ships_after(night, chosen)
+  expect plain_most_ships(night, chosen) == ships
+  for other in 0..night.channels.size {
+    its_ships = plain_most_ships(night, other) else continue
+    expect ships <= its_ships
+    if ships == its_ships and night.survey.bottleneck.has(other) {
+      expect night.survey.bottleneck.has(chosen)
+    }
+  }
+}
