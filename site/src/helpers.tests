@@ -1,7 +1,8 @@
 // What the page tests share. A first visit is on chart 1, as captain, against the deckhand.
+import json
 import test_tabs { BrowserTab, css, open_tab, wait }
 import ./chart { Chart, ChartNumber, channel_name, chart_width }
-import ./game { Step }
+import ./game { Setup, Step }
 import ./point { Point }
 
 pub fn open_game() -> BrowserTab {
@@ -54,10 +55,22 @@ pub fn steps_on(number: ChartNumber, names: [Str]) -> List<Step> {
   names.map(name => Step.choose(channels.find(name) else panic("there's no such channel")))
 }
 
+pub fn saved_match(setup: Setup, steps: [Step]) -> Text {
+  `{"setup":` + json.encode(setup) + `,"steps":` + json.encode<List<Step>>(steps) + `}`
+}
+
 // A winter on chart 11, up to its last night. The icebreaker is then at the sea.
 pub const voyage_to_sea: List<Str> = [
   "Harbor–Auk", "Eider–Ivory", "Auk–Dunlin", "Hare–Loon", "Dunlin–Eider", "Gull–Krill",
   "Eider–Ivory", "Mink–Narwhal", "Ivory–Mink", "Gull–Krill", "Ivory–Mink", "Fox–Jaeger",
   "Eider–Ivory", "Fox–Jaeger", "Eider–Ivory", "Loon–Mink", "Ivory–Mink", "Narwhal–Sea",
   "Loon–Mink", "Narwhal–Sea", "Loon–Sea",
+]
+
+// A winter on chart 9, up to its last night.
+pub const voyage_by_gull: List<Str> = [
+  "Harbor–Cod", "Dunlin–Hare", "Cod–Gull", "Dunlin–Hare", "Gull–Krill", "Fox–Jaeger",
+  "Krill–Narwhal", "Fox–Jaeger", "Krill–Narwhal", "Eider–Ivory", "Gull–Krill", "Eider–Ivory",
+  "Gull–Krill", "Eider–Ivory", "Krill–Narwhal", "Eider–Ivory", "Krill–Narwhal", "Fox–Gull",
+  "Gull–Krill", "Bear–Cod", "Fox–Gull",
 ]

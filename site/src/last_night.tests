@@ -1,6 +1,6 @@
 import ./chart { ChartNumber, channel_name }
 import ./game { Setup, replay }
-import ./helpers { steps_on, voyage_to_sea }
+import ./helpers { steps_on, voyage_by_gull, voyage_to_sea }
 import ./opponent { choose, wandering_winter }
 
 fn board_after(number: ChartNumber, names: [Str]) -> Winter {
@@ -21,12 +21,7 @@ test "the ice master looks outside the bottleneck on the last night, and the pil
 }
 
 test "of two moves that hold the last convoy as low, it takes the one in the bottleneck" {
-  night = board_after(9, [
-    "Harbor–Cod", "Dunlin–Hare", "Cod–Gull", "Dunlin–Hare", "Gull–Krill", "Fox–Jaeger",
-    "Krill–Narwhal", "Fox–Jaeger", "Krill–Narwhal", "Eider–Ivory", "Gull–Krill", "Eider–Ivory",
-    "Gull–Krill", "Eider–Ivory", "Krill–Narwhal", "Eider–Ivory", "Krill–Narwhal", "Fox–Gull",
-    "Gull–Krill", "Bear–Cod", "Fox–Gull",
-  ])
+  night = board_after(9, voyage_by_gull)
   expect ships_after(night, "Harbor–Cod") == 11 and ships_after(night, "Jaeger–Narwhal") == 11
   expect name_of_move(night, choose(night, :ice_master)) == "Harbor–Cod"
 }

@@ -14,5 +14,8 @@ div {
   margin-top: 0.3rem;
 }
 
+/* The last night's hint has one more sentence. */
+.is-last-night { min-height: 3lh }
+
 button { flex: none }
 p { margin: 0 }

@@ -1,10 +1,12 @@
 // Says whose move it is, and what the channel that they're pointing at would do.
 import icons { Icon }
 import ./dialogs { GoOn }
+import ./last_night { most_ships_after }
 import ./session
 import ./words
 
 live preview = if session.considered is some(at) { session.game.winter.effect_of(at) } else { none }
+live shown_hint = if session.considered == session.hint { session.hint } else { none }
 
 pub view Turn() {
   live winter = session.game.winter
@@ -28,10 +30,13 @@ pub view Turn() {
         <Icon name={if @winter.turn() == :captain { icons.ship_wheel } else { icons.snowflake }}/>
         {words.turn(session.game)}
       </h2>
-      <div>
+      <div class.is-last-night={@winter.is_last_night() and session.awaits_person}>
         <p>
-          if session.hint is not none and session.considered == session.hint { <b>"Hint: "</b> }
+          if @shown_hint is not none { <b>"Hint: "</b> }
           {@preview.map(words.preview) else words.instruction(session.game)}
+          if @winter.is_last_night() and @shown_hint is some(at) {
+            " {words.last_convoy_limit(most_ships_after(@winter, at))}"
+          }
         </p>
       </div>
     }

@@ -1,6 +1,9 @@
 import random
 import test_tabs { BrowserTab, css, wait }
-import ./helpers { open_game, start_match, turn_says }
+import ./game { Setup }
+import ./helpers {
+  open_game, saved_match, start_match, steps_on, turn_says, voyage_by_gull, voyage_to_sea,
+}
 
 with test_tabs
 
@@ -144,4 +147,57 @@ test "whatever keys were pressed, a number with the focus previews just the move
   }
 
   expect moves_made >= 4
+}
+
+fn open_after(setup: Setup, names: [Str]) -> BrowserTab {
+  tab = open_game()
+  tab.store(:local, "match", saved_match(setup, steps_on(setup.chart, names)))
+  tab.reload()
+  tab
+}
+
+const friends = Setup { chart: 11, computer: none }
+
+test "the last night's hint says how many ships can still sail, and that many do" {
+  tab = open_after(friends, voyage_to_sea)
+  tab.click("Hint")
+  expect turn_says(tab)[1]
+    == "Hint: Lock Fox–Jaeger for good. The convoy stays at 11. "
+      + "Then at most 11 ships can sail on day 12."
+  tab.hover(css("[aria-label^='Loon–Mink']"))
+  expect turn_says(tab)[1] == "Narrow Loon–Mink, 5 → 4. The convoy shrinks to 10."
+  tab.click("Fox–Jaeger, width 2")
+  tab.click("Hint")
+  expect not turn_says(tab)[1].contains("at most")
+  tab.click(css(".is-pointed"))
+  expect turn_says(tab)[1] == "A convoy of 11 ships puts to sea."
+}
+
+test "the last night's figure allows for the captain's reply" {
+  tab = open_after(Setup { chart: 9, computer: none }, voyage_by_gull)
+  tab.click("Hint")
+  expect turn_says(tab)[1]
+    == "Hint: Narrow Harbor–Cod, 6 → 5. The convoy shrinks to 10. "
+      + "Then at most 11 ships can sail on day 12."
+}
+
+test "a hint on the night before says nothing of the last convoy" {
+  tab = open_after(friends, voyage_to_sea[..19])
+  tab.click("Hint")
+  expect turn_says(tab)[1] == "Hint: Narrow Narwhal–Sea, 3 → 2. The convoy shrinks to 11."
+}
+
+test "the ice master makes the hinted move on the last night" {
+  tab = open_after(Setup { chart: 11, computer: :ice_master }, voyage_to_sea)
+  wait(1s)
+  expect tab.texts(css(".logbook li span"))[0] == "Fox–Jaeger locked"
+}
+
+test "the last night's longer hint moves nothing on the page" {
+  set_time_limit(120s)
+  tab = open_after(friends, voyage_to_sea)
+  tab.resize(each(320, 390, 1280), 800)
+  height = tab.bounding_box(css(".turn")).height
+  tab.click("Hint")
+  expect tab.bounding_box(css(".turn")).height == height
 }

@@ -2,7 +2,7 @@
 import ./chart { channel_name }
 import ./game { Game, Player, Setup }
 import ./network { Channel }
-import ./winter { Effect, Refusal, widening }
+import ./winter { Effect, Refusal, last_day, widening }
 
 pub table refusal(reason: Refusal) -> Str {
   :winter_is_over  => "This winter is over."
@@ -50,6 +50,10 @@ pub fn preview(effect: Effect) -> Text {
   }
 
   "{move}. The convoy {trend(effect.old_ships, effect.new_ships)}."
+}
+
+pub fn last_convoy_limit(count: Int) -> Text {
+  "Then at most {ships(count)} can sail on day {last_day}."
 }
 
 fn trend(before: Int, after: Int) -> Text {
