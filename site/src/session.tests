@@ -1,7 +1,7 @@
 import random
-import test_tabs { css, wait }
+import test_tabs { BrowserTab, css, wait }
 import ./chart { Chart }
-import ./helpers { color_at, open_game, play_to_first_convoy, start_match, turn_says }
+import ./helpers { color_at, open_game, play_to_first_convoy, start_match, steps_on, turn_says }
 
 with test_tabs
 
@@ -125,6 +125,53 @@ test "the computer in a tab that nobody touches doesn't save over a later move" 
   wait(1s)
   tab.reload()
   expect tab.texts(css("tbody tr"))[0] == "You 8 – – 8"
+}
+
+// Another tab saves these steps, and this one doesn't hear of it.
+fn save_unheard(tab: BrowserTab, take steps: List<Step>) -> Text {
+  text = json.encode(Record { steps })
+  tab.store(:local, "match", text, is_heard: false)
+  text
+}
+
+test "a move in a tab that hasn't heard of another's catches up, and saves nothing" {
+  tab = open_game()
+  newest = save_unheard(tab, steps_on(1, ["Harbor–Auk", "Eider–Ivory"]))
+  tab.click("Harbor–Cod, width 3")
+  wait(2s)
+  expect tab.stored(:local, "match") == newest
+  expect tab.texts(css(".logbook li span")) == ["Eider–Ivory locked", "Harbor–Auk widened to 8"]
+  expect tab.is_visible("Harbor–Cod, width 3")
+}
+
+type Deed = move | undo | computers_move | new_match
+
+// The other tab has either played on, or taken the first move back and made another.
+test "nothing that such a tab does saves over the other's move, and it can play on afterward" {
+  set_time_limit(300s)
+  deed = each(Deed.all)
+  names: List<Str> = each(
+    ["Harbor–Auk", "Eider–Ivory", "Auk–Dunlin", "Krill–Narwhal"],
+    ["Harbor–Bear", "Eider–Ivory"],
+  )
+  tab = open_game()
+  tab.click("Harbor–Auk, width 5")
+  if deed != :computers_move { wait(1s) }
+  newest = save_unheard(tab, steps_on(1, names))
+  match deed {
+    :move => tab.click("Harbor–Auk, width 8")
+    :undo => tab.click("Undo")
+    :computers_move => wait(1s)
+    :new_match => start_match(tab, "A friend")
+  }
+
+  wait(1s)
+  expect tab.stored(:local, "match") == newest
+  log = replay(Setup {}, steps_on(1, names)).log.reversed().map(words.log_entry)
+  expect tab.texts(css(".logbook li span")) == log
+  tab.click("Undo")
+  expect tab.stored(:local, "match")
+    == json.encode(Record { steps: steps_on(1, names[..names.size - 2]) })
 }
 
 // The model is one list of steps, which only Undo shortens.
