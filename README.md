@@ -34,6 +34,7 @@ The icebreaker sails only along open channels. Where one channel won't bring it 
 after quick moves or an undone swap, it simply appears there.
 
 The browser keeps the match. Every tab shows the same one, and it can be played on in any of them.
+A tab that hasn't heard of another's move never saves over it, and catches up instead.
 
 The frost can't lock a channel beside the icebreaker either, which gives the captain a way to defend
 a narrow one.
@@ -93,7 +94,8 @@ and after any moves.
 
 - They're about calls that return, and don't rule out a panic. Some indexes and sums are checked at
   run time, and would panic if they failed. So would the checks that the computer has a move, that
-  the amber line reaches the south shore, and that each drawn ship has a way on to the sea.
+  the captain has a reply to the last night's, that the amber line reaches the south shore, and that
+  each drawn ship has a way on to the sea.
 - Apart from the ice master's on night 11, they don't say that the computer's move is the best there
   is. For the frost, it weighs only the bottleneck's channels, or the six narrowest others if it may
   touch none of those.
@@ -115,7 +117,11 @@ and after any moves.
 - That the computer's look-ahead agrees with a plain search of the same moves, that the deckhand's
   frost takes the bottleneck's widest channel on nights 3, 6 and 9, and that its captain scores more
   at a higher level.
-- Undo, hints, saving, playing in two tabs, the pointer, the keys and the layout on a phone.
+- That the icebreaker is in a pool or an open channel in every frame, however the match changes.
+- That for someone who uses only the keyboard, Enter on a number makes the move that's previewed.
+- That a hint is the ice master's move, and that the last night's shows the figure for that move.
+- Undo, saving, playing in two tabs, the pointer, the other keys and the layout on a phone. That
+  includes a move, Undo, the computer's move and a new match in a tab that has missed a save.
 
 ## The code
 
