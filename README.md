@@ -17,8 +17,8 @@ The number on a channel is its width. Point at a channel to see what your move w
 to make it. Tab and Enter work too, as do U for Undo, H for a hint and N for a new match.
 
 A number that has the keyboard's focus shows its preview whenever it can be chosen. Pointing at
-another move previews that one, until the pointer leaves or the keyboard goes to another number. If a
-number has the focus when you ask for a hint, the focus moves to the hinted one. A number that was
+another move previews that one, until the pointer leaves or the keyboard goes to another number. If
+a number has the focus when you ask for a hint, the focus moves to the hinted one. A number that was
 only clicked or tapped shows no preview for having kept the focus.
 
 - **Each day, the captain** sails one channel beside the icebreaker, which gets 3 wider.
@@ -45,8 +45,9 @@ A hint is the move that the ice master would make.
 
 - **As the frost,** it strikes the bottleneck whenever it may, with one exception.
 - **On night 11,** the ice master weighs every channel that the frost may choose, and takes the one
-  that leaves the smallest last convoy after the captain's best reply. A tie goes to a channel of the
-  bottleneck, and then to the narrowest. That hint also says the most ships that can sail on day 12.
+  that leaves the smallest last convoy after the captain's best reply. A tie goes to a channel of
+  the bottleneck, and then to the narrowest. That hint also says the most ships that can then sail
+  on day 12.
 - **As captain,** the pilot and the ice master may turn away from the bottleneck.
 - **The deckhand** makes its mistakes on days 3, 6, 9 and 12, and on nights 3, 6 and 9.
 
@@ -73,8 +74,8 @@ and after any moves.
   does, and a tie goes to a channel of the bottleneck. The figure that's worked out for a move is
   the largest last convoy that any reply sends.
 - On every other move as the frost, the computer picks a channel of the current bottleneck whenever
-  it may, and of those, the one that its look-ahead rates worst for the captain. On nights 3, 6 and 9
-  the deckhand needn't take that one.
+  it may, and of those, the one that its look-ahead rates worst for the captain. On nights 3, 6 and
+  9 the deckhand needn't take that one.
 - As captain, the deckhand sails a channel of the current bottleneck if it can, and otherwise ends
   its move as few open channels from one as it can. On days 3, 6, 9 and 12 it takes the least direct
   move instead, to give a beginner a chance.
@@ -129,7 +130,8 @@ It's in site/src, with each file's tests beside it, and the longer proofs in sit
 
 | Part | Files |
 |-|-|
-| The rules | network says what a convoy is, and survey finds the largest. Then winter, game, opponent and last_night |
+| The rules | network says what a convoy is, and survey finds the largest. Then winter and game |
+| The computer | opponent and last_night |
 | The map | chart, lands, scenery, voyage and point |
 | The canvas | easel, brush, backdrop, waterways, vessels, motion and picture |
 | The state | session and focus |
