@@ -23,7 +23,8 @@ only clicked or tapped shows no preview for having kept the focus.
 
 - **Each day, the captain** sails one channel beside the icebreaker, which gets 3 wider.
 - **Each night, the frost** picks a channel that isn't beside the icebreaker. If that's 2 wide, it's
-  locked for the rest of the winter, and otherwise it gets 1 narrower.
+  locked for the rest of the winter, and otherwise it gets 1 narrower. It can't lock a channel
+  beside the icebreaker, which gives the captain a way to defend a narrow one.
 - **On days 4, 8 and 12, a convoy** sails straight after the captain's move.
 - **The bottleneck** is the amber line. Where several lines are equally tight, the page shows the
   one nearest the harbor, so widening it may only move it. When every lane is locked, the line runs
@@ -35,9 +36,6 @@ after quick moves or an undone swap, it simply appears there.
 
 The browser keeps the match. Every tab shows the same one, and it can be played on in any of them.
 A tab that hasn't heard of another's move never saves over it, and catches up instead.
-
-The frost can't lock a channel beside the icebreaker either, which gives the captain a way to defend
-a narrow one.
 
 ## How the computer plays
 
