@@ -14,7 +14,8 @@ It's written in Stet, whose pages are experimental. It has only been tried in Ch
 ## How to play
 
 The number on a channel is its width. Point at a channel to see what your move would do, and click
-to make it. Tab and Enter work too, as do U for Undo, H for a hint and N for a new match.
+to make it. Tab and Enter work too, as do U for Undo, H for a hint, C for a cold snap and N for a
+new match.
 
 A number that has the keyboard's focus shows its preview whenever it can be chosen. Pointing at
 another move previews that one, until the pointer leaves or the keyboard goes to another number. If
@@ -27,27 +28,45 @@ only clicked or tapped shows no preview for having kept the focus.
   beside the icebreaker, which gives the captain a way to defend a narrow one.
 - **On days 4, 8 and 12, a convoy** sails straight after the captain's move.
 - **The bottleneck** is the amber line. Where several lines are equally tight, the page shows the
-  one nearest the harbor, so widening it may only move it. When every lane is locked, the line runs
-  over the locks, and the convoys are empty.
+  one nearest the harbor, so widening it may only move it.
+- **Iced in.** Once every lane is locked, the winter ends at once, and its remaining convoys count
+  0. The line then runs over the locks.
 - After day 12, the players swap roles on a fresh copy of the chart. The larger total wins.
 
-The icebreaker sails only along open channels. Where one channel won't bring it to its place, as
-after quick moves or an undone swap, it simply appears there.
+A first visit has supplies, and so does a new match unless "Coal and cold snaps" is unticked. They're
+fresh for each winter, leftovers are worth nothing, and Undo gives back what a move spent.
+
+- **The captain has 6 sacks of coal,** and may choose any open channel within reach. The icebreaker
+  steams to its nearer end by the fewest open channels, burning a sack for each and widening none,
+  and then sails it. If both ends are equally near, it starts from the one named first. A channel
+  beside the icebreaker is free. Each other that the captain can afford has its cost on the chart.
+  One that costs too much, or that locks have cut off, is refused with the reason.
+- **The frost has 2 cold snaps.** With one ready, its move counts as two nights on that channel:
+  width 3 locks, and anything wider loses 2. Width 2 locks without spending the snap. Any move or
+  Undo puts a readied snap away, but a refused choice doesn't.
+
+The icebreaker sails only along open channels, and follows its route. Where neither that nor one
+channel will bring it to its place, as after quick moves or an undone swap, it simply appears there.
 
 The browser keeps the match. Every tab shows the same one, and it can be played on in any of them.
-A tab that hasn't heard of another's move never saves over it, and catches up instead.
+A tab that hasn't heard of another's move never saves over it, and catches up instead. A match that
+was saved before there were supplies has none, and any moves that it made after being iced in don't
+count, for Undo either.
 
 ## How the computer plays
 
-A hint is the move that the ice master would make.
+A hint is the move that the ice master would make, and readies or puts away the snap to match.
 
 - **As the frost,** it strikes the bottleneck whenever it may, with one exception.
-- **On night 11,** the ice master weighs every channel that the frost may choose, and takes the one
-  that leaves the smallest last convoy after the captain's best reply. A tie goes to a channel of
-  the bottleneck, and then to the narrowest. That hint also says the most ships that can then sail
-  on day 12.
+- **On night 11,** the ice master weighs every channel that the frost may choose, with and without a
+  snap, and takes the move that leaves the smallest last convoy after the best reply that the
+  captain can afford. A tie goes to a channel of the bottleneck, then to keeping the snap, and then
+  to the narrowest. That hint also says the most ships that can then sail on day 12.
 - **As captain,** the pilot and the ice master may turn away from the bottleneck.
-- **The deckhand** makes its mistakes on days 3, 6, 9 and 12, and on nights 3, 6 and 9.
+- **The deckhand** makes its mistakes on days 3, 6, 9 and 12, and on nights 3, 6 and 9. It spends
+  coal just when that grows the convoy at once and no free move does, but never on those days. It
+  never uses a snap.
+- **The pilot and the ice master** use both supplies, but spend less where they rate moves equally.
 
 ## What's proved
 
