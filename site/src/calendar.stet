@@ -5,7 +5,7 @@ import ./winter { last_day, sailing_days }
 import ./words
 
 pub view Calendar() {
-  live today = session.game.winter.day()
+  live today = session.game.iced_in_on() else session.game.winter.day()
 
   <ol class="calendar" aria-label="The days of the winter">
     for day in 1..=last_day {

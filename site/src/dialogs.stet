@@ -30,6 +30,7 @@ view Outcome() {
   if @topic is none and not @is_dismissed {
     <Dialog class="outcome" aria-label="The winter's result" on.close={@is_dismissed = true}>
       <h2>{words.outcome(session.game)}</h2>
+      if session.game.iced_in_on() is some(night) { <p>{words.iced_in(night)}</p> }
       <p>{words.outcome_detail(session.game)}</p>
       <Fleet player={@opener}/>
       if session.game.stage() == :finished { <Fleet player={@opener.other()}/> }

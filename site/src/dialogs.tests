@@ -4,9 +4,10 @@ import ./helpers { open_game, play_to_first_convoy, start_match, turn_says }
 with test_tabs
 
 // The captain shuttles between the harbor and Auk, which never helps, while the frost takes the
-// channels that are named.
+// channels that are named, until the winter is over.
 fn play_winter(tab: BrowserTab, nights: [Str]) {
   for day in 1..=12 {
+    if tab.count(css("dialog")) > 0 { return }
     tab.click(css("[aria-label^='Harbor–Auk']"))
     if day % 4 == 0 { tab.click("Skip") }
     if nights.get(day - 1) is some(name) { tab.click(css("[aria-label^='{name}']")) }
@@ -32,8 +33,11 @@ test "two friends play both winters, and the larger total wins" {
   tab = open_game()
   start_match(tab, "A friend")
   play_winter(tab, hard_frost)
-  expect tab.texts(css("dialog > :is(h2, p)"))
-    == ["The first winter is over", "The total to beat is 17 ships."]
+  expect tab.texts(css("dialog > :is(h2, p)")) == [
+    "The first winter is over",
+    "Iced in on night 11. Every lane to the sea is locked, so the remaining convoys count 0.",
+    "The total to beat is 17 ships.",
+  ]
   expect tab.texts(css(".forecast p")) == ["0 ships", "Every lane to the sea is locked."]
   tab.click(css("dialog button", text: "Swap roles"))
   expect turn_says(tab)[0] == "Player 2's move, as captain"
@@ -65,7 +69,8 @@ test "with Player 2 as the first captain, each total goes to its own player, and
     expect turn_says(tab) == ["It's a draw", "The final count is 36 ships to 36."]
     expect tab.texts(css("tbody tr")) == ["Player 2 12 12 12 36", "Player 1 12 12 12 36"]
   } else {
-    expect turn_says(tab) == ["Player 2 wins", "The final count is 36 ships to 17."]
+    expect turn_says(tab)
+      == ["Player 2 wins", words.iced_in(11), "The final count is 36 ships to 17."]
     expect tab.texts(css("tbody tr")) == ["Player 2 12 12 12 36", "Player 1 11 6 0 17"]
   }
 }

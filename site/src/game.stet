@@ -37,7 +37,7 @@ pub type Game {
   pub readonly first_convoys: List<Int>?,
 }
   claim @chart.number == @setup.chart
-  // The roles are never swapped until all three of the first captain's convoys have sailed.
+  // The roles are never swapped until all three of the first captain's convoys have been counted.
   claim if @first_convoys is some(convoys) { convoys.size == 3 }
   claim @log.size == @winter.moves_made
 
@@ -67,7 +67,7 @@ pub fn Game.advance(edit self, step: Step) -> Bool {
   // Every allowed choice is accepted. So is one swap, at the end of the first winter.
   claim result == match step {
     :choose(at) => before.winter.allows(at)
-    :swap_roles => before.winter.moves_made == 23 and before.captain() == @setup.first_captain
+    :swap_roles => before.winter.is_over() and before.captain() == @setup.first_captain
   }
 
   claim result or identical(self, before)
@@ -91,7 +91,9 @@ pub fn Game.advance(edit self, step: Step) -> Bool {
 
   // Nobody ever loses a convoy that has sailed, or is given one that the other captain sent.
   claim every player: Player {
-    if player == before.captain() and @winter.convoys.size > before.winter.convoys.size {
+    if player == before.captain() and result and step is :choose(_) and @winter.is_iced_in() {
+      @convoys_of(player) == (before.convoys_of(player) + [0, 0, 0])[..3]
+    } else if player == before.captain() and @winter.convoys.size > before.winter.convoys.size {
       @convoys_of(player) == before.convoys_of(player) + [Int(@winter.survey.ships)]
     } else {
       @convoys_of(player) == before.convoys_of(player)
@@ -117,13 +119,18 @@ pub fn Game.advance(edit self, step: Step) -> Bool {
 
 pub fn Game.stage(self) -> Stage {
   spec sailed = @convoys_of(:one).size + @convoys_of(:two).size
-  claim (result == :playing) == (@winter.moves_made < 23)
+  claim (result == :playing) == not @winter.is_over()
 
   // The match isn't over until both players have had all three of their convoys.
   claim (result == :finished) == (sailed == 6)
 
   if not @winter.is_over() { return :playing }
   if @first_convoys is none { :half_time } else { :finished }
+}
+
+// The night on which the last lane was locked, if it has been.
+pub fn Game.iced_in_on(self) -> Int? {
+  if @winter.is_iced_in() { @log.last()?.day } else { none }
 }
 
 pub fn Game.captain(self) -> Player {
@@ -143,7 +150,7 @@ pub fn Game.player_to_move(self) -> Player {
 pub fn Game.awaits_computer(self) -> Bool {
   // The computer has every day of one winter and every night of the other, and no other move.
   spec has_the_days = (@setup.first_captain == :two) == (@first_convoys is none)
-  spec is_its_turn = @winter.moves_made < 23 and (@winter.moves_made % 2 == 0) == has_the_days
+  spec is_its_turn = not @winter.is_over() and (@winter.moves_made % 2 == 0) == has_the_days
   claim result == (@setup.computer is not none and is_its_turn)
 
   @stage() == :playing and @setup.computer is not none and @player_to_move() == :two
@@ -151,7 +158,7 @@ pub fn Game.awaits_computer(self) -> Bool {
 
 pub fn Game.awaits_person(self) -> Bool {
   // No turn is left to nobody, or given to both.
-  claim if @winter.moves_made < 23 { result != @awaits_computer() } else { not result }
+  claim if @winter.is_over() { not result } else { result != @awaits_computer() }
 
   @stage() == :playing and not @awaits_computer()
 }
@@ -189,7 +196,8 @@ pub fn Game.leader(self) -> Player? {
 }
 
 // How many steps Undo would keep. It takes back the last one that a person made, along with the
-// computer's reply. A damaged save may hold steps that the rules refuse, and those don't count.
+// computer's reply. Steps that the rules refuse don't count. A damaged save may hold some, and so
+// may one from the days when a winter went on after it was iced in.
 pub fn undo_point(setup: Setup, steps: [Step]) -> Int? {
   var game = Game(setup)
   var latest: Int? = none

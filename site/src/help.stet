@@ -29,6 +29,10 @@ pub view Rules(on.close) {
       " is the amber line that every ship has to cross. Its channels add up to the size of the "
       "convoy. Narrowing one always costs ships, and widening one helps until another line is as tight."
     </p>
+    <p>
+      <b class="frost">"Iced in."</b>
+      " Once every lane is locked, the winter ends at once, and its remaining convoys count 0."
+    </p>
     <p>"Then you swap roles on the same chart. The captain with the larger total wins."</p>
     <div class="wide-only"><shortcuts.Sheet commands={commands}/></div>
     <footer><button class="primary" on.click={on.close()}>"Aye aye"</button></footer>

@@ -59,6 +59,16 @@ pub fn saved_match(setup: Setup, steps: [Step]) -> Text {
   `{"setup":` + json.encode(setup) + `,"steps":` + json.encode<List<Step>>(steps) + `}`
 }
 
+pub fn open_saved(text: Str) -> BrowserTab {
+  tab = open_game()
+  tab.store(:local, "match", "{text}")
+  tab.reload()
+  tab
+}
+
+// The captain sails Harbor–Bear before each of these nights.
+pub fn shuttling(nights: [Str]) -> List<Str> { nights.flat_map(night => ["Harbor–Bear", night]) }
+
 // A winter on chart 11, up to its last night. The icebreaker is then at the sea.
 pub const voyage_to_sea: List<Str> = [
   "Harbor–Auk", "Eider–Ivory", "Auk–Dunlin", "Hare–Loon", "Dunlin–Eider", "Gull–Krill",

@@ -14,7 +14,7 @@ pub fn best_move(night: Winter) -> Int? {
 pub fn most_ships_after(night: Winter, at: Int) -> Int {
   require night.is_last_night() and night.allows(at)
 
-  // No reply sends more ships than this, and one sends just this many.
+  // No reply sends more ships than this, and one sends just this many, unless the winter is over.
   claim if night.after(at) returns some(day) {
     every reply: Int {
       if day.after(reply) returns some(end) { end.convoys[2] <= result }
@@ -22,12 +22,17 @@ pub fn most_ships_after(night: Winter, at: Int) -> Int {
   }
 
   claim if night.after(at) returns some(day) {
-    any reply in 0..day.channels.size {
-      day.allows(reply) and if day.after(reply) returns some(end) { end.convoys[2] == result }
+    if day.is_over() {
+      day.convoys[2] == result
+    } else {
+      any reply in 0..day.channels.size {
+        day.allows(reply) and if day.after(reply) returns some(end) { end.convoys[2] == result }
+      }
     }
   }
 
   day = night.after(at) else panic("that move was allowed")
+  if day.is_iced_in() { return 0 }
   convoys = day.allowed_moves().map(reply => {
     (day.after(reply) else panic("that reply was allowed")).survey.ships
   })

@@ -32,7 +32,10 @@ fn plain_most_ships(night: Winter, at: Int) -> Int? {
   for reply in 0..night.channels.size {
     var winter = night
     winter.play(at) catch _ { return none }
-    winter.play(reply) catch _ { continue }
+    if not winter.is_over() {
+      winter.play(reply) catch _ { continue }
+    }
+
     most = max(most else 0, winter.convoys[2])
   }
 
@@ -44,7 +47,10 @@ test "no move holds the last convoy lower than the ice master's" (
   seed: u32,
   faces_deckhand: Bool,
 ) {
-  night = wandering_winter(number, seed, if faces_deckhand { :deckhand } else { none })[21]
+  boards = wandering_winter(number, seed, if faces_deckhand { :deckhand } else { none })
+
+  // A winter that's iced in earlier has no last night.
+  night = boards.get(21) else return
   chosen = choose(night, :ice_master) else panic("there's always a move")
   ships = most_ships_after(night, chosen)
   expect plain_most_ships(night, chosen) == ships

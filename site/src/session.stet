@@ -88,7 +88,8 @@ fn show_saved() {
   @sailing = none
   @pointed = none
   @hint = none
-  if is_one_step_on and @game.winter.convoys.size > convoys_before {
+  has_set_sail = @game.winter.convoys.size > convoys_before and not @game.winter.is_iced_in()
+  if is_one_step_on and has_set_sail {
     @sailing = Sailing { voyage: Voyage(@game.chart, @game.winter.survey), departure: Clock.now() }
   }
 }

@@ -1,7 +1,10 @@
 import random
 import test_tabs { BrowserTab, css, wait }
 import ./chart { Chart }
-import ./helpers { color_at, open_game, play_to_first_convoy, start_match, steps_on, turn_says }
+import ./helpers {
+  color_at, open_game, open_saved, play_to_first_convoy, shuttling, start_match, steps_on,
+  turn_says,
+}
 
 with test_tabs
 
@@ -39,23 +42,63 @@ test "the canvas shows ships in a channel that the convoy takes, and none in one
   }
 }
 
-test "a beginner whose every lane is locked sends an empty convoy, and can play on" {
+test "a beginner whose every lane is locked is told so at once, and no convoy sets out" {
   set_time_limit(120s)
   tab = open_game()
-  for day in 1..12 {
+  for day in 1..=8 {
+    expect tab.count(css("dialog")) == 0
     tab.click(css("[aria-label^='Harbor–Auk']"))
     if day % 4 == 0 { tab.click("Skip") }
     wait(1s)
   }
 
+  reason = "Iced in on night 8. Every lane to the sea is locked, so the remaining convoys count 0."
+  expect tab.texts(css("dialog > :is(h2, p)"))
+    == ["The first winter is over", reason, "The total to beat is 10 ships."]
+  tab.click("See the chart")
+  expect turn_says(tab) == ["The first winter is over", reason, "The total to beat is 10 ships."]
   expect tab.texts(css(".forecast p")) == ["0 ships", "Every lane to the sea is locked."]
-  expect tab.count(css(".in-bottleneck")) == 0
-  tab.click("Hint")
-  tab.click(css(".is-pointed"))
-  expect turn_says(tab) == ["Day 12 is a sailing day", "No ship can get through."]
+  expect tab.count(css(".in-bottleneck")) == 0 and tab.is_disabled("Hint")
   expect tab.texts(css(".is-sailing"))[2] == "12 0 ships"
-  wait(3s)
-  expect tab.texts(css("dialog h2")) == ["The first winter is over"]
+  expect tab.texts(css("[aria-current=step] span")) == ["8"]
+}
+
+// This is as the page wrote it, before there were supplies, when a winter went on to day 12.
+fn old_save(steps: [Step]) -> Text {
+  `{"setup":{"chart":1,"computer":null,"first_captain":"one"},"steps":`
+    + json.encode<List<Step>>(steps)
+    + `}`
+}
+
+fn played_on_after_icing_in() -> List<Step> {
+  nights = [
+    "Eider–Ivory", "Dunlin–Hare", "Dunlin–Hare", "Krill–Narwhal", "Krill–Narwhal",
+    "Jaeger–Narwhal", "Jaeger–Narwhal", "Jaeger–Narwhal", "Mink–Sea", "Mink–Sea", "Mink–Sea",
+  ]
+  steps_on(1, shuttling(nights) + ["Harbor–Bear"])
+}
+
+test "an old save's moves after it was iced in don't count, for Undo either" {
+  tab = open_saved(old_save(played_on_after_icing_in()))
+  expect tab.texts(css("dialog > p"))[0].starts_with("Iced in on night 8.")
+  tab.click("See the chart")
+  expect tab.texts(css("tbody tr"))[0] == "Player 1 7 2 0 9"
+  expect tab.count(css(".logbook li")) == 16
+  tab.click("Undo")
+  expect turn_says(tab)[0] == "Player 2's move, as frost"
+  expect tab.texts(css("[aria-current=step] span")) == ["8"]
+  expect tab.is_visible("Jaeger–Narwhal, width 2") and tab.texts(css(".figure")) == ["2 ships"]
+}
+
+test "an old save keeps the second winter that followed one which was iced in" {
+  steps = played_on_after_icing_in() + [:swap_roles, :choose(0)]
+  tab = open_saved(old_save(steps))
+  expect tab.texts(css("tbody tr")) == ["Player 1 7 2 0 9", "Player 2 – – – 0"]
+  expect tab.texts(css(".logbook li span")) == ["Harbor–Auk widened to 8"]
+  for _ in 0..2 { tab.click("Undo") }
+  tab.click("See the chart")
+  tab.click("Undo")
+  expect tab.is_visible("Jaeger–Narwhal, width 2")
 }
 
 test "a reload keeps the match, even while the computer is thinking" {
@@ -184,7 +227,9 @@ test "whichever tabs a match is played, undone and reloaded in, they all have ev
   for _ in 0..12 {
     tab = tabs[rng.below(2)]
     if rng.below(4) == 0 { tab.reload() }
-    if rng.below(5) == 0 and not steps.is_empty() {
+    is_iced_in = replay(Setup {}, steps).winter.is_iced_in()
+    if is_iced_in { tab.click("See the chart") }
+    if is_iced_in or (rng.below(5) == 0 and not steps.is_empty()) {
       tab.click("Undo")
       steps.truncate(steps.size - 2)
     } else {

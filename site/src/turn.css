@@ -19,3 +19,4 @@ div {
 
 button { flex: none }
 p { margin: 0 }
+.reason { margin-top: 0.3rem }

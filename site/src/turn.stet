@@ -24,6 +24,7 @@ pub view Turn() {
       </div>
     } else if session.is_resting {
       <h2><Icon name={icons.anchor}/>{words.outcome(session.game)}</h2>
+      if session.game.iced_in_on() is some(night) { <p class="reason">{words.iced_in(night)}</p> }
       <div><p>{words.outcome_detail(session.game)}</p><GoOn/></div>
     } else {
       <h2>

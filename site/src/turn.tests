@@ -2,7 +2,8 @@ import random
 import test_tabs { BrowserTab, css, wait }
 import ./game { Setup }
 import ./helpers {
-  open_game, saved_match, start_match, steps_on, turn_says, voyage_by_gull, voyage_to_sea,
+  open_game, open_saved, saved_match, start_match, steps_on, turn_says, voyage_by_gull,
+  voyage_to_sea,
 }
 
 with test_tabs
@@ -150,10 +151,7 @@ test "whatever keys were pressed, a number with the focus previews just the move
 }
 
 fn open_after(setup: Setup, names: [Str]) -> BrowserTab {
-  tab = open_game()
-  tab.store(:local, "match", saved_match(setup, steps_on(setup.chart, names)))
-  tab.reload()
-  tab
+  open_saved(saved_match(setup, steps_on(setup.chart, names)))
 }
 
 const friends = Setup { chart: 11, computer: none }

@@ -19,7 +19,7 @@ pub type Winter {
   pub readonly channels: List<Channel>,
   pub readonly icebreaker: Place,
   pub readonly moves_made: Size,
-  // The sizes of the convoys that have sailed.
+  // The sizes of the convoys that have sailed, and a 0 for each that never will.
   pub readonly convoys: List<Int>,
   pub readonly survey: Survey,
 }
@@ -28,7 +28,9 @@ pub type Winter {
   // The frost can never shut the icebreaker in.
   claim any channel in @channels { channel.touches(@icebreaker) and channel.width > 0 }
   // One convoy has sailed for each sailing day on which the captain has moved, so three in all.
-  claim @moves_made <= moves_per_winter and @convoys.size == (@moves_made + 1) / 8
+  // Once no ship can get through, the rest have been counted too.
+  claim @moves_made <= moves_per_winter
+  claim @convoys.size == if @survey.ships == 0 { 3 } else { (@moves_made + 1) / 8 }
 
 pub fn Winter.new(take channels: List<Channel>) -> Winter {
   require channels.any(channel => channel.touches(harbor) and channel.width > 0)
@@ -36,10 +38,19 @@ pub fn Winter.new(take channels: List<Channel>) -> Winter {
   claim result.day() == 1
 
   survey = Survey(channels)
-  Winter { channels, icebreaker: harbor, moves_made: 0, convoys: [], survey }
+  convoys: List<Int> = if survey.ships == 0 { [0, 0, 0] } else { [] }
+  Winter { channels, icebreaker: harbor, moves_made: 0, convoys, survey }
 }
 
-pub fn Winter.is_over(self) -> Bool { @moves_made == moves_per_winter }
+// Every lane is locked, and so no ship will ever get through.
+pub fn Winter.is_iced_in(self) -> Bool { @survey.ships == 0 }
+
+pub fn Winter.is_over(self) -> Bool {
+  claim result == (@moves_made == 23 or @survey.ships == 0)
+  claim result == (@convoys.size == 3)
+
+  @moves_made == moves_per_winter or @is_iced_in()
+}
 
 pub fn Winter.day(self) -> Int { @moves_made / 2 + 1 }
 
@@ -48,9 +59,9 @@ pub fn Winter.turn(self) -> Role {
 }
 
 pub fn Winter.is_last_night(self) -> Bool {
-  claim result == (@day() == 11 and @turn() == :frost)
+  claim result == (@day() == 11 and @turn() == :frost and not @is_over())
 
-  @moves_made == moves_per_winter - 2
+  @moves_made == moves_per_winter - 2 and not @is_iced_in()
 }
 
 pub fn Winter.total(self) -> Int { @convoys.sum() }
@@ -71,7 +82,7 @@ pub fn Winter.allows(self, at: Int) -> Bool {
   // The captain has the open channels beside the icebreaker, and the frost has all the others.
   spec is_open = 0 <= at < @channels.size and @channels[at].width > 0
   spec is_day = @moves_made % 2 == 0
-  claim result == (@moves_made < 23 and is_open and @channels[at].touches(@icebreaker) == is_day)
+  claim result == (not @is_over() and is_open and @channels[at].touches(@icebreaker) == is_day)
 
   @refusal(at) is none
 }
@@ -142,6 +153,7 @@ pub fn Winter.play(edit self, at: Int) {
   proof old_bottleneck_limits_convoy(before.channels, before.survey, @channels, @survey, at)
   @moves_made += 1
   if is_sailing { @convoys.push(@survey.ships) }
+  if @survey.ships == 0 { @convoys.grow_by(sailing_days.size - @convoys.size, 0) }
 }
 
 // The winter as it would be after a move, or none if that isn't allowed.
@@ -182,7 +194,8 @@ pub fn Winter.effect_of(self, at: Int) -> Effect? {
   }
 }
 
-// Just this one move has been played, and a convoy has sailed after it if one was due.
+// Just this one move has been played, and a convoy has sailed after it if one was due. If it has
+// locked the last lane, the convoys that were still to come count 0.
 pub spec fn Winter.follows(self, before: Winter, at: Int) -> Bool {
   is_day = before.turn() == :captain
   is_sailing_day = before.day() is 4 | 8 | 12
@@ -190,6 +203,8 @@ pub spec fn Winter.follows(self, before: Winter, at: Int) -> Bool {
     and (if is_day { has_sailed(before, self, at) } else { has_frozen(before, self, at) })
     and if is_day and is_sailing_day {
       @convoys == before.convoys + [Int(@survey.ships)]
+    } else if @survey.ships == 0 {
+      @convoys == (before.convoys + [0, 0, 0])[..3]
     } else {
       @convoys == before.convoys
     }

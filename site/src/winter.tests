@@ -56,3 +56,26 @@ test "convoys follow the captain on days 4, 8 and 12, and then the winter is ove
   expect winter.total() == 76 and winter.is_over()
   expect winter.refusal(2) == :winter_is_over
 }
+
+test "the winter ends when its last lane is locked, and the convoys still to come count 0" {
+  var winter = Winter([
+    Channel { from: harbor, to: 2, width: 5 },
+    Channel { from: 2, to: 3, width: 9 },
+    Channel { from: 3, to: sea, width: each(2, 4, 5, 9, 12) },
+  ])
+  nights = winter.channels[2].width - 1
+  for _ in 0..nights {
+    expect not winter.is_over()
+    winter.play(0)
+    winter.play(2)
+  }
+
+  expect winter.is_iced_in() and winter.is_over() and winter.allowed_moves() == []
+  expect winter.refusal(0) == :winter_is_over
+  expect winter.convoys == match nights {
+    1 | 3 => [0, 0, 0]
+    4 => [2, 0, 0]
+    8 => [6, 2, 0]
+    else => [9, 5, 0]
+  }
+}

@@ -77,8 +77,10 @@ pub fn signed(change: Int) -> Text {
 
 pub fn ships(count: Int) -> Text { count.with_noun("ship", "ships") }
 
-pub fn departure(count: Int) -> Text {
-  if count == 0 { "No ship can get through." } else { "A convoy of {ships(count)} puts to sea." }
+pub fn departure(count: Int) -> Text { "A convoy of {ships(count)} puts to sea." }
+
+pub fn iced_in(night: Int) -> Text {
+  "Iced in on night {night}. Every lane to the sea is locked, so the remaining convoys count 0."
 }
 
 pub fn outcome(game: Game) -> Text {
