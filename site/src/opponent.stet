@@ -2,10 +2,9 @@
 // that matter, and looks ahead to choose among them.
 import json { Json }
 import ./last_night { most_ships_after }
-import ./network { Channel, place_count }
+import ./network { Channel, Place, place_count }
+import ./passage { distances }
 import ./winter { Winter, sailing_days }
-
-part proofs/opponent
 
 // If the icebreaker guards the whole bottleneck, the frost has some twenty other moves. To look
 // ahead through them all would hold up the page.
@@ -97,19 +96,21 @@ pub fn choose(winter: Winter, skill: Skill) -> Int? {
   moves.min_by(at => sign * outlook(winter, at, skill.foresight, Bounds {}))
 }
 
+// The places at the ends of the bottleneck's channels.
+fn bottleneck_ends(winter: Winter) -> List<Place> {
+  claim every place: Int {
+    result.any(end => end == place) == winter.survey.bottleneck.any(at => {
+      winter.channels[at].from == place or winter.channels[at].to == place
+    })
+  }
+
+  winter.survey.bottleneck.flat_map(at => [winter.channels[at].from, winter.channels[at].to])
+}
+
 // Whether the icebreaker could get from this place to an end of a channel in the bottleneck, by
 // sailing open channels for at most this many days.
 spec fn is_within(winter: Winter, place: Int, days: Int) -> Bool {
-  is_there = any at in winter.survey.bottleneck {
-    winter.channels[at].from == place or winter.channels[at].to == place
-  }
-
-  if is_there { return true }
-  days > 0 and any channel in winter.channels {
-    channel.width > 0
-      and ((channel.from == place and is_within(winter, channel.to, days - 1))
-        or (channel.to == place and is_within(winter, channel.from, days - 1)))
-  }
+  passage.is_within(winter.channels, bottleneck_ends(winter), place, days)
 }
 
 // To sail the bottleneck itself is best. Otherwise, the nearer to it that a move ends, the better.
@@ -141,52 +142,12 @@ fn toward_bottleneck(winter: Winter, moves: [Int]) -> List<Int> {
     every earlier in 0..=later { steers_as_well(winter, result[earlier], result[later]) }
   }
 
-  days = days_from_bottleneck(winter)
+  days = distances(winter.channels, bottleneck_ends(winter))
   moves.sorted_by(at => {
     channel = winter.channels[at]
     arrival = channel.other_end(winter.icebreaker)
     (not winter.survey.bottleneck.has(at), days[arrival], channel.width)
   })
-}
-
-// How long the icebreaker would take from each place to an end of a channel in the bottleneck.
-fn days_from_bottleneck(winter: Winter) -> List<Int> {
-  claim result.size == place_count and every place in 0..place_count {
-    every limit in 0..place_count { (result[place] <= limit) == is_within(winter, place, limit) }
-  }
-
-  var days = List.filled(place_count, place_count)
-  for at in winter.survey.bottleneck {
-    days[winter.channels[at].from] = 0
-    days[winter.channels[at].to] = 0
-  }
-
-  spec var rounds = 0
-  for day in 0..place_count {
-    invariant rounds == day and are_enough(winter, days) and are_settled(winter, days, day)
-
-    if not days.has(day) { break }
-    for i, channel in winter.channels {
-      invariant are_enough(winter, days) and are_settled(winter, days, day)
-      invariant every j in 0..i { is_settled(winter.channels[j], days, day + 1) }
-
-      if channel.width == 0 { continue }
-      days[channel.to] = min(days[channel.to], days[channel.from] + 1)
-      days[channel.from] = min(days[channel.from], days[channel.to] + 1)
-    }
-
-    spec rounds += 1
-  }
-
-  prove every place in 0..place_count {
-    every limit in 0..place_count {
-      if is_within(winter, place, limit) { days[place] <= limit }
-    }
-  } by {
-    settled_days_are_fewest(winter, days, rounds, place, limit)
-  }
-
-  days
 }
 
 // By earlier choices, the captain can already be sure of `floor`, and the frost of `ceiling`.

@@ -1,0 +1,54 @@
+// How far the icebreaker has to go, by open channels.
+import ./network { Channel, Place, place_count }
+
+part proofs/passage
+
+// Whether at most this many open channels lead to the place from one of the starts.
+pub spec fn is_within(channels: [Channel], starts: [Place], place: Int, steps: Int) -> Bool {
+  if any start in starts { start == place } { return true }
+  steps > 0 and any channel in channels {
+    channel.width > 0
+      and ((channel.from == place and is_within(channels, starts, channel.to, steps - 1))
+        or (channel.to == place and is_within(channels, starts, channel.from, steps - 1)))
+  }
+}
+
+// The fewest open channels from any of the starts to each place, or place_count if there's no way.
+pub fn distances(channels: [Channel], starts: [Place]) -> List<Int> {
+  claim result.size == place_count and every place in 0..place_count {
+    0 <= result[place] <= place_count and every limit in 0..place_count {
+      (result[place] <= limit) == is_within(channels, starts, place, limit)
+    }
+  }
+
+  var steps = List.filled(place_count, place_count)
+  for start in starts { steps[start] = 0 }
+
+  spec var rounds = 0
+  for round in 0..place_count {
+    invariant rounds == round and are_enough(channels, starts, steps)
+    invariant are_settled(channels, starts, steps, round)
+
+    if not steps.has(round) { break }
+    for i, channel in channels {
+      invariant are_enough(channels, starts, steps) and are_settled(channels, starts, steps, round)
+      invariant every j in 0..i { is_settled(channels[j], steps, round + 1) }
+
+      if channel.width == 0 { continue }
+      steps[channel.to] = min(steps[channel.to], steps[channel.from] + 1)
+      steps[channel.from] = min(steps[channel.from], steps[channel.to] + 1)
+    }
+
+    spec rounds += 1
+  }
+
+  prove every place in 0..place_count {
+    every limit in 0..place_count {
+      if is_within(channels, starts, place, limit) { steps[place] <= limit }
+    }
+  } by {
+    settled_steps_are_fewest(channels, starts, steps, rounds, place, limit)
+  }
+
+  steps
+}
