@@ -18,6 +18,8 @@ pub data Setup {
   chart: ChartNumber = 1,
   computer: Skill? = :deckhand,
   first_captain: Player = :one,
+  // A match that was saved before there were supplies has none.
+  has_supplies: Bool = false,
 }
 
 pub Setup is Json
@@ -40,10 +42,17 @@ pub type Game {
   // The roles are never swapped until all three of the first captain's convoys have been counted.
   claim if @first_convoys is some(convoys) { convoys.size == 3 }
   claim @log.size == @winter.moves_made
+  claim @winter.has_supplies == @setup.has_supplies
+  // All that a winter's moves have spent, and what's left, make up just the supplies it began with.
+  claim @log.sum(entry => entry.coal_spent) + @winter.coal
+    == if @setup.has_supplies { 6 } else { 0 }
 
 // How both captains find the board.
 spec fn Game.is_untouched(self) -> Bool {
-  @winter.channels == @chart.channels and @winter.icebreaker == harbor and @winter.moves_made == 0
+  @winter.channels == @chart.channels
+    and @winter.icebreaker == harbor
+    and @winter.moves_made == 0
+    and @winter.coal == if @setup.has_supplies { 6 } else { 0 }
 }
 
 pub fn Game.new(setup: Setup) -> Game {
@@ -51,7 +60,12 @@ pub fn Game.new(setup: Setup) -> Game {
   claim every player: Player { result.convoys_of(player).is_empty() }
 
   chart = Chart(setup.chart)
-  Game { setup, winter: Winter(chart.channels), chart, first_convoys: none }
+  Game {
+    setup,
+    winter: Winter(chart.channels, has_supplies: setup.has_supplies),
+    chart,
+    first_convoys: none,
+  }
 }
 
 pub fn replay(setup: Setup, steps: [Step]) -> Game {
@@ -109,7 +123,7 @@ pub fn Game.advance(edit self, step: Step) -> Bool {
     :swap_roles => {
       if @stage() != :half_time { return false }
       @first_convoys = @winter.convoys
-      @winter = Winter(@chart.channels)
+      @winter = Winter(@chart.channels, has_supplies: @setup.has_supplies)
       @log.clear()
     }
   }

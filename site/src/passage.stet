@@ -52,3 +52,43 @@ pub fn distances(channels: [Channel], starts: [Place]) -> List<Int> {
 
   steps
 }
+
+// The end of a channel that's nearer to some place, and its distance from there.
+pub data Approach { end: Place, steps: Int }
+
+// If both ends are equally near, it's the one that's named first.
+pub fn approach(channels: [Channel], origin: Place, channel: Channel) -> Approach {
+  claim 0 <= result.steps <= place_count
+  claim every limit in 0..place_count {
+    (result.steps <= limit) == is_in_reach(channels, origin, channel, limit)
+  }
+
+  claim if result.steps < place_count {
+    is_nearer_end(channels, origin, channel, result.end, result.steps)
+  }
+
+  if channel.touches(origin) { return Approach { end: origin, steps: 0 } }
+  steps = distances(channels, [origin])
+  end = if steps[channel.from] <= steps[channel.to] { channel.from } else { channel.to }
+  Approach { end, steps: steps[end] }
+}
+
+// Whether at most this many open channels lead from the origin to either end of the channel.
+pub spec fn is_in_reach(channels: [Channel], origin: Place, channel: Channel, steps: Int) -> Bool {
+  is_within(channels, [origin], channel.from, steps)
+    or is_within(channels, [origin], channel.to, steps)
+}
+
+// This many open channels lead to this end, fewer lead to neither, and a tie goes to the first.
+pub spec fn is_nearer_end(
+  channels: [Channel],
+  origin: Place,
+  channel: Channel,
+  end: Place,
+  steps: Int,
+) -> Bool {
+  is_within(channels, [origin], end, steps)
+    and (steps == 0 or not is_in_reach(channels, origin, channel, steps - 1))
+    and end
+      == if is_within(channels, [origin], channel.from, steps) { channel.from } else { channel.to }
+}

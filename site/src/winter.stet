@@ -1,19 +1,29 @@
 // The rules of one winter. The captain moves by day and the frost by night, and a convoy follows
 // the captain's move on each sailing day.
-import ./network { Channel, Place, harbor, has_set_width, wider_carries_it_too }
+import ./network { Channel, Place, harbor, has_set_width, place_count, wider_carries_it_too }
+import ./passage { Approach, approach, is_in_reach, is_nearer_end }
 import ./survey { Survey, old_bottleneck_limits_convoy }
 
 pub const last_day = 12
 pub const sailing_days = [4, 8, last_day]
 pub const widening = 3
 pub const widest_lockable = 2
+pub const coal_per_winter = 6
 
 // There's no night after the last convoy.
 pub const moves_per_winter = 2 * last_day - 1
 
 pub type Role = captain | frost
 pub type Deed = widen | narrow | lock
-pub type Refusal = winter_is_over | no_such_channel | locked | out_of_reach | guarded
+
+pub type Refusal =
+  | winter_is_over
+  | no_such_channel
+  | locked
+  | out_of_reach
+  | cut_off
+  | too_costly(cost: Int, coal: Int)
+  | guarded
 
 pub type Winter {
   pub readonly channels: List<Channel>,
@@ -22,7 +32,11 @@ pub type Winter {
   // The sizes of the convoys that have sailed, and a 0 for each that never will.
   pub readonly convoys: List<Int>,
   pub readonly survey: Survey,
+  pub readonly has_supplies: Bool,
+  // The sacks that the captain has left.
+  pub readonly coal: Size,
 }
+  claim @coal <= if @has_supplies { 6 } else { 0 }
   // The survey is never out of date, whoever reads it.
   claim @survey.describes(@channels)
   // The frost can never shut the icebreaker in.
@@ -32,14 +46,16 @@ pub type Winter {
   claim @moves_made <= moves_per_winter
   claim @convoys.size == if @survey.ships == 0 { 3 } else { (@moves_made + 1) / 8 }
 
-pub fn Winter.new(take channels: List<Channel>) -> Winter {
+pub fn Winter.new(take channels: List<Channel>, has_supplies: Bool = false) -> Winter {
   require channels.any(channel => channel.touches(harbor) and channel.width > 0)
   claim result.channels == old channels and result.icebreaker == harbor and result.moves_made == 0
   claim result.day() == 1
+  claim result.has_supplies == has_supplies and result.coal == if has_supplies { 6 } else { 0 }
 
   survey = Survey(channels)
   convoys: List<Int> = if survey.ships == 0 { [0, 0, 0] } else { [] }
-  Winter { channels, icebreaker: harbor, moves_made: 0, convoys, survey }
+  coal: Size = if has_supplies { coal_per_winter } else { 0 }
+  Winter { channels, icebreaker: harbor, moves_made: 0, convoys, survey, has_supplies, coal }
 }
 
 // Every lane is locked, and so no ship will ever get through.
@@ -66,23 +82,43 @@ pub fn Winter.is_last_night(self) -> Bool {
 
 pub fn Winter.total(self) -> Int { @convoys.sum() }
 
+// The icebreaker's way to a channel. It burns a sack of coal for each step.
+pub fn Winter.approach_to(self, channel: Channel) -> Approach {
+  approach(@channels, @icebreaker, channel)
+}
+
 // Why the side whose turn it is can't choose this channel, or none if it can.
 pub fn Winter.refusal(self, at: Int) -> Refusal? {
   if @is_over() { return :winter_is_over }
   channel = @channels.get(at) else return :no_such_channel
   if channel.width == 0 { return :locked }
   match (@turn(), channel.touches(@icebreaker)) {
-    (:captain, false) => :out_of_reach
+    (:captain, false) => @refusal_to_steam(channel)
     (:frost, true) => :guarded
     else => none
   }
 }
 
+fn Winter.refusal_to_steam(self, channel: Channel) -> Refusal? {
+  if not @has_supplies { return :out_of_reach }
+  cost = @approach_to(channel).steps
+  if cost == place_count { return :cut_off }
+  if cost > @coal { :too_costly(cost, @coal) } else { none }
+}
+
 pub fn Winter.allows(self, at: Int) -> Bool {
-  // The captain has the open channels beside the icebreaker, and the frost has all the others.
+  // The captain has the open channels that there's coal enough to reach, and the frost has those
+  // that aren't beside the icebreaker.
   spec is_open = 0 <= at < @channels.size and @channels[at].width > 0
   spec is_day = @moves_made % 2 == 0
-  claim result == (not @is_over() and is_open and @channels[at].touches(@icebreaker) == is_day)
+  claim result
+    == (not @is_over()
+      and is_open
+      and if is_day {
+        is_in_reach(@channels, @icebreaker, @channels[at], @coal)
+      } else {
+        not @channels[at].touches(@icebreaker)
+      })
 
   @refusal(at) is none
 }
@@ -141,8 +177,10 @@ pub fn Winter.play(edit self, at: Int) {
   is_sailing = @turn() == :captain and sailing_days.has(@day())
   match @deed(@channels[at]) {
     :widen => {
+      way = @approach_to(@channels[at])
+      @coal -= way.steps
+      @icebreaker = @channels[at].other_end(way.end)
       @channels[at].width += widening
-      @icebreaker = @channels[at].other_end(@icebreaker)
     }
     :narrow => @channels[at].width -= 1
     :lock => @channels[at].width = 0
@@ -173,6 +211,7 @@ pub data Effect {
   new_width: Int,
   old_ships: Int,
   new_ships: Int,
+  coal_spent: Int,
 }
 
 pub fn Winter.effect_of(self, at: Int) -> Effect? {
@@ -191,6 +230,7 @@ pub fn Winter.effect_of(self, at: Int) -> Effect? {
     new_width: next.channels[at].width,
     old_ships: @survey.ships,
     new_ships: next.survey.ships,
+    coal_spent: @coal - next.coal,
   }
 }
 
@@ -200,6 +240,7 @@ pub spec fn Winter.follows(self, before: Winter, at: Int) -> Bool {
   is_day = before.turn() == :captain
   is_sailing_day = before.day() is 4 | 8 | 12
   @moves_made == before.moves_made + 1
+    and @has_supplies == before.has_supplies
     and (if is_day { has_sailed(before, self, at) } else { has_frozen(before, self, at) })
     and if is_day and is_sailing_day {
       @convoys == before.convoys + [Int(@survey.ships)]
@@ -220,13 +261,23 @@ pub spec fn Effect.reports(self, before: Winter, after: Winter, at: Int) -> Bool
     and @new_width == after.channels[at].width
     and @old_ships == before.survey.ships
     and @new_ships == after.survey.ships
+    and @coal_spent == before.coal - after.coal
 }
 
-// The icebreaker has gone from one end of an open channel to the other, and widened it by 3.
+// The icebreaker has steamed to the nearer end of an open channel, for a sack of coal a step. Then
+// it has gone to the other end, and widened that one channel by 3.
 spec fn has_sailed(before: Winter, after: Winter, at: Int) -> Bool {
   channel = before.channels.get(at) else return false
+  near_end = channel.other_end(after.icebreaker)
   channel.width > 0
-    and channel.touches(before.icebreaker)
+    and after.coal <= before.coal
+    and is_nearer_end(
+      before.channels,
+      before.icebreaker,
+      channel,
+      near_end,
+      before.coal - after.coal,
+    )
     and channel.touches(after.icebreaker)
     and after.icebreaker != before.icebreaker
     and has_set_width(before.channels, after.channels, at, channel.width + 3)
@@ -239,5 +290,6 @@ spec fn has_frozen(before: Winter, after: Winter, at: Int) -> Bool {
   channel.width > 0
     and not channel.touches(before.icebreaker)
     and after.icebreaker == before.icebreaker
+    and after.coal == before.coal
     and has_set_width(before.channels, after.channels, at, width)
 }

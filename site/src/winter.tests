@@ -1,3 +1,5 @@
+import random
+import ./chart { Chart, ChartNumber, channel_name, place_names }
 import ./network { sea }
 
 // Two lanes lead from the harbor to the sea, by pools 2 and 3, and the last channel joins those.
@@ -77,5 +79,90 @@ test "the winter ends when its last lane is locked, and the convoys still to com
     4 => [2, 0, 0]
     8 => [6, 2, 0]
     else => [9, 5, 0]
+  }
+}
+
+fn at(name: Str) -> Int {
+  Chart(1).channels.map(channel_name).find(name) else panic("there's no such channel")
+}
+
+// A winter with supplies on chart 1, after these moves.
+fn supplied(names: [Str]) -> Winter {
+  var winter = Winter(Chart(1).channels, has_supplies: true)
+  for name in names { winter.play(at(name)) }
+  winter
+}
+
+fn berth_and_coal(winter: Winter) -> (Text, Int) { (place_names[winter.icebreaker], winter.coal) }
+
+test "the icebreaker steams to a channel's nearer end for a sack a step, and widens only that one" {
+  winter = supplied(["Eider–Ivory"])
+  expect berth_and_coal(winter) == ("Ivory", 4) and winter.survey.ships == 14
+  var expected = widths(supplied([]))
+  expected[at("Eider–Ivory")] = 5
+  expect widths(winter) == expected
+  expect berth_and_coal(supplied(["Harbor–Auk"])) == ("Auk", 6)
+}
+
+test "if both ends are equally near, it starts from the one named first" {
+  expect berth_and_coal(supplied(["Auk–Bear"])) == ("Bear", 5)
+}
+
+test "a lock on the way makes a channel cost more" {
+  expect berth_and_coal(supplied(["Harbor–Auk", "Fox–Gull", "Ivory–Mink"])) == ("Mink", 4)
+  expect berth_and_coal(supplied(["Harbor–Auk", "Eider–Ivory", "Ivory–Mink"])) == ("Mink", 3)
+}
+
+test "a channel that costs too much is refused, and one that takes the last sack isn't" {
+  expect berth_and_coal(supplied(["Mink–Sea"])) == ("Sea", 2)
+  expect supplied(["Mink–Sea", "Eider–Ivory", "Auk–Dunlin"]) fails Refusal.too_costly(3, 2)
+  expect berth_and_coal(supplied(["Mink–Sea", "Eider–Ivory", "Dunlin–Hare"])) == ("Dunlin", 0)
+}
+
+test "a channel that locks have cut off is refused, however much coal there is" {
+  var winter = Winter(
+    [
+      Channel { from: harbor, to: sea, width: 5 },
+      Channel { from: harbor, to: 2, width: 2 },
+      Channel { from: 2, to: 3, width: 5 },
+    ],
+    has_supplies: true,
+  )
+  expect winter.allows(2)
+  winter.play(0)
+  winter.play(1)
+  expect winter.refusal(2) == :cut_off
+}
+
+// The ticket's words for the captain's move, by ripples that spread from the icebreaker. This gives
+// the sacks that it burns, and the place where it ends.
+fn plain_voyage(winter: Winter, channel: Channel) -> (Int, Place)? {
+  var reached: List<Place> = [winter.icebreaker]
+  for sacks in 0..=winter.coal {
+    if reached.has(channel.from) { return (sacks, channel.to) }
+    if reached.has(channel.to) { return (sacks, channel.from) }
+    leads_on =
+      winter.channels.filter(it => it.width > 0 and reached.any(place => it.touches(place)))
+    reached = leads_on.flat_map(it => [it.from, it.to])
+  }
+
+  none
+}
+
+test "every channel costs what a plain search says, all through a winter" (
+  number: ChartNumber,
+  seed: u32,
+  has_supplies: Bool,
+) {
+  var rng = random.new(seed)
+  var winter = Winter(Chart(number).channels, has_supplies: has_supplies)
+  while rng.choice(winter.allowed_moves()) is some(move) {
+    for i, channel in winter.channels {
+      if winter.turn() == :frost or channel.width == 0 { continue }
+      expect winter.after(i).map(next => (winter.coal - next.coal, next.icebreaker))
+        == plain_voyage(winter, channel)
+    }
+
+    winter.play(move)
   }
 }

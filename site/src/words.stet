@@ -4,12 +4,18 @@ import ./game { Game, Player, Setup }
 import ./network { Channel }
 import ./winter { Effect, Refusal, last_day, widening }
 
-pub table refusal(reason: Refusal) -> Str {
-  :winter_is_over  => "This winter is over."
-  :no_such_channel => "There's no channel there."
-  :locked          => "That channel is locked for good."
-  :out_of_reach    => "The icebreaker can only sail a channel that's beside it."
-  :guarded         => "The frost can't touch a channel that's beside the icebreaker."
+pub fn refusal(reason: Refusal) -> Text {
+  match reason {
+    :winter_is_over => "This winter is over."
+    :no_such_channel => "There's no channel there."
+    :locked => "That channel is locked for good."
+    :out_of_reach => "The icebreaker can only sail a channel that's beside it."
+    :cut_off => "Locks have cut that channel off from the icebreaker."
+    :too_costly(cost, 0) => "That channel would cost {sacks(cost)} of coal, and there's none left."
+    :too_costly(cost, coal) =>
+      "That channel would cost {sacks(cost)} of coal, with only {coal} left."
+    :guarded => "The frost can't touch a channel that's beside the icebreaker."
+  }
 }
 
 pub fn player_name(setup: Setup, player: Player) -> Text {
@@ -76,6 +82,8 @@ pub fn signed(change: Int) -> Text {
 }
 
 pub fn ships(count: Int) -> Text { count.with_noun("ship", "ships") }
+
+pub fn sacks(count: Int) -> Text { count.with_noun("sack", "sacks") }
 
 pub fn departure(count: Int) -> Text { "A convoy of {ships(count)} puts to sea." }
 
