@@ -86,7 +86,7 @@ view Marker(at: Int, channel: Channel) {
     class.is-allowed={session.can_choose(at)}
     class.is-pointed={session.considered == at}
     class.is-locked={channel.width == 0}
-    class.is-lockable={session.can_choose(at) and session.game.winter.deed(channel) == :lock}
+    class.is-lockable={session.can_choose(at) and session.game.winter.deed(channel, false) == :lock}
     class.in-bottleneck={session.game.winter.survey.bottleneck.has(at)}
     style.--along={@middle.x / chart_width}
     style.--across={@middle.y / chart_height}

@@ -4,6 +4,7 @@ import test_tabs { BrowserTab, css, wait }
 import ./chart { Chart }
 import ./game { Game, Setup }
 import ./helpers { color_at, on_canvas, open_game, start_match, turn_says, voyage_to_sea }
+import ./winter { Move }
 
 with test_tabs
 
@@ -89,7 +90,7 @@ test "wherever the pointer moves, it offers just the move that a click there mak
     // Only the first three channels are allowed. A number is at 0.5, and a pool at 1.
     at = rng.below(5)
     share = [0.5, 0.72, 1.0][rng.below(3)]
-    effect = if share < 1.0 { winter.effect_of(at) } else { none }
+    effect = if share < 1.0 { winter.effect_of(Move(at)) } else { none }
     point_to(tab, Chart(1).course(at).at(share - 0.02))
     if rng.below(2) == 0 { tab.press("h") }
     point_to(tab, Chart(1).course(at).at(share))

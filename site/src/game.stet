@@ -4,7 +4,7 @@ import json { Json }
 import ./chart { Chart, ChartNumber }
 import ./network { harbor }
 import ./opponent { Skill }
-import ./winter { Effect, Role, Winter, moves_per_winter }
+import ./winter { Effect, Move, Role, Winter }
 
 pub type Player = one | two
 pub Player is Json
@@ -24,8 +24,22 @@ pub data Setup {
 
 pub Setup is Json
 
-pub type Step = choose(channel: Int) | swap_roles
+pub type Step = choose(channel: Int) | snap(channel: Int) | swap_roles
 pub Step is Json
+
+pub fn Step.making(move: Move) -> Step {
+  claim result.move() == move
+
+  if move.is_snap { :snap(move.at) } else { :choose(move.at) }
+}
+
+fn Step.move(self) -> Move? {
+  match self {
+    :choose(at) => Move(at)
+    :snap(at) => Move(at, is_snap: true)
+    :swap_roles => none
+  }
+}
 
 pub type Stage = playing | half_time | finished
 
@@ -46,13 +60,16 @@ pub type Game {
   // All that a winter's moves have spent, and what's left, make up just the supplies it began with.
   claim @log.sum(entry => entry.coal_spent) + @winter.coal
     == if @setup.has_supplies { 6 } else { 0 }
+  claim @log.sum(entry => entry.snaps_spent) + @winter.snaps
+    == if @setup.has_supplies { 2 } else { 0 }
+  claim every entry in @log { entry.coal_spent >= 0 and entry.snaps_spent >= 0 }
 
 // How both captains find the board.
 spec fn Game.is_untouched(self) -> Bool {
   @winter.channels == @chart.channels
     and @winter.icebreaker == harbor
     and @winter.moves_made == 0
-    and @winter.coal == if @setup.has_supplies { 6 } else { 0 }
+    and if @setup.has_supplies { @winter.coal == 6 and @winter.snaps == 2 } else { true }
 }
 
 pub fn Game.new(setup: Setup) -> Game {
@@ -80,7 +97,8 @@ pub fn Game.advance(edit self, step: Step) -> Bool {
 
   // Every allowed choice is accepted. So is one swap, at the end of the first winter.
   claim result == match step {
-    :choose(at) => before.winter.allows(at)
+    :choose(at) => before.winter.allows(Move(at))
+    :snap(at) => before.winter.allows(Move(at, is_snap: true))
     :swap_roles => before.winter.is_over() and before.captain() == @setup.first_captain
   }
 
@@ -88,11 +106,11 @@ pub fn Game.advance(edit self, step: Step) -> Bool {
   claim @setup == before.setup and identical(@chart, before.chart)
 
   // A choice plays that one move, and logs it. The roles stay as they were.
-  claim if result and step is :choose(at) {
-    @winter.follows(before.winter, at)
+  claim if result and step.move() is some(move) {
+    @winter.follows(before.winter, move)
       and @captain() == before.captain()
       and @log.last() is some(entry)
-      and entry.reports(before.winter, @winter, at)
+      and entry.reports(before.winter, @winter, move.at)
       and @log == before.log + [entry]
   }
 
@@ -105,7 +123,7 @@ pub fn Game.advance(edit self, step: Step) -> Bool {
 
   // Nobody ever loses a convoy that has sailed, or is given one that the other captain sent.
   claim every player: Player {
-    if player == before.captain() and result and step is :choose(_) and @winter.is_iced_in() {
+    if player == before.captain() and result and step is not :swap_roles and @winter.is_iced_in() {
       @convoys_of(player) == (before.convoys_of(player) + [0, 0, 0])[..3]
     } else if player == before.captain() and @winter.convoys.size > before.winter.convoys.size {
       @convoys_of(player) == before.convoys_of(player) + [Int(@winter.survey.ships)]
@@ -114,13 +132,13 @@ pub fn Game.advance(edit self, step: Step) -> Bool {
     }
   }
 
-  match step {
-    :choose(channel) => {
-      effect = @winter.effect_of(channel) else return false
-      @winter.play(channel) catch _ { return false }
+  match step.move() {
+    some(move) => {
+      effect = @winter.effect_of(move) else return false
+      @winter.play(move) catch _ { return false }
       @log.push(effect)
     }
-    :swap_roles => {
+    none => {
       if @stage() != :half_time { return false }
       @first_convoys = @winter.convoys
       @winter = Winter(@chart.channels, has_supplies: @setup.has_supplies)

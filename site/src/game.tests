@@ -3,8 +3,8 @@ import ./opponent { choose }
 
 fn finish_winter(edit game: Game, skill: Skill) {
   while choose(game.winter, if game.winter.turn() == :captain { skill } else { :pilot })
-      is some(at) {
-    expect game.advance(:choose(at))
+      is some(move) {
+    expect game.advance(Step.making(move))
   }
 }
 
@@ -27,8 +27,8 @@ test "the first captain's convoys last through the second winter, which can't be
   finish_winter(edit game, :deckhand)
   convoys = copy game.winter.convoys
   expect not game.advance(:choose(0)) and game.advance(:swap_roles)
-  while choose(game.winter, :deckhand) is some(at) {
-    expect not game.advance(:swap_roles) and game.advance(:choose(at))
+  while choose(game.winter, :deckhand) is some(move) {
+    expect not game.advance(:swap_roles) and game.advance(Step.making(move))
     expect game.convoys_of(:one) == convoys and game.convoys_of(:two) == game.winter.convoys
   }
 
@@ -67,9 +67,10 @@ test "a reload and Undo each bring back the right board, all through a match" (
   var steps = List<Step>(), moves = 0
   var before_person_moved: Game? = none
   while game.stage() != :finished {
-    step = rng.choice(game.winter.allowed_moves()).map(at => Step.choose(at)) else Step.swap_roles
-    is_computers =
-      setup.computer is not none and step is :choose(_) and game.role_of(:two) == game.winter.turn()
+    step = rng.choice(game.winter.allowed_moves()).map(Step.making) else Step.swap_roles
+    is_computers = setup.computer is not none
+      and step is not :swap_roles
+      and game.role_of(:two) == game.winter.turn()
     if not is_computers { before_person_moved = game }
     expect game.advance(step)
     steps.push(step)

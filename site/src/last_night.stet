@@ -1,37 +1,39 @@
 // On the last night, only the captain's reply is left, so the frost's best move can be known.
-import ./winter { Winter }
+import ./winter { Move, Winter }
 
 // The frost's move that leaves the smallest last convoy, of all that it may choose.
-pub fn best_move(night: Winter) -> Int? {
+pub fn best_move(night: Winter) -> Move? {
   require night.is_last_night()
 
-  night.allowed_moves().min_by(at => {
-    (most_ships_after(night, at), not night.survey.bottleneck.has(at), night.channels[at].width)
+  night.allowed_moves().min_by(move => {
+    is_elsewhere = not night.survey.bottleneck.has(move.at)
+    (most_ships_after(night, move), is_elsewhere, night.channels[move.at].width)
   })
 }
 
-// The last convoy if the frost chooses this channel, and the captain makes the best reply.
-pub fn most_ships_after(night: Winter, at: Int) -> Int {
-  require night.is_last_night() and night.allows(at)
+// The last convoy if the frost makes this move, and the captain makes the best reply.
+pub fn most_ships_after(night: Winter, move: Move) -> Int {
+  require night.is_last_night() and night.allows(move)
 
   // No reply sends more ships than this, and one sends just this many, unless the winter is over.
-  claim if night.after(at) returns some(day) {
-    every reply: Int {
+  claim if night.after(move) returns some(day) {
+    every reply: Move {
       if day.after(reply) returns some(end) { end.convoys[2] <= result }
     }
   }
 
-  claim if night.after(at) returns some(day) {
+  claim if night.after(move) returns some(day) {
     if day.is_over() {
       day.convoys[2] == result
     } else {
       any reply in 0..day.channels.size {
-        day.allows(reply) and if day.after(reply) returns some(end) { end.convoys[2] == result }
+        day.allows(Move(reply))
+          and if day.after(Move(reply)) returns some(end) { end.convoys[2] == result }
       }
     }
   }
 
-  day = night.after(at) else panic("that move was allowed")
+  day = night.after(move) else panic("that move was allowed")
   if day.is_iced_in() { return 0 }
   convoys = day.allowed_moves().map(reply => {
     (day.after(reply) else panic("that reply was allowed")).survey.ships

@@ -8,10 +8,11 @@ fn board_after(number: ChartNumber, names: [Str]) -> Winter {
 }
 
 fn ships_after(night: Winter, name: Str) -> Int? {
-  most_ships_after(night, try night.channels.find_where(channel => channel_name(channel) == name))
+  at = try night.channels.find_where(channel => channel_name(channel) == name)
+  most_ships_after(night, Move(at))
 }
 
-fn name_of_move(night: Winter, move: Int?) -> Text? { channel_name(night.channels[try move]) }
+fn name_of_move(night: Winter, move: Move?) -> Text? { channel_name(night.channels[try move?.at]) }
 
 test "the ice master looks outside the bottleneck on the last night, and the pilot doesn't" {
   night = board_after(11, voyage_to_sea)
@@ -27,13 +28,13 @@ test "of two moves that hold the last convoy as low, it takes the one in the bot
 }
 
 // Plays the winter out with every channel as the reply, and reads the last convoy from the score.
-fn plain_most_ships(night: Winter, at: Int) -> Int? {
+fn plain_most_ships(night: Winter, move: Move) -> Int? {
   var most: Int? = none
   for reply in 0..night.channels.size {
     var winter = night
-    winter.play(at) catch _ { return none }
+    winter.play(move) catch _ { return none }
     if not winter.is_over() {
-      winter.play(reply) catch _ { continue }
+      winter.play(Move(reply)) catch _ { continue }
     }
 
     most = max(most else 0, winter.convoys[2])
@@ -55,10 +56,10 @@ test "no move holds the last convoy lower than the ice master's" (
   ships = most_ships_after(night, chosen)
   expect plain_most_ships(night, chosen) == ships
   for other in 0..night.channels.size {
-    its_ships = plain_most_ships(night, other) else continue
+    its_ships = plain_most_ships(night, Move(other)) else continue
     expect ships <= its_ships
     if ships == its_ships and night.survey.bottleneck.has(other) {
-      expect night.survey.bottleneck.has(chosen)
+      expect night.survey.bottleneck.has(chosen.at)
     }
   }
 }

@@ -72,7 +72,7 @@ test "however a match changes, the icebreaker is afloat in every frame, and gets
         game = replay(game.setup, steps)
       }
       else => {
-        step = rng.choice(game.winter.allowed_moves()).map(at => Step.choose(at)) else :swap_roles
+        step = rng.choice(game.winter.allowed_moves()).map(Step.making) else :swap_roles
         if game.advance(step) { steps.push(step) }
       }
     }

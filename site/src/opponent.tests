@@ -31,8 +31,8 @@ pub fn icebound_winter(number: ChartNumber) -> List<Winter> {
 
 fn total_between(number: ChartNumber, captain: Skill, frost: Skill) -> Int {
   var winter = Winter(Chart(number).channels)
-  while choose(winter, if winter.turn() == :captain { captain } else { frost }) is some(at) {
-    winter.play(at)
+  while choose(winter, if winter.turn() == :captain { captain } else { frost }) is some(move) {
+    winter.play(move)
   }
 
   expect winter.is_over()
@@ -41,16 +41,16 @@ fn total_between(number: ChartNumber, captain: Skill, frost: Skill) -> Int {
 
 test "the frost follows the bottleneck when the captain moves it" {
   expect played([]).survey.bottleneck == [0, 3, 4]
-  expect choose(played([0]), each(Skill.all)) == 3
+  expect choose(played([0]), each(Skill.all)) == Move(3)
 
   // Nine trips along channel 0 leave the last stretch to the sea as the narrowest.
   late = played([0, 1, 0, 2, 0, 1, 0, 2, 0, 1, 0, 2, 0, 1, 0, 2, 0, 1, 0])
   expect late.survey.bottleneck == [2, 3]
-  expect choose(late, :deckhand) == 3
+  expect choose(late, :deckhand) == Move(3)
 }
 
 test "the captain widens the bottleneck and not the wide channel beside it" {
-  expect choose(played([]), :deckhand) == 0
+  expect choose(played([]), :deckhand) == Move(0)
 }
 
 test "the captain heads for a bottleneck that's too far off to see a gain from" {
@@ -61,7 +61,7 @@ test "the captain heads for a bottleneck that's too far off to see a gain from" 
     Channel { from: 3, to: 4, width: 9 },
     Channel { from: 4, to: sea, width: 5 },
   ])
-  expect choose(winter, :deckhand) == 1
+  expect choose(winter, :deckhand) == Move(1)
 }
 
 // The icebreaker lies halfway along a single lane on an odd day. The lane's first channel and its
@@ -74,13 +74,13 @@ fn halfway_along(day: Int, narrowed: Int) -> Winter {
     Channel { from: 4, to: sea, width: 8 },
     Channel { from: 8, to: 9, width: 30 },
   ])
-  winter.play(0)
+  winter.play(Move(0))
   for _ in 2..day {
-    winter.play(4)
-    winter.play(1)
+    winter.play(Move(4))
+    winter.play(Move(1))
   }
 
-  winter.play(narrowed)
+  winter.play(Move(narrowed))
   expect winter.day() == day and winter.icebreaker == 3 and winter.survey.bottleneck == [narrowed]
   winter
 }
@@ -88,7 +88,7 @@ fn halfway_along(day: Int, narrowed: Int) -> Winter {
 // Whether the captain sails toward the narrowed channel, at each level from the lowest.
 fn turns_toward(day: Int, narrowed: Int) -> List<Bool> {
   way = if narrowed == 0 { 1 } else { 2 }
-  Skill.all.map(skill => choose(halfway_along(day, narrowed), skill) == way)
+  Skill.all.map(skill => choose(halfway_along(day, narrowed), skill) == Move(way))
 }
 
 test "at every level, the captain turns to wherever the frost has just moved the bottleneck" {
@@ -112,7 +112,7 @@ test "the captain goes round a lock to reach the bottleneck" {
     Channel { from: 4, to: 5, width: 30 },
     Channel { from: 5, to: sea, width: 9 },
   ])
-  expect choose(winter, each(Skill.all)) == 2
+  expect choose(winter, each(Skill.all)) == Move(2)
 }
 
 fn plain_outlook(winter: Winter, moves_left: Int) -> Int {
@@ -120,16 +120,16 @@ fn plain_outlook(winter: Winter, moves_left: Int) -> Int {
     return winter.total() + winter.survey.ships * (3 - winter.convoys.size)
   }
 
-  futures = candidates(winter).filter_map(at => winter.after(at))
+  futures = candidates(winter).filter_map(move => winter.after(move))
   totals = futures.map(next => plain_outlook(next, moves_left - 1))
   (if winter.turn() == :captain { totals.max() } else { totals.min() }) else panic("no move")
 }
 
 test "cutting the search short never changes its answer" {
   var winter = Winter(Chart(each(1, 2)).channels)
-  while choose(winter, :deckhand) is some(at) {
-    found = outlook(winter, at, 4, Bounds {})
-    winter.play(at)
+  while choose(winter, :deckhand) is some(move) {
+    found = outlook(winter, move, 4, Bounds {})
+    winter.play(move)
     expect found == plain_outlook(winter, 3)
   }
 }
@@ -145,7 +145,7 @@ test "in either role, the pilot makes the move that a plain search of two days f
 
 test "as the frost, the deckhand does the most damage that it can, except on every third night" {
   for winter in wandering_winter(each(1, 2, 3), 1, :deckhand) {
-    targets = winter.survey.bottleneck.filter_map(at => winter.effect_of(at))
+    targets = winter.survey.bottleneck.filter_map(at => winter.effect_of(Move(at)))
     if winter.turn() == :captain or targets.is_empty() { continue }
     chosen = winter.effect_of(choose(winter, :deckhand) else panic("there's always a move"))
     if winter.day() is 3 | 6 | 9 {

@@ -6,6 +6,7 @@ import ./focus
 import ./game { Setup, Step, replay, undo_point }
 import ./opponent
 import ./voyage { Voyage }
+import ./winter { Move }
 import ./words
 
 const thinking_time = 900ms
@@ -26,14 +27,14 @@ pub var sailing: Sailing? = none
 
 // The channel that the pointer is on.
 var pointed: Int? = none
-pub var hint: Int? = none
+pub var hint: Move? = none
 
 pub live game = replay(@record.setup, @record.steps)
 pub live awaits_person = @game.awaits_person() and @sailing is none
 pub live points_at_move = @pointed is some(at) and can_choose(at)
 
 // The move that the page previews.
-pub live considered = [@pointed, focus.at_keyboard, @hint]
+pub live considered = [@pointed, focus.at_keyboard, @hint?.at]
   .filter_map(channel => channel)
   .first_where(at => can_choose(at))
 
@@ -42,13 +43,13 @@ pub live can_undo = @steps_after_undo is not none
 pub live is_resting = @game.stage() != :playing and @sailing is none
 pub live is_night = @game.stage() == :playing and @game.winter.turn() == :frost and @sailing is none
 
-pub fn can_choose(channel: Int) -> Bool { @awaits_person and @game.winter.allows(channel) }
+pub fn can_choose(channel: Int) -> Bool { @awaits_person and @game.winter.allows(Move(channel)) }
 
 pub fn point_at(channel: Int?) { @pointed = channel }
 
 pub fn choose(channel: Int) {
   if not @awaits_person { return }
-  if @game.winter.refusal(channel) is some(refusal) {
+  if @game.winter.refusal(Move(channel)) is some(refusal) {
     toasts.show(words.refusal(refusal), duration: 3s)
   } else {
     advance(:choose(channel))
@@ -69,7 +70,7 @@ pub fn undo() {
 pub fn ask_for_hint() {
   @pointed = none
   @hint = opponent.choose(@game.winter, :ice_master)
-  if @hint is some(at) { focus.pass_to(at) }
+  if @hint is some(move) { focus.pass_to(move.at) }
 }
 
 fn advance(step: Step) { go_to(Record { ..@record, steps: @record.steps + [step] }) }
@@ -109,5 +110,5 @@ task play_for_computer {
 
   await sleep(thinking_time)
   skill = @game.setup.computer else return
-  advance(:choose(opponent.choose(@game.winter, skill) else panic("there's always a move")))
+  advance(Step.making(opponent.choose(@game.winter, skill) else panic("there's always a move")))
 }

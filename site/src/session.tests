@@ -234,12 +234,12 @@ test "whichever tabs a match is played, undone and reloaded in, they all have ev
       steps.truncate(steps.size - 2)
     } else {
       var winter = replay(Setup {}, steps).winter
-      at = rng.choice(winter.allowed_moves()) else panic("there's always a move")
-      tab.click(words.channel_label(winter.channels[at]))
+      move = rng.choice(winter.allowed_moves()) else panic("there's always a move")
+      tab.click(words.channel_label(winter.channels[move.at]))
       if winter.day() % 4 == 0 { tab.click("Skip") }
-      winter.play(at)
-      steps.push(:choose(at))
-      if opponent.choose(winter, :deckhand) is some(reply) { steps.push(:choose(reply)) }
+      winter.play(move)
+      steps.push(Step.making(move))
+      if opponent.choose(winter, :deckhand) is some(reply) { steps.push(Step.making(reply)) }
     }
 
     wait(1s)

@@ -3,10 +3,16 @@ import icons { Icon }
 import ./dialogs { GoOn }
 import ./last_night { most_ships_after }
 import ./session
+import ./winter { Move }
 import ./words
 
-live preview = if session.considered is some(at) { session.game.winter.effect_of(at) } else { none }
-live shown_hint = if session.considered == session.hint { session.hint } else { none }
+live preview = if session.considered is some(at) {
+  session.game.winter.effect_of(Move(at))
+} else {
+  none
+}
+
+live shown_hint = if session.considered == session.hint?.at { session.hint } else { none }
 
 pub view Turn() {
   live winter = session.game.winter
@@ -35,8 +41,8 @@ pub view Turn() {
         <p>
           if @shown_hint is not none { <b>"Hint: "</b> }
           {@preview.map(words.preview) else words.instruction(session.game)}
-          if @winter.is_last_night() and @shown_hint is some(at) {
-            " {words.last_convoy_limit(most_ships_after(@winter, at))}"
+          if @winter.is_last_night() and @shown_hint is some(move) {
+            " {words.last_convoy_limit(most_ships_after(@winter, move))}"
           }
         </p>
       </div>

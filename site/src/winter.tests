@@ -15,7 +15,7 @@ pub fn two_lanes() -> Winter {
 
 pub fn played(moves: [Int]) -> Winter {
   var winter = two_lanes()
-  for at in moves { winter.play(at) }
+  for at in moves { winter.play(Move(at)) }
   winter
 }
 
@@ -46,17 +46,17 @@ test "convoys follow the captain on days 4, 8 and 12, and then the winter is ove
   var winter = two_lanes()
   for day in 1..=12 {
     expect winter.day() == day
-    winter.play(0)
+    winter.play(Move(0))
     expect winter.convoys.size == day / 4
     if day < 12 {
-      winter.play(if day % 2 == 1 { 1 } else { 2 })
+      winter.play(Move(if day % 2 == 1 { 1 } else { 2 }))
     }
   }
 
   // The first two are held back by channels 0, 3 and 4, and the last by channels 2 and 3.
   expect winter.convoys == [14 + 3 + 1, 26 + 3 + 1, 25 + 3]
   expect winter.total() == 76 and winter.is_over()
-  expect winter.refusal(2) == :winter_is_over
+  expect winter.refusal(Move(2)) == :winter_is_over
 }
 
 test "the winter ends when its last lane is locked, and the convoys still to come count 0" {
@@ -68,12 +68,12 @@ test "the winter ends when its last lane is locked, and the convoys still to com
   nights = winter.channels[2].width - 1
   for _ in 0..nights {
     expect not winter.is_over()
-    winter.play(0)
-    winter.play(2)
+    winter.play(Move(0))
+    winter.play(Move(2))
   }
 
   expect winter.is_iced_in() and winter.is_over() and winter.allowed_moves() == []
-  expect winter.refusal(0) == :winter_is_over
+  expect winter.refusal(Move(0)) == :winter_is_over
   expect winter.convoys == match nights {
     1 | 3 => [0, 0, 0]
     4 => [2, 0, 0]
@@ -89,7 +89,7 @@ fn at(name: Str) -> Int {
 // A winter with supplies on chart 1, after these moves.
 fn supplied(names: [Str]) -> Winter {
   var winter = Winter(Chart(1).channels, has_supplies: true)
-  for name in names { winter.play(at(name)) }
+  for name in names { winter.play(Move(at(name))) }
   winter
 }
 
@@ -128,14 +128,39 @@ test "a channel that locks have cut off is refused, however much coal there is" 
     ],
     has_supplies: true,
   )
-  expect winter.allows(2)
-  winter.play(0)
-  winter.play(1)
-  expect winter.refusal(2) == :cut_off
+  expect winter.allows(Move(2))
+  winter.play(Move(0))
+  winter.play(Move(1))
+  expect winter.refusal(Move(2)) == :cut_off
 }
 
-// The ticket's words for the captain's move, by ripples that spread from the icebreaker. This gives
-// the sacks that it burns, and the place where it ends.
+fn snap(edit winter: Winter, name: Str) { winter.play(Move(at(name), is_snap: true)) }
+
+test "a snap counts as two nights, and is kept if one would lock the channel" {
+  (name, width, snaps) =
+    each(("Mink–Sea", 3, 1), ("Jaeger–Narwhal", 2, 1), ("Dunlin–Hare", 0, 1), ("Eider–Ivory", 0, 2))
+  var winter = supplied(["Harbor–Auk"])
+  var expected = widths(winter)
+  expected[at(name)] = width
+  snap(edit winter, name)
+  expect widths(winter) == expected and winter.snaps == snaps and winter.coal == 6
+}
+
+test "a snap is refused beside the icebreaker, by day, without supplies, and once both are spent" {
+  var winter = supplied(["Harbor–Auk"])
+  expect snap(edit winter, "Auk–Dunlin") fails Refusal.guarded
+  expect played([0]).refusal(Move(3, is_snap: true)) == :no_snap
+  for name in ["Dunlin–Hare", "Krill–Narwhal"] {
+    snap(edit winter, name)
+    expect snap(edit winter, "Harbor–Auk") fails Refusal.no_snap
+    winter.play(Move(0))
+  }
+
+  expect snap(edit winter, "Mink–Sea") fails Refusal.no_snap
+}
+
+// The rule for the captain's move, worked out by ripples that spread from the icebreaker. This
+// gives the sacks that it burns, and the place where it ends.
 fn plain_voyage(winter: Winter, channel: Channel) -> (Int, Place)? {
   var reached: List<Place> = [winter.icebreaker]
   for sacks in 0..=winter.coal {
@@ -159,7 +184,7 @@ test "every channel costs what a plain search says, all through a winter" (
   while rng.choice(winter.allowed_moves()) is some(move) {
     for i, channel in winter.channels {
       if winter.turn() == :frost or channel.width == 0 { continue }
-      expect winter.after(i).map(next => (winter.coal - next.coal, next.icebreaker))
+      expect winter.after(Move(i)).map(next => (winter.coal - next.coal, next.icebreaker))
         == plain_voyage(winter, channel)
     }
 

@@ -14,6 +14,7 @@ pub fn refusal(reason: Refusal) -> Text {
     :too_costly(cost, 0) => "That channel would cost {sacks(cost)} of coal, and there's none left."
     :too_costly(cost, coal) =>
       "That channel would cost {sacks(cost)} of coal, with only {coal} left."
+    :no_snap => "There's no cold snap to use."
     :guarded => "The frost can't touch a channel that's beside the icebreaker."
   }
 }
