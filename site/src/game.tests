@@ -35,6 +35,14 @@ test "the first captain's convoys last through the second winter, which can't be
   expect game.log.size == 23
 }
 
+test "each winter's supplies are fresh, whatever the last one spent" {
+  var game = Game(Setup { has_supplies: true })
+  finish_winter(edit game, :pilot)
+  expect game.winter.coal == 6 - game.log.sum(entry => entry.coal_spent) < 6
+  expect game.winter.snaps == 2 - game.log.sum(entry => entry.snaps_spent) < 2
+  expect game.advance(:swap_roles) and game.winter.coal == 6 and game.winter.snaps == 2
+}
+
 test "the better captain wins" {
   var game = Game(Setup {})
   finish_winter(edit game, :deckhand)

@@ -84,3 +84,9 @@ pub const voyage_by_gull: List<Str> = [
   "Gull–Krill", "Eider–Ivory", "Krill–Narwhal", "Eider–Ivory", "Krill–Narwhal", "Fox–Gull",
   "Gull–Krill", "Bear–Cod", "Fox–Gull",
 ]
+
+// A winter on chart 1, up to its last night, in which neither side spends anything.
+pub const hoarding_winter: List<Str> = shuttling([
+  "Mink–Sea", "Mink–Sea", "Mink–Sea", "Mink–Sea", "Fox–Jaeger",
+  "Fox–Jaeger", "Fox–Jaeger", "Fox–Jaeger", "Krill–Narwhal", "Krill–Narwhal",
+]) + ["Harbor–Bear"]

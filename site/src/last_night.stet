@@ -1,13 +1,14 @@
 // On the last night, only the captain's reply is left, so the frost's best move can be known.
 import ./winter { Move, Winter }
 
-// The frost's move that leaves the smallest last convoy, of all that it may choose.
+// The frost's move that leaves the smallest last convoy, of all that it may make. A tie goes to the
+// bottleneck, then to keeping the snap, and then to the narrowest channel.
 pub fn best_move(night: Winter) -> Move? {
   require night.is_last_night()
 
   night.allowed_moves().min_by(move => {
     is_elsewhere = not night.survey.bottleneck.has(move.at)
-    (most_ships_after(night, move), is_elsewhere, night.channels[move.at].width)
+    (most_ships_after(night, move), is_elsewhere, move.is_snap, night.channels[move.at].width)
   })
 }
 

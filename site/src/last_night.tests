@@ -1,10 +1,10 @@
 import ./chart { ChartNumber, channel_name }
 import ./game { Setup, replay }
-import ./helpers { steps_on, voyage_by_gull, voyage_to_sea }
-import ./opponent { choose, wandering_winter }
+import ./helpers { hoarding_winter, steps_on, voyage_by_gull, voyage_to_sea }
+import ./opponent { Skill, choose, wandering_winter }
 
-fn board_after(number: ChartNumber, names: [Str]) -> Winter {
-  replay(Setup { chart: number }, steps_on(number, names)).winter
+fn board_after(number: ChartNumber, names: [Str], has_supplies: Bool = false) -> Winter {
+  replay(Setup { chart: number, has_supplies }, steps_on(number, names)).winter
 }
 
 fn ships_after(night: Winter, name: Str) -> Int? {
@@ -27,6 +27,22 @@ test "of two moves that hold the last convoy as low, it takes the one in the bot
   expect name_of_move(night, choose(night, :ice_master)) == "Harbor–Cod"
 }
 
+test "with coal to allow for, another move does better, and needs no snap" {
+  night = board_after(9, voyage_by_gull, has_supplies: true)
+  chosen = choose(night, :ice_master) else panic("there's always a move")
+  expect name_of_move(night, chosen) == "Jaeger–Narwhal" and not chosen.is_snap
+  expect most_ships_after(night, chosen) == 11
+}
+
+test "a snap is spent where no move without one does as well" {
+  night = board_after(1, hoarding_winter, has_supplies: true)
+  chosen = choose(night, :ice_master) else panic("there's always a move")
+  expect name_of_move(night, chosen) == "Gull–Krill" and chosen.is_snap
+  expect most_ships_after(night, chosen) == 6
+  plain = night.allowed_moves().filter(move => not move.is_snap)
+  expect plain.map(move => most_ships_after(night, move)).min() == 8
+}
+
 // Plays the winter out with every channel as the reply, and reads the last convoy from the score.
 fn plain_most_ships(night: Winter, move: Move) -> Int? {
   var most: Int? = none
@@ -47,19 +63,29 @@ test "no move holds the last convoy lower than the ice master's" (
   number: ChartNumber,
   seed: u32,
   faces_deckhand: Bool,
+  has_supplies: Bool,
 ) {
-  boards = wandering_winter(number, seed, if faces_deckhand { :deckhand } else { none })
+  frost: Skill? = if faces_deckhand { :deckhand } else { none }
+  boards = wandering_winter(number, seed, frost, has_supplies: has_supplies)
 
   // A winter that's iced in earlier has no last night.
   night = boards.get(21) else return
   chosen = choose(night, :ice_master) else panic("there's always a move")
   ships = most_ships_after(night, chosen)
   expect plain_most_ships(night, chosen) == ships
-  for other in 0..night.channels.size {
-    its_ships = plain_most_ships(night, Move(other)) else continue
-    expect ships <= its_ships
-    if ships == its_ships and night.survey.bottleneck.has(other) {
-      expect night.survey.bottleneck.has(chosen.at)
+  for at in 0..night.channels.size {
+    for other in [Move(at), Move(at, is_snap: true)] {
+      its_ships = plain_most_ships(night, other) else continue
+      expect ships <= its_ships
+      if ships == its_ships {
+        expect rank_in_tie(night, chosen) <= rank_in_tie(night, other)
+      }
     }
   }
+}
+
+fn rank_in_tie(night: Winter, move: Move) -> Int {
+  (if night.survey.bottleneck.has(move.at) { 0 } else { 1000 })
+    + (if move.is_snap { 100 } else { 0 })
+    + night.channels[move.at].width
 }

@@ -4,17 +4,17 @@ import json { Json }
 import ./last_night { most_ships_after }
 import ./network { Channel, Place, place_count }
 import ./passage { distances }
-import ./winter { Move, Winter, sailing_days }
+import ./winter { Move, Winter, sailing_days, widest_lockable }
 
 // If the icebreaker guards the whole bottleneck, the frost has some twenty other moves. To look
 // ahead through them all would hold up the page.
 const most_frost_candidates = 6
 
-// `foresight` is how many moves it looks ahead, counting both sides'.
-pub table Skill | title: Str   | foresight: Int {
-  deckhand      | "Deckhand"   | 1
-  pilot         | "Pilot"      | 4
-  ice_master    | "Ice master" | 8
+// How many moves each level looks ahead, counting both sides'. Supplies give both more to weigh.
+pub table Skill | title: Str   | foresight: Int | foresight_with_supplies: Int {
+  deckhand      | "Deckhand"   | 1              | 1
+  pilot         | "Pilot"      | 4              | 4
+  ice_master    | "Ice master" | 8              | 6
 }
 
 pub Skill is Json
@@ -24,18 +24,14 @@ pub fn choose(winter: Winter, skill: Skill) -> Move? {
   claim (result is none) == every move: Move { not winter.allows(move) }
   claim if result is some(move) { winter.allows(move) }
 
-  // On night 11, no allowed move holds the last convoy lower than the ice master's. On a tie, the
-  // bottleneck comes first.
+  // On night 11, no allowed move holds the last convoy lower than the ice master's.
   spec weighs_all = skill == :ice_master and winter.turn() == :frost and winter.day() == 11
   claim if weighs_all and result is some(chosen) {
     every other: Move {
       if winter.allows(other)
           and most_ships_after(winter, other) returns its_ships
           and most_ships_after(winter, chosen) returns ships {
-        ships < its_ships
-          or (ships == its_ships
-            and (winter.survey.bottleneck.has(chosen.at)
-              or not winter.survey.bottleneck.has(other.at)))
+        ships < its_ships or (ships == its_ships and wins_last_tie(winter, chosen, other))
       }
     }
   }
@@ -47,20 +43,29 @@ pub fn choose(winter: Winter, skill: Skill) -> Move? {
     result is some(chosen) and winter.survey.bottleneck.has(chosen.at)
   }
 
-  // The captain takes the move for which it foresees the most ships. Of several, it takes the one
-  // that leads most directly to the current bottleneck.
+  // Of the free moves and those that steam to the bottleneck, the captain takes the one for which
+  // it foresees the most ships. Of several, it takes the cheapest, and then the one that leads most
+  // directly to the current bottleneck. The deckhand has rules of its own for coal.
   spec is_mistake = skill == :deckhand and winter.day() is 3 | 6 | 9 | 12
   claim if winter.turn() == :captain and not is_mistake and result is some(chosen) {
     every other: Move {
       if winter.allows(other)
-          and outlook(winter, other, skill.foresight, Bounds {}) returns its_total
-          and outlook(winter, chosen, skill.foresight, Bounds {}) returns total {
-        total > its_total or (total == its_total and steers_as_well(winter, chosen.at, other.at))
+          and (is_beside(winter, other)
+            or (skill != :deckhand and winter.survey.bottleneck.has(other.at)))
+          and rating(winter, other, skill) returns its_total
+          and rating(winter, chosen, skill) returns total
+          and cost(winter, other) returns its_sacks
+          and cost(winter, chosen) returns sacks {
+        total > its_total
+          or (total == its_total
+            and (sacks < its_sacks
+              or (sacks == its_sacks and steers_as_well(winter, chosen.at, other.at))))
       }
     }
   }
 
   // Of the bottleneck's channels, the frost takes the one for which it foresees the fewest ships.
+  // Above the deckhand, it weighs a snap wherever that adds anything, and keeps it on a tie.
   claim if winter.turn() == :frost
       and not is_mistake
       and not weighs_all
@@ -68,18 +73,49 @@ pub fn choose(winter: Winter, skill: Skill) -> Move? {
     every other: Move {
       if winter.allows(other)
           and winter.survey.bottleneck.has(other.at)
-          and outlook(winter, other, skill.foresight, Bounds {}) returns its_total
-          and outlook(winter, chosen, skill.foresight, Bounds {}) returns total {
-        total <= its_total
+          and (not other.is_snap or (skill != :deckhand and winter.channels[other.at].width > 2))
+          and rating(winter, other, skill) returns its_total
+          and rating(winter, chosen, skill) returns total {
+        total < its_total or (total == its_total and (other.is_snap or not chosen.is_snap))
       }
     }
   }
 
-  // The deckhand sees no further than the bottleneck. It takes the most direct way there, and its
-  // mistake is to take the least.
+  // The deckhand never uses a snap. It spends coal just when that grows the convoy at once and no
+  // free move does, but never on its mistake days.
+  claim if skill == :deckhand and result is some(chosen) { not chosen.is_snap }
   claim if winter.turn() == :captain and skill == :deckhand and result is some(chosen) {
+    if is_beside(winter, chosen) {
+      is_mistake or every other: Move {
+        if grows_convoy(winter, other) returns could_grow and could_grow {
+          any free: Move {
+            winter.allows(free)
+              and is_beside(winter, free)
+              and if grows_convoy(winter, free) returns grows { grows }
+          }
+        }
+      }
+    } else {
+      not is_mistake
+        and (if grows_convoy(winter, chosen) returns grows { grows })
+        and every free: Move {
+          if winter.allows(free)
+              and is_beside(winter, free)
+              and grows_convoy(winter, free) returns grows {
+            not grows
+          }
+        }
+    }
+  }
+
+  // Otherwise the deckhand sees no further than the bottleneck. It takes the most direct free way
+  // there, and its mistake is to take the least.
+  claim if winter.turn() == :captain
+      and skill == :deckhand
+      and result is some(chosen)
+      and is_beside(winter, chosen) {
     every other: Move {
-      if winter.allows(other) {
+      if winter.allows(other) and is_beside(winter, other) {
         if is_mistake {
           steers_as_well(winter, other.at, chosen.at)
         } else {
@@ -91,11 +127,49 @@ pub fn choose(winter: Winter, skill: Skill) -> Move? {
 
   if skill == :ice_master and winter.is_last_night() { return last_night.best_move(winter) }
   moves = candidates(winter)
+  if skill != :deckhand { return best_of(winter, moves, skill) }
+  free = moves.filter(move => cost(winter, move) == 0)
 
   // Just following the bottleneck is strong play, so the deckhand gives a beginner some chances.
-  if skill == :deckhand and winter.day() % 3 == 0 { return moves.last() }
+  if winter.day() % 3 == 0 { return free.last() }
+  gainful = moves.filter(move => grows_convoy(winter, move))
+  needs_coal = not gainful.is_empty() and gainful.all(move => cost(winter, move) > 0)
+  best_of(winter, if needs_coal { gainful } else { free }, skill)
+}
+
+// The move that's rated best for the side whose turn it is. A tie goes to the one that spends less.
+fn best_of(winter: Winter, moves: [Move], skill: Skill) -> Move? {
   sign = if winter.turn() == :captain { -1 } else { 1 }
-  moves.min_by(move => sign * outlook(winter, move, skill.foresight, Bounds {}))
+  moves.min_by(move => (sign * rating(winter, move, skill), cost(winter, move)))
+}
+
+fn rating(winter: Winter, move: Move, skill: Skill) -> Int {
+  foresight = if winter.has_supplies { skill.foresight_with_supplies } else { skill.foresight }
+  outlook(winter, move, foresight, Bounds {})
+}
+
+// What one of the candidates spends, in sacks by day and in snaps by night.
+fn cost(winter: Winter, move: Move) -> Int {
+  if winter.turn() == :captain { return winter.approach_to(winter.channels[move.at]).steps }
+  if move.is_snap { 1 } else { 0 }
+}
+
+fn is_beside(winter: Winter, move: Move) -> Bool {
+  winter.channels[move.at].touches(winter.icebreaker)
+}
+
+fn grows_convoy(winter: Winter, move: Move) -> Bool {
+  winter.after(move) is some(next) and next.survey.ships > winter.survey.ships
+}
+
+// On the last night, the bottleneck comes first, then keeping the snap, and then the narrowest.
+spec fn wins_last_tie(winter: Winter, move: Move, other: Move) -> Bool {
+  require 0 <= move.at < winter.channels.size and 0 <= other.at < winter.channels.size
+
+  strikes = winter.survey.bottleneck.has(move.at)
+  if strikes != winter.survey.bottleneck.has(other.at) { return strikes }
+  if move.is_snap != other.is_snap { return other.is_snap }
+  winter.channels[move.at].width <= winter.channels[other.at].width
 }
 
 // The places at the ends of the bottleneck's channels.
@@ -115,7 +189,8 @@ spec fn is_within(winter: Winter, place: Int, days: Int) -> Bool {
   passage.is_within(winter.channels, bottleneck_ends(winter), place, days)
 }
 
-// To sail the bottleneck itself is best. Otherwise, the nearer to it that a move ends, the better.
+// To sail the bottleneck itself is best. Otherwise, the nearer to it that a free move ends, the
+// better.
 spec fn steers_as_well(winter: Winter, at: Int, other: Int) -> Bool {
   require 0 <= at < winter.channels.size and 0 <= other < winter.channels.size
 
@@ -127,18 +202,31 @@ spec fn steers_as_well(winter: Winter, at: Int, other: Int) -> Bool {
   }
 }
 
-// The moves that are worth a look. The likeliest come first, and so win a tie.
+// The moves that are worth a look. The likeliest come first, and so win a tie. Coal is only for
+// steaming to the bottleneck, and a snap for a channel that one night wouldn't lock.
 fn candidates(winter: Winter) -> List<Move> {
-  allowed = winter.allowed_moves()
-  if winter.turn() == :captain { return toward_bottleneck(winter, allowed) }
-  telling = allowed.filter(move => winter.survey.bottleneck.has(move.at))
+  allowed = winter.allowed_moves().filter(move => not move.is_snap)
+  if winter.turn() == :captain {
+    return toward_bottleneck(
+      winter,
+      allowed.filter(move => is_beside(winter, move) or winter.survey.bottleneck.has(move.at)),
+    )
+  }
+
+  targets = frost_targets(winter, allowed)
+  if not winter.can_snap() { return targets }
+  wide = targets.filter(move => winter.channels[move.at].width > widest_lockable)
+  wide.map(move => Move(move.at, is_snap: true)) + targets
+}
+
+// The frost would rather strike the bottleneck, and whatever is narrowest.
+fn frost_targets(winter: Winter, moves: [Move]) -> List<Move> {
+  telling = moves.filter(move => winter.survey.bottleneck.has(move.at))
   if not telling.is_empty() {
     return telling.sorted_by(move => winter.channels[move.at].width)
   }
 
-  allowed.sorted_by(move => winter.channels[move.at].width)[
-    ..min(allowed.size, most_frost_candidates)
-  ]
+  moves.sorted_by(move => winter.channels[move.at].width)[..min(moves.size, most_frost_candidates)]
 }
 
 // The captain would rather sail the bottleneck, or else toward it, and widen what's narrowest.

@@ -3,15 +3,31 @@ import ./chart { Chart, ChartNumber }
 import ./network { Channel, harbor, sea }
 import ./winter { played }
 
+fn spent(winter: Winter, move: Move) -> Int {
+  next = winter.after(move) else panic("that move isn't allowed")
+  winter.coal + winter.snaps - next.coal - next.snaps
+}
+
+fn free_moves(winter: Winter) -> List<Move> {
+  winter.allowed_moves().filter(move => not move.is_snap and spent(winter, move) == 0)
+}
+
 // Every board of a winter, from the first to the last. The captain wanders at random, as a beginner
 // might. The frost is the computer, or else moves at random too.
-pub fn wandering_winter(number: ChartNumber, seed: u32, frost: Skill?) -> List<Winter> {
-  var winter = Winter(Chart(number).channels)
+pub fn wandering_winter(
+  number: ChartNumber,
+  seed: u32,
+  frost: Skill?,
+  has_supplies: Bool = false,
+) -> List<Winter> {
+  var winter = Winter(Chart(number).channels, has_supplies: has_supplies)
   var rng = random.new(seed)
   var boards: List<Winter> = [winter]
   while not winter.is_over() {
     move = match (winter.turn(), frost) {
       (:frost, some(skill)) => choose(winter, skill)
+      // Most moves would spend something, and then no supplies would last until late in the winter.
+      _ if has_supplies and rng.below(6) > 0 => rng.choice(free_moves(winter))
       else => rng.choice(winter.allowed_moves())
     }
 
@@ -29,8 +45,13 @@ pub fn icebound_winter(number: ChartNumber) -> List<Winter> {
   boards
 }
 
-fn total_between(number: ChartNumber, captain: Skill, frost: Skill) -> Int {
-  var winter = Winter(Chart(number).channels)
+fn total_between(
+  number: ChartNumber,
+  captain: Skill,
+  frost: Skill,
+  has_supplies: Bool = false,
+) -> Int {
+  var winter = Winter(Chart(number).channels, has_supplies: has_supplies)
   while choose(winter, if winter.turn() == :captain { captain } else { frost }) is some(move) {
     winter.play(move)
   }
@@ -126,7 +147,7 @@ fn plain_outlook(winter: Winter, moves_left: Int) -> Int {
 }
 
 test "cutting the search short never changes its answer" {
-  var winter = Winter(Chart(each(1, 2)).channels)
+  var winter = Winter(Chart(each(1, 2)).channels, has_supplies: each(false, true))
   while choose(winter, :deckhand) is some(move) {
     found = outlook(winter, move, 4, Bounds {})
     winter.play(move)
@@ -136,7 +157,7 @@ test "cutting the search short never changes its answer" {
 
 test "in either role, the pilot makes the move that a plain search of two days finds best" {
   number = each(1, 2)
-  for winter in wandering_winter(number, 1, :deckhand) {
+  for winter in wandering_winter(number, 1, :deckhand, has_supplies: each(false, true)) {
     chosen = choose(winter, :pilot) else continue
     next = winter.after(chosen) else panic("that move isn't allowed")
     expect plain_outlook(next, 3) == plain_outlook(winter, 4)
@@ -161,4 +182,73 @@ test "a more skillful captain brings more ships through" {
   charts: List<ChartNumber> = [1, 2, 3, 4]
   totals = Skill.all.map(skill => charts.sum(number => total_between(number, skill, :pilot)))
   expect totals[0] < totals[1] < totals[2]
+}
+
+test "without supplies, each pair of levels scores what it did before there were any" {
+  set_time_limit(120s)
+  totals = Skill.all.flat_map(captain => Skill.all.map(frost => total_between(2, captain, frost)))
+  expect totals == [23, 21, 22, 31, 30, 34, 37, 38, 33]
+}
+
+test "with supplies, each level does better than the one below, in both roles" {
+  set_time_limit(300s)
+  charts = List.filled_by(12, i => ChartNumber(i + 1))
+  as_captain = Skill.all.map(
+    skill => charts.sum(number => total_between(number, skill, :pilot, has_supplies: true))
+  )
+  as_frost = Skill.all.map(
+    skill => charts.sum(number => total_between(number, :pilot, skill, has_supplies: true))
+  )
+  expect as_captain[0] < as_captain[1] < as_captain[2]
+  expect as_frost[0] > as_frost[1] > as_frost[2]
+}
+
+fn gain(winter: Winter, move: Move) -> Int {
+  effect = winter.effect_of(move) else panic("that move isn't allowed")
+  effect.new_ships - effect.old_ships
+}
+
+test "the deckhand spends only coal, and just when that's the one way to grow the convoy" (
+  number: ChartNumber,
+  seed: u32,
+) {
+  for winter in wandering_winter(number, seed, none, has_supplies: true) {
+    chosen = choose(winter, :deckhand) else continue
+    most = winter.allowed_moves().map(move => gain(winter, move)).max() else 0
+    is_stuck = free_moves(winter).all(move => gain(winter, move) <= 0)
+    is_due = is_stuck and most > 0 and winter.day() is not (3 | 6 | 9 | 12)
+    expect not chosen.is_snap and (spent(winter, chosen) > 0) == is_due
+    if is_due { expect gain(winter, chosen) == most }
+  }
+}
+
+test "the pilot and the ice master use both supplies, but not where less is rated as well" {
+  set_time_limit(120s)
+  skill = each(Skill.pilot, Skill.ice_master)
+  var winter = Winter(Chart(each(1, 2)).channels, has_supplies: true)
+  while choose(winter, skill) is some(chosen) {
+    for other in candidates(winter) {
+      if spent(winter, other) >= spent(winter, chosen) or winter.is_last_night() { continue }
+      expect rating(winter, other, skill) != rating(winter, chosen, skill)
+    }
+
+    winter.play(chosen)
+  }
+
+  expect winter.coal < 6 and winter.snaps < 2
+}
+
+test "nobody burns coal for nothing" {
+  winter = Winter(
+    [
+      Channel { from: harbor, to: 2, width: 90 },
+      Channel { from: 2, to: 3, width: 20 },
+      Channel { from: 3, to: 4, width: 20 },
+      Channel { from: 4, to: 5, width: 20 },
+      Channel { from: 5, to: 6, width: 20 },
+      Channel { from: 6, to: sea, width: 20 },
+    ],
+    has_supplies: true,
+  )
+  expect choose(winter, each(Skill.all)) == Move(0)
 }
