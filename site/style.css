@@ -52,8 +52,10 @@ main {
   gap: 0.65rem 1rem;
 }
 
+main:has(> .supplies) { grid-template-rows: auto auto 1fr }
+
 .chart-column, aside { display: flex; flex-direction: column; gap: 0.65rem; min-width: 0 }
-.chart-column { grid-area: 1 / 1 / span 2 }
+.chart-column { grid-area: 1 / 1 / -1 }
 
 .panel {
   padding: 0.75rem 0.9rem;

@@ -5,6 +5,8 @@ import ./dialogs { Dialogs }
 import ./focus
 import ./help { Legend }
 import ./panels { Forecast, Logbook, Scores }
+import ./session
+import ./supplies { Supplies }
 import ./toolbar { Toolbar }
 import ./turn { Turn }
 
@@ -22,6 +24,7 @@ view Page() {
     </header>
     <main>
       <Turn/>
+      if session.game.setup.has_supplies { <Supplies/> }
       <div class="chart-column"><Calendar/><Board/><Legend/></div>
       <aside><Forecast/><Scores/><Logbook/></aside>
     </main>

@@ -50,11 +50,24 @@ canvas.is-pointing { cursor: pointer }
 .marker.is-locked { border-color: #5fb4e0; background: white; color: #256d9c }
 .marker.is-allowed { border-color: white; color: white; scale: 1.1; cursor: pointer }
 .captain .marker.is-allowed { background: #d23422; scale: 1.25; animation: beckon 1.8s infinite }
+.captain .marker.costs-coal { background: #0d2942; scale: 1; animation: none }
 .frost .marker.is-allowed { background: #1670d0 }
 .marker.is-lockable { border-radius: 22% }
 .marker.in-bottleneck { border-color: var(--bottleneck); border-width: 3px }
 .board .marker.is-allowed.is-pointed { scale: 1.5 }
 .marker:focus-visible { outline: 3px solid #0b1a2b; outline-offset: 1px }
+
+.cost {
+  position: absolute;
+  inset: auto auto 55% 78%;
+  padding: 0.1em 0.3em;
+  border: 1px solid #8c2a20;
+  border-radius: 0.5em 0.5em 0.5em 0;
+  background: #ffe3dc;
+  color: #6e1b12;
+  font-size: max(10px, 0.8em);
+  line-height: 1;
+}
 
 @keyframes beckon {
   from { box-shadow: 0 0 0 0 rgb(224 64 47 / 0.6) }

@@ -68,6 +68,8 @@ view Splash(effect: Effect) {
 
 view Marker(at: Int, channel: Channel) {
   live middle = session.game.chart.course(at).middle()
+  live is_for_captain = session.can_choose(at) and session.game.winter.turn() == :captain
+  live cost = if @is_for_captain { session.game.winter.approach_to(channel).steps } else { 0 }
 
   // A number can slide under a pointer that's lying still, and then the keyboard comes first.
   fn meet_pointer() {
@@ -84,13 +86,14 @@ view Marker(at: Int, channel: Channel) {
     id={focus.marker_id(at)}
     class="plain marker"
     class.is-allowed={session.can_choose(at)}
+    class.costs-coal={@cost > 0}
     class.is-pointed={session.considered == at}
     class.is-locked={channel.width == 0}
     class.is-lockable={session.can_choose(at) and session.game.winter.deed(channel, false) == :lock}
     class.in-bottleneck={session.game.winter.survey.bottleneck.has(at)}
     style.--along={@middle.x / chart_width}
     style.--across={@middle.y / chart_height}
-    aria-label={words.channel_label(channel)}
+    aria-label={words.channel_label(channel, cost: @cost)}
     tabindex={if session.can_choose(at) { 0 } else { -1 }}
     on.pointerenter={meet_pointer()}
     on.pointermove={session.point_at(at)}
@@ -101,6 +104,7 @@ view Marker(at: Int, channel: Channel) {
     on.click={session.choose(at)}
   >
     if channel.width == 0 { <Icon name={icons.lock}/> } else { "{channel.width}" }
+    if @cost > 0 { <small class="cost">"{@cost}"</small> }
   </button>
 }
 

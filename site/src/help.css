@@ -30,3 +30,12 @@ li { display: flex; align-items: center; gap: 0.45rem; margin: 0 }
   color: white;
   font-weight: 700;
 }
+
+.tag {
+  padding: 0.15em 0.35em;
+  border-radius: 0.5em 0.5em 0.5em 0;
+  background: #ffe3dc;
+  color: #6e1b12;
+  font-weight: 700;
+  line-height: 1;
+}

@@ -2,6 +2,7 @@
 import icons { Icon }
 import widgets/dialog { Dialog }
 import widgets/shortcuts
+import ./session
 import ./toolbar { commands }
 import ./winter { sailing_days, widening, widest_lockable }
 
@@ -42,6 +43,9 @@ pub view Rules(on.close) {
 pub view Legend() {
   <ul class="legend" aria-label="The key to the chart">
     <li><span class="width">"3"</span>"Room for 3 ships"</li>
+    if session.game.setup.has_supplies {
+      <li><span class="tag">"2"</span>"Costs 2 sacks of coal"</li>
+    }
     <li><span class="line"></span>"The bottleneck"</li>
     <li><span class="specks"></span>"The way ships would go"</li>
     <li><Icon name={icons.lock}/>"Locked for good"</li>

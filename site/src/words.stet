@@ -38,14 +38,16 @@ pub fn turn(game: Game) -> Text {
 pub fn instruction(game: Game) -> Text {
   if game.awaits_computer() { return "Studying the bottleneck…" }
   match game.winter.turn() {
+    :captain if game.winter.coal > 0 =>
+      "Pick a number to widen it by {widening}. Red ones are free, and tags give the cost in coal."
     :captain => "Pick a red number to sail that channel. It gets {widening} wider."
     :frost => "Pick a blue number to narrow it by 1. A square one gets locked."
   }
 }
 
-pub fn channel_label(channel: Channel) -> Text {
+pub fn channel_label(channel: Channel, cost: Int = 0) -> Text {
   state = if channel.width == 0 { "locked" } else { "width {channel.width}" }
-  "{channel_name(channel)}, {state}"
+  "{channel_name(channel)}, {state}{if cost > 0 { ", costs {sacks(cost)}" } else { "" }}"
 }
 
 pub fn preview(effect: Effect) -> Text {
@@ -56,7 +58,12 @@ pub fn preview(effect: Effect) -> Text {
     :lock => "Lock {name} for good"
   }
 
-  "{move}. The convoy {trend(effect.old_ships, effect.new_ships)}."
+  "{move}{spending(effect)}. The convoy {trend(effect.old_ships, effect.new_ships)}."
+}
+
+fn spending(effect: Effect) -> Text {
+  if effect.coal_spent > 0 { return ", for {sacks(effect.coal_spent)}" }
+  if effect.snaps_spent > 0 { ", with a snap" } else { "" }
 }
 
 pub fn last_convoy_limit(count: Int) -> Text {
@@ -70,11 +77,13 @@ fn trend(before: Int, after: Int) -> Text {
 
 pub fn log_entry(effect: Effect) -> Text {
   name = channel_name(effect.channel)
-  match effect.deed {
+  change = match effect.deed {
     :widen => "{name} widened to {effect.new_width}"
     :narrow => "{name} narrowed to {effect.new_width}"
     :lock => "{name} locked"
   }
+
+  change + spending(effect)
 }
 
 pub fn signed(change: Int) -> Text {
