@@ -68,7 +68,8 @@ view Splash(effect: Effect) {
 
 view Marker(at: Int, channel: Channel) {
   live middle = session.game.chart.course(at).middle()
-  live is_for_captain = session.can_choose(at) and session.game.winter.turn() == :captain
+  live deed = session.game.winter.deed(channel, session.is_snap_ready)
+  live is_for_captain = session.can_choose(at) and @deed == :widen
   live cost = if @is_for_captain { session.game.winter.approach_to(channel).steps } else { 0 }
 
   // A number can slide under a pointer that's lying still, and then the keyboard comes first.
@@ -89,7 +90,7 @@ view Marker(at: Int, channel: Channel) {
     class.costs-coal={@cost > 0}
     class.is-pointed={session.considered == at}
     class.is-locked={channel.width == 0}
-    class.is-lockable={session.can_choose(at) and session.game.winter.deed(channel, false) == :lock}
+    class.is-lockable={session.can_choose(at) and @deed == :lock}
     class.in-bottleneck={session.game.winter.survey.bottleneck.has(at)}
     style.--along={@middle.x / chart_width}
     style.--across={@middle.y / chart_height}

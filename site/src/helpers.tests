@@ -1,6 +1,6 @@
 // What the page tests share. A first visit is on chart 1, as captain, against the deckhand.
 import json
-import test_tabs { BrowserTab, css, open_tab, wait }
+import test_tabs { BrowserTab, css, open_blank_tab, open_tab, wait }
 import ./chart { Chart, ChartNumber, channel_name, chart_width }
 import ./game { Setup, Step }
 import ./point { Point }
@@ -60,9 +60,10 @@ pub fn saved_match(setup: Setup, steps: [Step]) -> Text {
 }
 
 pub fn open_saved(text: Str) -> BrowserTab {
-  tab = open_game()
+  tab = open_blank_tab()
   tab.store(:local, "match", "{text}")
-  tab.reload()
+  tab.visit("/")
+  tab.set_frame_rate(2)
   tab
 }
 

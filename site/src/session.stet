@@ -28,12 +28,14 @@ pub var sailing: Sailing? = none
 // The channel that the pointer is on.
 var pointed: Int? = none
 pub var hint: Move? = none
+pub var is_snap_ready = false
 
 pub live game = replay(@record.setup, @record.steps)
 pub live awaits_person = @game.awaits_person() and @sailing is none
+pub live can_snap = @awaits_person and @game.winter.can_snap()
 pub live points_at_move = @pointed is some(at) and can_choose(at)
 
-// The move that the page previews.
+// The channel whose move the page previews.
 pub live considered = [@pointed, focus.at_keyboard, @hint?.at]
   .filter_map(channel => channel)
   .first_where(at => can_choose(at))
@@ -43,17 +45,27 @@ pub live can_undo = @steps_after_undo is not none
 pub live is_resting = @game.stage() != :playing and @sailing is none
 pub live is_night = @game.stage() == :playing and @game.winter.turn() == :frost and @sailing is none
 
-pub fn can_choose(channel: Int) -> Bool { @awaits_person and @game.winter.allows(Move(channel)) }
+// The move that choosing this channel would make, for the preview and the choice alike.
+pub fn move_on(channel: Int) -> Move { Move(channel, is_snap: @is_snap_ready) }
+
+pub fn can_choose(channel: Int) -> Bool { @awaits_person and @game.winter.allows(move_on(channel)) }
 
 pub fn point_at(channel: Int?) { @pointed = channel }
 
 pub fn choose(channel: Int) {
   if not @awaits_person { return }
-  if @game.winter.refusal(Move(channel)) is some(refusal) {
+  if @game.winter.refusal(move_on(channel)) is some(refusal) {
     toasts.show(words.refusal(refusal), duration: 3s)
   } else {
-    advance(:choose(channel))
+    advance(Step.making(move_on(channel)))
   }
+}
+
+// A hint was for the snap as it was, so it doesn't outlast this.
+pub fn toggle_snap() {
+  if not @can_snap { return }
+  @is_snap_ready = not @is_snap_ready
+  @hint = none
 }
 
 pub fn swap_roles() {
@@ -70,7 +82,9 @@ pub fn undo() {
 pub fn ask_for_hint() {
   @pointed = none
   @hint = opponent.choose(@game.winter, :ice_master)
-  if @hint is some(move) { focus.pass_to(move.at) }
+  move = @hint else return
+  @is_snap_ready = move.is_snap
+  focus.pass_to(move.at)
 }
 
 fn advance(step: Step) { go_to(Record { ..@record, steps: @record.steps + [step] }) }
@@ -89,6 +103,7 @@ fn show_saved() {
   @sailing = none
   @pointed = none
   @hint = none
+  @is_snap_ready = false
   has_set_sail = @game.winter.convoys.size > convoys_before and not @game.winter.is_iced_in()
   if is_one_step_on and has_set_sail {
     @sailing = Sailing { voyage: Voyage(@game.chart, @game.winter.survey), departure: Clock.now() }

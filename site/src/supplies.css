@@ -3,7 +3,7 @@
   align-items: center;
   justify-content: space-between;
   gap: 0.5rem;
-  padding-block: 0.4rem;
+  padding: 0.4rem 0.6rem;
 }
 
 p { margin: 0; font-size: 0.82rem; white-space: nowrap }
@@ -12,3 +12,8 @@ b, .stock { color: var(--tone) }
 .frost { --tone: var(--frost) }
 .stock, .stock span { display: flex }
 .is-spent { color: var(--quiet); opacity: 0.3 }
+
+/* It's as wide as its longer label, so that nothing moves when it's pressed. */
+button { flex: none; width: 6.2rem; padding-inline: 0; white-space: nowrap }
+button:enabled { border-color: var(--frost) }
+button.is-ready { background: var(--frost); color: var(--background) }

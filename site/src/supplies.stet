@@ -24,5 +24,13 @@ pub view Supplies() {
         }
       </span>
     </p>
+    <button
+      class="small"
+      class.is-ready={session.is_snap_ready}
+      disabled={not session.can_snap}
+      on.click={session.toggle_snap()}
+    >
+      if session.is_snap_ready { "Put it away" } else { "Ready a snap" }
+    </button>
   </section>
 }

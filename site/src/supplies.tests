@@ -1,6 +1,9 @@
-import test_tabs { BrowserTab, css }
+import test_tabs { BrowserTab, css, wait }
 import ./game { Setup }
-import ./helpers { open_saved, saved_match, shuttling, steps_on, turn_says }
+import ./helpers {
+  hoarding_winter, open_game, open_saved, saved_match, shuttling, steps_on, turn_says,
+  voyage_by_gull,
+}
 
 with test_tabs
 
@@ -81,4 +84,154 @@ test "before anything is pointed at, the free channels stand out, and the others
 test "a match without supplies shows none" {
   tab = open_saved(saved_match(Setup {}, []))
   expect tab.count(css(".supplies, .cost")) == 0
+}
+
+fn convoy(tab: BrowserTab) -> Text { tab.texts(css(".figure"))[0] }
+
+fn is_ready(tab: BrowserTab) -> Bool { tab.is_visible("Put it away") }
+
+test "a snap counts as two nights, is kept if one would do, and can't be readied once both are gone" {
+  set_time_limit(120s)
+  tab = open_supplied(["Harbor–Auk"])
+  tab.click("Ready a snap")
+  tab.click("Auk–Dunlin, width 3")
+  expect tab.is_visible("The frost can't touch a channel that's beside the icebreaker.")
+  expect left(tab)[1] == "2" and is_ready(tab)
+  tab.hover("Jaeger–Narwhal, width 4")
+  expect turn_says(tab)[1] == "Narrow Jaeger–Narwhal, 4 → 2, with a snap. The convoy shrinks to 10."
+  tab.click("Jaeger–Narwhal, width 4")
+  expect convoy(tab) == "10 ships" and left(tab)[1] == "1" and not is_ready(tab)
+
+  tab.click(marker("Harbor–Auk"))
+  tab.press("c")
+  tab.hover("Eider–Ivory, width 2")
+  expect turn_says(tab)[1]
+    == "Lock Eider–Ivory for good, keeping the snap. The convoy shrinks to 8."
+  tab.click("Eider–Ivory, width 2")
+  expect convoy(tab) == "8 ships" and left(tab)[1] == "1" and not is_ready(tab)
+
+  tab.click(marker("Harbor–Auk"))
+  tab.press("c")
+  tab.click("Dunlin–Hare, width 3")
+  expect convoy(tab) == "5 ships" and left(tab)[1] == "0"
+
+  tab.click(marker("Harbor–Auk"))
+  tab.click("Skip")
+  tab.press("c")
+  expect not is_ready(tab) and tab.is_disabled("Ready a snap")
+  tab.reload()
+  expect tab.texts(css(".logbook li:not(.widen)")) == [
+    "Night 3 Dunlin–Hare locked, with a snap −3",
+    "Night 2 Eider–Ivory locked −2",
+    "Night 1 Jaeger–Narwhal narrowed to 2, with a snap −2",
+  ]
+}
+
+test "the squares and the preview follow the snap, which Undo puts away and gives back" {
+  tab = open_supplied(["Harbor–Auk"])
+  expect Set.of(tab.texts(css(".is-lockable"))) == Set.of<Text>(["2"])
+  tab.focus("Dunlin–Hare, width 3")
+  tab.press("c")
+  expect Set.of(tab.texts(css(".is-lockable"))) == Set.of<Text>(["2", "3"])
+  expect turn_says(tab)[1] == "Lock Dunlin–Hare for good, with a snap. The convoy shrinks to 9."
+  tab.press("c")
+  expect turn_says(tab)[1] == "Narrow Dunlin–Hare, 3 → 2. The convoy shrinks to 11."
+  for key in ["c", "enter"] { tab.press(key) }
+  expect left(tab)[1] == "1"
+  tab.press("u")
+  expect left(tab)[1] == "2" and not is_ready(tab)
+  for key in ["c", "u"] { tab.press(key) }
+  expect not is_ready(tab)
+}
+
+test "no snap can be readied by day, under a convoy, for the computer or without supplies" {
+  set_time_limit(120s)
+  supplied = Setup { has_supplies: true }
+  friends = Setup { ..supplied, computer: none }
+  (setup, moves) = each((friends, 1), (friends, 6), (supplied, 0), (Setup { computer: none }, 0))
+  tab = open_saved(saved_match(setup, steps_on(1, hoarding_winter[..moves])))
+  tab.click(marker(hoarding_winter[moves]))
+  instruction = turn_says(tab)
+  tab.press("c")
+  expect turn_says(tab) == instruction
+    and tab.count(css(".supplies button:enabled, .is-ready")) == 0
+}
+
+test "a winter can be iced in by snaps and undone, and the second has fresh supplies" {
+  set_time_limit(120s)
+  tab = open_supplied([])
+  for night, name in ["Eider–Ivory", "Dunlin–Hare", "Krill–Narwhal"]
+      + List.filled(3, "Jaeger–Narwhal") {
+    tab.click(marker("Harbor–Bear"))
+    if night == 3 { tab.click("Skip") }
+    if night is 1 | 2 { tab.press("c") }
+    tab.click(marker(name))
+  }
+
+  expect tab.texts(css("dialog > p"))[0].starts_with("Iced in on night 6.")
+  tab.click("See the chart")
+  expect tab.texts(css("tbody tr"))[0] == "Player 1 4 0 0 4"
+  tab.click("Undo")
+  expect tab.texts(css("[aria-current=step] span")) == ["6"]
+  tab.click("Jaeger–Narwhal, width 2")
+  tab.click(css("dialog button", text: "Swap roles"))
+  expect left(tab) == ["6 sacks", "2"]
+}
+
+test "a hint readies the snap that its move needs, and goes if that's put away" {
+  tab = open_supplied(hoarding_winter)
+  expect convoy(tab) == "8 ships"
+  tab.click("Hint")
+  expect is_ready(tab)
+  expect turn_says(tab)[1]
+    == "Hint: Lock Gull–Krill for good, with a snap. The convoy shrinks to 5. "
+      + "Then at most 6 ships can sail on day 12."
+  tab.click("Put it away")
+  expect turn_says(tab)[1].starts_with("Pick a blue number")
+  tab.click("Hint")
+  tab.click(css(".is-pointed"))
+  expect convoy(tab) == "5 ships" and left(tab)[1] == "1"
+  tab.click("Hint")
+  tab.click(css(".is-pointed"))
+  expect turn_says(tab)[1] == "A convoy of 6 ships puts to sea."
+}
+
+test "a hint puts away a snap that its move doesn't need" {
+  setup = Setup { chart: 9, computer: none, has_supplies: true }
+  tab = open_saved(saved_match(setup, steps_on(9, voyage_by_gull)))
+  tab.press("c")
+  expect is_ready(tab)
+  tab.press("h")
+  expect not is_ready(tab)
+  expect turn_says(tab)[1]
+    == "Hint: Lock Jaeger–Narwhal for good. The convoy stays at 11. "
+      + "Then at most 11 ships can sail on day 12."
+}
+
+test "a hint says what its move costs in coal" {
+  tab = open_supplied(hoarding_winter + ["Gull–Krill"])
+  tab.click("Hint")
+  expect turn_says(tab)[1] == "Hint: Sail Gull–Krill, 2 → 5, for 2 sacks. The convoy grows to 9."
+}
+
+test "the computer's snap is saved as one, and so is there after a reload" {
+  tab = open_saved(
+    saved_match(Setup { computer: :ice_master, has_supplies: true }, steps_on(1, hoarding_winter))
+  )
+  wait(1s)
+  tab.reload()
+  expect tab.texts(css(".logbook li span"))[0] == "Gull–Krill locked, with a snap"
+}
+
+test "a move in another tab puts a readied snap away" {
+  tab = open_supplied(["Harbor–Auk"])
+  tab.press("c")
+  other = open_game()
+  expect is_ready(tab) and not is_ready(other)
+  other.click("Mink–Sea, width 5")
+  other.click("Harbor–Auk, width 8")
+  wait(1s)
+  expect not is_ready(tab)
+  tab.click("Mink–Sea, width 4")
+  expect tab.is_visible("Mink–Sea, width 3, costs 4 sacks") and left(tab)[1] == "2"
 }

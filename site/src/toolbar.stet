@@ -4,11 +4,12 @@ import widgets/shortcuts { Command }
 import ./dialogs
 import ./session
 
-pub type Order = undo | hint | rules | new_match
+pub type Order = undo | hint | snap | rules | new_match
 
 pub const commands: List<Command<Order>> = [
   Command { id: :undo, label: "Undo", keys: "u" },
   Command { id: :hint, label: "Hint", keys: "h" },
+  Command { id: :snap, label: "Ready a snap, or put it away", keys: "c" },
   Command { id: :rules, label: "How to play", keys: "?" },
   Command { id: :new_match, label: "New match", keys: "n" },
 ]
@@ -25,6 +26,7 @@ fn is_available(order: Order) -> Bool {
   match order {
     :undo => session.can_undo
     :hint => session.awaits_person
+    :snap => session.can_snap
     else => true
   }
 }
@@ -33,6 +35,7 @@ fn carry_out(order: Order) {
   match order {
     :undo => session.undo()
     :hint => session.ask_for_hint()
+    :snap => session.toggle_snap()
     :rules => dialogs.open(:rules)
     :new_match => dialogs.open(:new_match)
   }
@@ -41,6 +44,8 @@ fn carry_out(order: Order) {
 pub view Toolbar() {
   <div class="toolbar">
     for command in commands key command.label {
+      // The snap's button is with the supplies.
+      if command.id == :snap { continue }
       <button
         class="ghost"
         aria-label={command.label}
@@ -50,6 +55,7 @@ pub view Toolbar() {
         match command.id {
           :undo => <Icon name={icons.undo_2}/>
           :hint => <Icon name={icons.lightbulb}/>
+          :snap => {}
           :rules => <Icon name={icons.book_open}/>
           :new_match => <Icon name={icons.map}/>
         }

@@ -3,11 +3,10 @@ import icons { Icon }
 import ./dialogs { GoOn }
 import ./last_night { most_ships_after }
 import ./session
-import ./winter { Move }
 import ./words
 
 live preview = if session.considered is some(at) {
-  session.game.winter.effect_of(Move(at))
+  session.game.winter.effect_of(session.move_on(at))
 } else {
   none
 }
@@ -40,7 +39,11 @@ pub view Turn() {
       <div class.is-last-night={@winter.is_last_night() and session.awaits_person}>
         <p>
           if @shown_hint is not none { <b>"Hint: "</b> }
-          {@preview.map(words.preview) else words.instruction(session.game)}
+          if @preview is some(effect) {
+            {words.preview(effect, is_snap_ready: session.is_snap_ready)}
+          } else {
+            {words.instruction(session.game, session.is_snap_ready)}
+          }
           if @winter.is_last_night() and @shown_hint is some(move) {
             " {words.last_convoy_limit(most_ships_after(@winter, move))}"
           }

@@ -35,12 +35,14 @@ pub fn turn(game: Game) -> Text {
   "{name}'s move, as {role}"
 }
 
-pub fn instruction(game: Game) -> Text {
+pub fn instruction(game: Game, is_snap_ready: Bool) -> Text {
   if game.awaits_computer() { return "Studying the bottleneck…" }
   match game.winter.turn() {
     :captain if game.winter.coal > 0 =>
       "Pick a number to widen it by {widening}. Red ones are free, and tags give the cost in coal."
     :captain => "Pick a red number to sail that channel. It gets {widening} wider."
+    :frost if is_snap_ready =>
+      "A snap is ready. A blue number loses 2, and a square one gets locked."
     :frost => "Pick a blue number to narrow it by 1. A square one gets locked."
   }
 }
@@ -50,7 +52,7 @@ pub fn channel_label(channel: Channel, cost: Int = 0) -> Text {
   "{channel_name(channel)}, {state}{if cost > 0 { ", costs {sacks(cost)}" } else { "" }}"
 }
 
-pub fn preview(effect: Effect) -> Text {
+pub fn preview(effect: Effect, is_snap_ready: Bool = false) -> Text {
   name = channel_name(effect.channel)
   move = match effect.deed {
     :widen => "Sail {name}, {effect.channel.width} → {effect.new_width}"
@@ -58,7 +60,13 @@ pub fn preview(effect: Effect) -> Text {
     :lock => "Lock {name} for good"
   }
 
-  "{move}{spending(effect)}. The convoy {trend(effect.old_ships, effect.new_ships)}."
+  cost = if is_snap_ready and effect.snaps_spent == 0 {
+    ", keeping the snap"
+  } else {
+    spending(effect)
+  }
+
+  "{move}{cost}. The convoy {trend(effect.old_ships, effect.new_ships)}."
 }
 
 fn spending(effect: Effect) -> Text {
