@@ -56,15 +56,16 @@ test "the icebreaker keeps off the land when a swap of roles is undone" {
 test "however a match changes, the icebreaker is afloat in every frame, and gets to its place" (
   number: ChartNumber,
   seed: u32,
+  has_supplies: Bool,
 ) {
   var rng = random.new(seed)
-  var game = Game(Setup { chart: number })
+  var game = Game(Setup { chart: number, has_supplies })
   var motion = at_rest(game, false)
   var steps = List<Step>()
   for _ in 0..100 {
     match rng.below(40) {
       0 => {
-        game = Game(Setup { chart: 1 + rng.below(chart_count) })
+        game = Game(Setup { chart: 1 + rng.below(chart_count), has_supplies })
         steps.clear()
       }
       1..=4 => {
@@ -80,7 +81,11 @@ test "however a match changes, the icebreaker is afloat in every frame, and gets
     watch(edit motion, game, [0, 0, 1, 10, 30, 60][rng.below(6)])
   }
 
-  watch(edit motion, game, 90)
+  watch(
+    edit motion,
+    game,
+    90 + 25 * (game.log.last_where(it => it.deed == :widen)?.coal_spent else 0),
+  )
   expect is_berthed(motion, game)
 }
 
@@ -109,4 +114,38 @@ test "the icebreaker is seen to sail one channel, either way, and to turn back i
   expect not is_berthed(motion, first)
   watch(edit motion, first, 6)
   expect is_berthed(motion, first)
+}
+
+const supplied = Setup { computer: none, has_supplies: true }
+
+// The pools that the icebreaker is seen in as it makes the last of these moves. It never jumps.
+fn pools_passed(names: [Str]) -> List<Text> {
+  var motion = at_rest(replay(supplied, steps_on(1, names[..names.size - 1])), false)
+  game = replay(supplied, steps_on(1, names))
+  var passed = List<Text>()
+  for _ in 0..240 {
+    before = motion.icebreaker
+    watch(edit motion, game, 1)
+    expect before.distance_to(motion.icebreaker) < 15.0
+    place = game.chart.spots.find_where(pool => pool.distance_to(motion.icebreaker) < 18.0)
+    if place is some(at) and passed.last() != place_names[at] { passed.push(place_names[at]) }
+  }
+
+  passed
+}
+
+test "the icebreaker is seen to follow its route, even where one channel would be a short cut" {
+  expect pools_passed(["Eider–Ivory"]) == ["Harbor", "Auk", "Eider", "Ivory"]
+  expect pools_passed(["Auk–Bear"]) == ["Harbor", "Auk", "Bear"]
+  expect pools_passed(["Harbor–Auk", "Eider–Ivory", "Ivory–Mink"])
+    == ["Auk", "Dunlin", "Hare", "Ivory", "Mink"]
+}
+
+test "if the frost locks the route ahead of it, the icebreaker appears at its place" {
+  var motion = at_rest(Game(supplied), false)
+  watch(edit motion, replay(supplied, steps_on(1, ["Mink–Sea"])), 10)
+  game = replay(supplied, steps_on(1, ["Mink–Sea", "Eider–Ivory"]))
+  expect not is_berthed(motion, game)
+  watch(edit motion, game, 1)
+  expect is_berthed(motion, game)
 }

@@ -92,3 +92,44 @@ pub spec fn is_nearer_end(
     and end
       == if is_within(channels, [origin], channel.from, steps) { channel.from } else { channel.to }
 }
+
+// Whether an open channel joins two places.
+pub fn are_joined(channels: [Channel], one: Place, other: Place) -> Bool {
+  channels.any(it => it.width > 0 and it.touches(one) and it.other_end(one) == other)
+}
+
+// Whether an open channel leads from each of these places to the next.
+pub spec fn is_open_route(channels: [Channel], places: [Place]) -> Bool {
+  every i in 1..places.size {
+    any channel in channels {
+      channel.width > 0
+        and ((channel.from == places[i - 1] and channel.to == places[i])
+          or (channel.to == places[i - 1] and channel.from == places[i]))
+    }
+  }
+}
+
+// The places on a shortest way from the origin to the goal, with both of those. There has to be
+// one.
+pub fn route(channels: [Channel], origin: Place, goal: Place) -> List<Place> {
+  claim result.first() == origin and result.last() == goal and is_open_route(channels, result)
+  claim every limit in 0..place_count {
+    (result.size - 1 <= limit) == is_within(channels, [origin], goal, limit)
+  }
+
+  steps = distances(channels, [origin])
+  var places: List<Place> = [goal]
+  while places[0] != origin {
+    invariant places.last() == goal and is_open_route(channels, places)
+    invariant places.size - 1 + steps[places[0]] == steps[goal]
+
+    at = places[0]
+    back = channels.first_where(it => {
+      it.width > 0 and it.touches(at) and steps[it.other_end(at)] == steps[at] - 1
+    })
+
+    places.insert(0, (back else panic("locks have cut the goal off")).other_end(at))
+  }
+
+  places
+}

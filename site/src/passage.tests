@@ -18,3 +18,8 @@ test "distances go round a lock, and from the nearest start" {
   expect distances(ring(), [harbor, sea])[..6] == [0, 0, 1, 2, 1, place_count]
   expect distances(ring(), []).all(steps => steps == place_count)
 }
+
+test "a route goes round a lock" {
+  expect route(ring(), harbor, sea) == [harbor, 2, 3, 4, sea]
+  expect route(ring(), 3, 3) == [3]
+}

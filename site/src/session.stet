@@ -4,6 +4,7 @@ import storage
 import widgets/toasts
 import ./focus
 import ./game { Setup, Step, replay, undo_point }
+import ./motion { steaming_time }
 import ./opponent
 import ./voyage { Voyage }
 import ./winter { Move }
@@ -123,7 +124,8 @@ task play_for_computer {
   run while @game.awaits_computer() and @sailing is none
   restart on @record
 
-  await sleep(thinking_time)
+  // The frost lets the icebreaker get to its channel first, or it might lock the way there.
+  await sleep(thinking_time + steaming_time * (@game.log.last()?.coal_spent else 0))
   skill = @game.setup.computer else return
   advance(Step.making(opponent.choose(@game.winter, skill) else panic("there's always a move")))
 }

@@ -235,3 +235,12 @@ test "a move in another tab puts a readied snap away" {
   tab.click("Mink–Sea, width 4")
   expect tab.is_visible("Mink–Sea, width 3, costs 4 sacks") and left(tab)[1] == "2"
 }
+
+test "the computer's frost waits for the icebreaker to steam to its channel" {
+  tab = open_saved(saved_match(Setup { has_supplies: true }, []))
+  tab.click(marker("Mink–Sea"))
+  wait(2s)
+  expect tab.count(css(".logbook li")) == 1
+  wait(1s)
+  expect tab.count(css(".logbook li")) == 2
+}

@@ -1,7 +1,7 @@
 // The rules of one winter. The captain moves by day and the frost by night, and a convoy follows
 // the captain's move on each sailing day.
 import ./network { Channel, Place, harbor, has_set_width, place_count, wider_carries_it_too }
-import ./passage { Approach, approach, is_in_reach, is_nearer_end }
+import ./passage { Approach, approach, is_in_reach, is_nearer_end, is_open_route, route }
 import ./survey { Survey, old_bottleneck_limits_convoy }
 
 pub const last_day = 12
@@ -233,6 +233,8 @@ pub data Effect {
   new_ships: Int,
   coal_spent: Int,
   snaps_spent: Int,
+  // The places that the icebreaker passed, from first to last. By night it stays at just one.
+  route: List<Place>,
 }
 
 pub fn Winter.effect_of(self, move: Move) -> Effect? {
@@ -244,15 +246,22 @@ pub fn Winter.effect_of(self, move: Move) -> Effect? {
   }
 
   next = try @after(move)
+  channel = @channels[move.at]
+  steamed: List<Place> = match @turn() {
+    :captain => route(@channels, @icebreaker, channel.other_end(next.icebreaker))
+    :frost => []
+  }
+
   Effect {
     day: @day(),
-    deed: @deed(@channels[move.at], move.is_snap),
-    channel: @channels[move.at],
+    deed: @deed(channel, move.is_snap),
+    channel,
     new_width: next.channels[move.at].width,
     old_ships: @survey.ships,
     new_ships: next.survey.ships,
     coal_spent: @coal - next.coal,
     snaps_spent: @snaps - next.snaps,
+    route: steamed + [next.icebreaker],
   }
 }
 
@@ -285,6 +294,10 @@ pub spec fn Effect.reports(self, before: Winter, after: Winter, at: Int) -> Bool
     and @new_ships == after.survey.ships
     and @coal_spent == before.coal - after.coal
     and @snaps_spent == before.snaps - after.snaps
+    and @route.first() == before.icebreaker
+    and @route.last() == after.icebreaker
+    and @route.size == (if @deed == :widen { @coal_spent + 2 } else { 1 })
+    and is_open_route(before.channels, @route)
 }
 
 // The icebreaker has steamed to the nearer end of an open channel, for a sack of coal a step. Then
