@@ -1,5 +1,5 @@
 import test_tabs { BrowserTab, css, role, wait }
-import ./helpers { open_game, play_to_first_convoy }
+import ./helpers { open_first_visit, open_game, play_to_first_convoy }
 
 with test_tabs
 
@@ -10,7 +10,7 @@ fn sum_of(tab: BrowserTab, selector: Str) -> Int {
 // Takes every hint until the winter is over. All along, what's highlighted has to add up.
 fn follow_hints(tab: BrowserTab) {
   while tab.count(role(:dialog)) == 0 {
-    width = sum_of(tab, ".in-bottleneck")
+    width = sum_of(tab, ".in-bottleneck .width")
     expect tab.texts(css(".figure")) == [width.with_noun("ship", "ships")]
     expect sum_of(tab, ".forecast li b") == width
     if tab.is_visible("Skip") {
@@ -27,7 +27,7 @@ fn follow_hints(tab: BrowserTab) {
 
 test "someone who follows the hints beats the deckhand" {
   set_time_limit(300s)
-  tab = open_game()
+  tab = if each(false, true) { open_first_visit() } else { open_game() }
   follow_hints(tab)
   tab.press("enter")
   follow_hints(tab)
@@ -46,5 +46,6 @@ test "the page fits a small phone, and the chart says how many ships there's roo
 
 test "clicking about at random breaks nothing" {
   set_time_limit(300s)
-  open_game().run_random_steps(80)
+  tab = if each(false, true) { open_first_visit() } else { open_game() }
+  tab.run_random_steps(80)
 }

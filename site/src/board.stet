@@ -104,7 +104,11 @@ view Marker(at: Int, channel: Channel) {
     on.blur={focus.note_departure(at)}
     on.click={session.choose(at)}
   >
-    if channel.width == 0 { <Icon name={icons.lock}/> } else { "{channel.width}" }
+    if channel.width == 0 {
+      <Icon name={icons.lock}/>
+    } else {
+      <span class="width">"{channel.width}"</span>
+    }
     if @cost > 0 { <small class="cost">"{@cost}"</small> }
   </button>
 }

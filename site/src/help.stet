@@ -4,7 +4,7 @@ import widgets/dialog { Dialog }
 import widgets/shortcuts
 import ./session
 import ./toolbar { commands }
-import ./winter { sailing_days, widening, widest_lockable }
+import ./winter { coal_per_winter, sailing_days, snaps_per_winter, widening, widest_lockable }
 
 pub view Rules(on.close) {
   <Dialog aria-label="The rules" on.close={on.close()}>
@@ -35,6 +35,24 @@ pub view Rules(on.close) {
       " Once every lane is locked, the winter ends at once, and its remaining convoys count 0."
     </p>
     <p>"Then you swap roles on the same chart. The captain with the larger total wins."</p>
+    <h3>"Coal and cold snaps"</h3>
+    <p>
+      "Unless you leave them out of a new match, each side has supplies. They're fresh for each "
+      "winter, and leftovers are worth nothing. Undo gives back what a move spent."
+    </p>
+    <p>
+      <b class="captain">"The captain has {coal_per_winter} sacks of coal,"</b>
+      " to reach a channel that's further off. The icebreaker steams to its nearer end by the fewest "
+      "open channels, burning a sack for each and widening none, and then sails it. If both ends are "
+      "equally near, it starts from the one named first. A red number is free, and a tag gives the "
+      "cost of each other one that you can afford. The icebreaker can't pass a lock."
+    </p>
+    <p>
+      <b class="frost">"The frost has {snaps_per_winter} cold snaps."</b>
+      " Ready one with its button, or C, and your move counts as two nights: width 3 locks, and "
+      "anything wider loses 2. Width 2 locks without spending the snap, and the channels beside the "
+      "icebreaker stay safe. Any move or Undo puts a readied snap away."
+    </p>
     <div class="wide-only"><shortcuts.Sheet commands={commands}/></div>
     <footer><button class="primary" on.click={on.close()}>"Aye aye"</button></footer>
   </Dialog>

@@ -1,14 +1,30 @@
-// What the page tests share. A first visit is on chart 1, as captain, against the deckhand.
+// What the page tests share.
 import json
-import test_tabs { BrowserTab, css, open_blank_tab, open_tab, wait }
+import test_tabs { BrowserTab, css, open_blank_tab, wait }
 import ./chart { Chart, ChartNumber, channel_name, chart_width }
 import ./game { Setup, Step }
 import ./point { Point }
 
-pub fn open_game() -> BrowserTab {
-  tab = open_tab("/")
+fn load(tab: BrowserTab) -> BrowserTab {
+  tab.visit("/")
   tab.set_frame_rate(2)
   tab
+}
+
+// A first visit is on chart 1, as captain, against the deckhand, with supplies.
+pub fn open_first_visit() -> BrowserTab { load(open_blank_tab()) }
+
+// Opens the match that the browser has. If there's none, it's a first visit's without the supplies.
+pub fn open_game() -> BrowserTab {
+  tab = open_blank_tab()
+  if tab.stored(:local, "match") is none { tab.store(:local, "match", saved_match(Setup {}, [])) }
+  load(tab)
+}
+
+pub fn open_saved(text: Str) -> BrowserTab {
+  tab = open_blank_tab()
+  tab.store(:local, "match", "{text}")
+  load(tab)
 }
 
 // Where a point of the chart is on the canvas.
@@ -41,11 +57,18 @@ pub fn play_to_first_convoy(tab: BrowserTab) {
   tab.click("Jaeger–Narwhal, width 4")
 }
 
-pub fn start_match(tab: BrowserTab, opponent: Str, role: Str = "Captain", chart: ChartNumber = 1) {
+pub fn start_match(
+  tab: BrowserTab,
+  opponent: Str,
+  role: Str = "Captain",
+  chart: ChartNumber = 1,
+  has_supplies: Bool = false,
+) {
   tab.click("New match")
   tab.click(css("label b", text: opponent))
   tab.type("Your role in the first winter", role)
   tab.type(css("input[inputmode]"), "{chart}")
+  if not has_supplies { tab.click("Coal and cold snaps") }
   tab.click("Cast off")
 }
 
@@ -57,14 +80,6 @@ pub fn steps_on(number: ChartNumber, names: [Str]) -> List<Step> {
 
 pub fn saved_match(setup: Setup, steps: [Step]) -> Text {
   `{"setup":` + json.encode(setup) + `,"steps":` + json.encode<List<Step>>(steps) + `}`
-}
-
-pub fn open_saved(text: Str) -> BrowserTab {
-  tab = open_blank_tab()
-  tab.store(:local, "match", "{text}")
-  tab.visit("/")
-  tab.set_frame_rate(2)
-  tab
 }
 
 // The captain sails Harbor–Bear before each of these nights.

@@ -16,7 +16,9 @@ const thinking_time = 900ms
 data Record { setup: Setup = Setup {}, steps: List<Step> = [] }
 Record is Json
 
-live saved = storage.slot("match", Record {}, on.outside_change: show_saved())
+const first_match = Record { setup: Setup { has_supplies: true } }
+
+live saved = storage.slot("match", first_match, on.outside_change: show_saved())
 
 // The match that this tab shows. It follows the saved one, whichever tab changes that.
 var record = @saved.value

@@ -83,7 +83,7 @@ test "an old save's moves after it was iced in don't count, for Undo either" {
   expect tab.texts(css("dialog > p"))[0].starts_with("Iced in on night 8.")
   tab.click("See the chart")
   expect tab.texts(css("tbody tr"))[0] == "Player 1 7 2 0 9"
-  expect tab.count(css(".logbook li")) == 16
+  expect tab.count(css(".logbook li")) == 16 and tab.count(css(".supplies")) == 0
   tab.click("Undo")
   expect turn_says(tab)[0] == "Player 2's move, as frost"
   expect tab.texts(css("[aria-current=step] span")) == ["8"]

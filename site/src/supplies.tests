@@ -1,9 +1,10 @@
 import test_tabs { BrowserTab, css, wait }
 import ./game { Setup }
 import ./helpers {
-  hoarding_winter, open_game, open_saved, saved_match, shuttling, steps_on, turn_says,
-  voyage_by_gull,
+  open_first_visit, start_match, hoarding_winter, open_game, open_saved, saved_match, shuttling,
+  steps_on, turn_says, voyage_by_gull,
 }
+import ./opponent { Skill }
 
 with test_tabs
 
@@ -243,4 +244,40 @@ test "the computer's frost waits for the icebreaker to steam to its channel" {
   expect tab.count(css(".logbook li")) == 1
   wait(1s)
   expect tab.count(css(".logbook li")) == 2
+}
+
+test "a first visit has supplies, and a new match has them unless its box is unticked" {
+  set_time_limit(120s)
+  tab = open_first_visit()
+  expect left(tab) == ["6 sacks", "2"]
+  start_match(tab, "A friend", has_supplies: false)
+  tab.reload()
+  expect tab.count(css(".supplies")) == 0 and tab.count(css(".is-allowed")) == 3
+  tab.click("New match")
+  expect tab.is_checked("Coal and cold snaps")
+  tab.click("Coal and cold snaps")
+  tab.click("Cancel")
+  start_match(tab, "Pilot", has_supplies: true)
+  tab.reload()
+  expect left(tab) == ["6 sacks", "2"]
+}
+
+test "a new match says how far each level looks ahead, with supplies and without" {
+  tab = open_first_visit()
+  tab.click("New match")
+  has_supplies = each(true, false)
+  if not has_supplies { tab.click("Coal and cold snaps") }
+  for skill in [Skill.pilot, Skill.ice_master] {
+    moves = if has_supplies { skill.foresight_with_supplies } else { skill.foresight }
+    days = ["no", "one", "two", "three", "four"][moves / 2]
+    expect tab.has_text(css("fieldset"), "{skill.title} thinks {days} days ahead")
+  }
+}
+
+test "the rules explain coal, snaps and icing in" {
+  tab = open_first_visit()
+  tab.click("How to play")
+  for part in ["has 6 sacks of coal", "has 2 cold snaps", "the winter ends at once"] {
+    expect tab.has_text(css("dialog"), part)
+  }
 }

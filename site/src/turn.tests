@@ -106,7 +106,7 @@ test "a pointer that lies still on a number doesn't take the preview from the ke
   expect turn_says(tab)[1] == "Sail Harbor–Auk, 5 → 8. The convoy stays at 12."
 }
 
-type Press = tab | back_tab | enter | space | hint | undo | rules | nothing
+type Press = tab | back_tab | enter | space | hint | undo | rules | nothing | snap
 
 // The name of the channel whose move the page describes. Only such a name has a dash in it.
 fn previewed(tab: BrowserTab) -> Text? { channel_in(turn_says(tab)[1]) }
@@ -117,10 +117,11 @@ fn channel_in(text: Str) -> Text? {
 
 test "whatever keys were pressed, a number with the focus previews just the move that it makes" {
   set_time_limit(300s)
-  (seed, opponent) = each((1, "Deckhand"), (2, "A friend"))
+  (seed, opponent, has_supplies) =
+    each((1, "Deckhand", false), (2, "A friend", false), (3, "A friend", true))
   var rng = random.new(seed)
   tab = open_game()
-  start_match(tab, opponent)
+  start_match(tab, opponent, has_supplies: has_supplies)
   var moves_made = 0
   for _ in 0..50 {
     if tab.count(css(".marker:focus")) == 0 { tab.focus(css("[aria-label^='Harbor–Auk']")) }
@@ -129,7 +130,7 @@ test "whatever keys were pressed, a number with the focus previews just the move
     expect described
       == if can_be_chosen { channel_in(tab.name_of(css(".marker:focus"))) } else { none }
 
-    press = Press.all[rng.below(Press.all.size)]
+    press = Press.all[rng.below(Press.all.size - (if has_supplies { 0 } else { 1 }))]
     match press {
       :tab => tab.press("tab")
       :back_tab => tab.press("shift+tab")
@@ -143,6 +144,7 @@ test "whatever keys were pressed, a number with the focus previews just the move
       :hint => tab.press("h")
       :undo => tab.press("u")
       :rules => for key in ["?", "escape"] { tab.press(key) }
+      :snap => tab.press("c")
       :nothing => wait(1s)
     }
   }
