@@ -44,6 +44,8 @@ html, body { background: #0a1828 }
   margin-bottom: 0.75rem;
 }
 
+hgroup { display: flex; align-items: baseline; gap: 0 1rem; margin: 0 }
+hgroup p { margin: 0; color: var(--quiet); font-weight: 700; white-space: nowrap }
 h1 { margin: 0; font-size: clamp(1.05rem, 4.4vw, 1.7rem) }
 
 main {

@@ -19,7 +19,12 @@ view Page() {
     }
   >
     <header>
-      <h1>"A Lane for the Convoy"</h1>
+      <hgroup>
+        <h1>"A Lane for the Convoy"</h1>
+        <p>
+          if session.game.first_convoys is none { "First winter" } else { "Second winter" }
+        </p>
+      </hgroup>
       <Toolbar/>
     </header>
     <main>

@@ -11,7 +11,9 @@ pub view Forecast() {
   live winter = session.game.winter
 
   <section class="panel forecast">
-    <h2>"If the convoy sailed now"</h2>
+    <h2>
+      if @winter.is_over() { "Room at the winter's end" } else { "If the convoy sailed now" }
+    </h2>
     <p class="figure">{words.ships(@winter.survey.ships)}</p>
     if @winter.survey.bottleneck.is_empty() {
       <p>"Every lane to the sea is locked."</p>

@@ -1,5 +1,6 @@
-import test_tabs { css, wait }
-import ./helpers { open_game }
+import test_tabs { BrowserTab, css, wait }
+import ./game { Setup }
+import ./helpers { hoarding_winter, open_game, open_saved, saved_match, steps_on }
 
 with test_tabs
 
@@ -16,4 +17,20 @@ test "the forecast, the log and the calendar follow the board" {
   expect tab.texts(css(".logbook li"))
     == ["Night 1 Eider–Ivory locked −2", "Day 1 Harbor–Auk widened to 8"]
   expect tab.texts(css("[aria-current=step]")) == ["2"]
+}
+
+fn headings(tab: BrowserTab) -> List<Text> { tab.texts(css("hgroup p, .forecast h2")) }
+
+test "the page says which winter it is, and forecasts no convoy once that's over" {
+  set_time_limit(120s)
+  steps = steps_on(1, hoarding_winter + ["Gull–Krill"])
+  tab = open_saved(saved_match(Setup { computer: none }, steps))
+  expect headings(tab) == ["First winter", "If the convoy sailed now"]
+  tab.click(css("[aria-label^='Harbor–Bear']"))
+  expect headings(tab) == ["First winter", "Room at the winter's end"]
+  tab.click("Skip")
+  tab.click(css("dialog button", text: "Swap roles"))
+  expect headings(tab) == ["Second winter", "If the convoy sailed now"]
+  tab.click("Undo")
+  expect headings(tab) == ["First winter", "Room at the winter's end"]
 }

@@ -176,7 +176,7 @@ test "a winter can be iced in by snaps and undone, and the second has fresh supp
   expect tab.texts(css("[aria-current=step] span")) == ["6"]
   tab.click("Jaeger–Narwhal, width 2")
   tab.click(css("dialog button", text: "Swap roles"))
-  expect left(tab) == ["6 sacks", "2"]
+  expect left(tab) == ["6 sacks", "2"] and tab.is_visible("Second winter")
 }
 
 test "a hint readies the snap that its move needs, and goes if that's put away" {
