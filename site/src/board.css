@@ -18,10 +18,13 @@ canvas.is-pointing { cursor: pointer }
   translate: -50% -50%;
 }
 
+/* A long name is wider than its pool, so it brings its own water. */
 .place {
-  font: italic max(9px, 1.3cqmax) var(--font-heading);
-  color: #cfe6f5;
-  text-shadow: 0 0 3px #123a5c, 0 0 3px #123a5c, 0 0 3px #123a5c;
+  padding: 0 0.35em;
+  border-radius: 1em;
+  background: rgb(18 58 92 / 0.9);
+  font: italic max(10px, 1.3cqmax) var(--font-heading);
+  color: #e9f6fc;
   pointer-events: none;
   transition: opacity 0.4s;
 }
@@ -43,6 +46,7 @@ canvas.is-pointing { cursor: pointer }
   font-weight: 700;
   line-height: 1;
   cursor: default;
+  scroll-margin-top: 4.5rem;
   touch-action: manipulation;
   transition: scale 0.15s, background-color 0.2s, border-radius 0.2s;
 }
