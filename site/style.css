@@ -38,9 +38,10 @@ html, body { background: #0a1828 }
 
 .page > header {
   display: flex;
+  flex-wrap: wrap;
   align-items: center;
   justify-content: space-between;
-  gap: 0.5rem;
+  gap: 0 0.5rem;
   margin-bottom: 0.75rem;
 }
 
@@ -73,4 +74,9 @@ dialog footer { display: flex; justify-content: end; gap: 0.5rem; margin-top: 1r
 @media (width < 900px) {
   main { display: flex; flex-direction: column }
   .page { padding-inline: 0.5rem }
+}
+
+@media (width < 640px) {
+  .page > header { margin-bottom: 0.25rem }
+  .page > header > * { width: 100%; justify-content: space-between }
 }

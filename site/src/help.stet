@@ -34,7 +34,9 @@ pub view Rules(on.close) {
       <b class="frost">"Iced in."</b>
       " Once every lane is locked, the winter ends at once, and its remaining convoys count 0."
     </p>
-    <p>"Then you swap roles on the same chart. The captain with the larger total wins."</p>
+    <p>
+      "After the first winter, you swap roles on the same chart. The captain with the larger total wins."
+    </p>
     <h3>"Coal and cold snaps"</h3>
     <p>
       "Unless you leave them out of a new match, each side has supplies. They're fresh for each "

@@ -281,3 +281,32 @@ test "the rules explain coal, snaps and icing in" {
     expect tab.has_text(css("dialog"), part)
   }
 }
+
+test "on a phone, the supplies and the snap's button stay in sight with either end of the chart" {
+  set_time_limit(120s)
+  (width, height) = each((320, 640), (390, 800), (844, 390))
+  tab = open_supplied(["Harbor–Auk"])
+  tab.resize(width, height)
+  for name in ["Harbor–Cod", "Narwhal–Sea"] {
+    tab.focus(marker(name))
+    (strip, number) = (tab.bounding_box(css(".supplies")), tab.bounding_box(marker(name)))
+    expect 0.0 <= strip.y and strip.y + strip.height <= number.y < F64(height)
+  }
+
+  tab.tap("Ready a snap")
+  expect is_ready(tab) and not tab.overflows_horizontally(css("html, .supplies"))
+}
+
+test "the longest previews of what's spent move nothing on the page" {
+  set_time_limit(120s)
+  tab = open_supplied([])
+  tab.resize(each(320, 1280), 800)
+  top = tab.bounding_box(css(".turn")).height
+  for name in ["Jaeger–Narwhal", "Harbor–Auk", "Jaeger–Narwhal", "Harbor–Auk", "Mink–Narwhal"] {
+    tab.press("c")
+    expect tab.bounding_box(css(".turn")).height == top
+    tab.hover(marker(name))
+    expect tab.bounding_box(css(".turn")).height == top
+    if name != "Jaeger–Narwhal" or is_ready(tab) { tab.click(marker(name)) }
+  }
+}

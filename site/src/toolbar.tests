@@ -71,3 +71,10 @@ test "the rules open by their key, and other keys don't reach the game behind th
   tab.click("Aye aye")
   expect tab.count(role(:dialog)) == 0 and tab.is_visible("Harbor–Auk, width 8")
 }
+
+test "on a phone, each command still has its words" {
+  tab = open_game()
+  tab.resize(each(320, 640), 640)
+  expect tab.texts(css(".toolbar span")) == ["Undo", "Hint", "How to play", "New match"]
+  expect not tab.overflows_horizontally(css("html, .toolbar"))
+}
