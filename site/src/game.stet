@@ -122,14 +122,14 @@ pub fn Game.advance(edit self, step: Step) -> Bool {
   }
 
   // Nobody ever loses a convoy that has sailed, or is given one that the other captain sent.
-  claim every player: Player {
-    if player == before.captain() and result and step is not :swap_roles and @winter.is_iced_in() {
-      @convoys_of(player) == (before.convoys_of(player) + [0, 0, 0])[..3]
-    } else if player == before.captain() and @winter.convoys.size > before.winter.convoys.size {
-      @convoys_of(player) == before.convoys_of(player) + [Int(@winter.survey.ships)]
-    } else {
-      @convoys_of(player) == before.convoys_of(player)
-    }
+  spec captain = before.captain()
+  claim @convoys_of(captain.other()) == before.convoys_of(captain.other())
+  claim if @winter.convoys.size <= before.winter.convoys.size {
+    @convoys_of(captain) == before.convoys_of(captain)
+  } else if @winter.is_iced_in() {
+    @convoys_of(captain) == (before.convoys_of(captain) + [0, 0, 0])[..3]
+  } else {
+    @convoys_of(captain) == before.convoys_of(captain) + [Int(@winter.survey.ships)]
   }
 
   match step.move() {

@@ -47,7 +47,10 @@ pub fn choose(winter: Winter, skill: Skill) -> Move? {
   // it foresees the most ships. Of several, it takes the cheapest, and then the one that leads most
   // directly to the current bottleneck. The deckhand has rules of its own for coal.
   spec is_mistake = skill == :deckhand and winter.day() is 3 | 6 | 9 | 12
-  claim if winter.turn() == :captain and not is_mistake and result is some(chosen) {
+  claim if winter.turn() == :captain
+      and not is_mistake
+      and result is some(chosen)
+      and (skill != :deckhand or is_beside(winter, chosen)) {
     every other: Move {
       if winter.allows(other)
           and (is_beside(winter, other)
@@ -126,30 +129,40 @@ pub fn choose(winter: Winter, skill: Skill) -> Move? {
   }
 
   if skill == :ice_master and winter.is_last_night() { return last_night.best_move(winter) }
-  moves = candidates(winter)
-  if skill != :deckhand { return best_of(winter, moves, skill) }
-  free = moves.filter(move => cost(winter, move) == 0)
+  if skill != :deckhand { return best_of(winter, candidates(winter), skill) }
+  free = candidates(winter, may_spend: false)
 
   // Just following the bottleneck is strong play, so the deckhand gives a beginner some chances.
   if winter.day() % 3 == 0 { return free.last() }
-  gainful = moves.filter(move => grows_convoy(winter, move))
-  needs_coal = not gainful.is_empty() and gainful.all(move => cost(winter, move) > 0)
-  best_of(winter, if needs_coal { gainful } else { free }, skill)
+  if winter.turn() == :captain and not free.any(move => grows_convoy(winter, move)) {
+    gainful = candidates(winter).filter(move => grows_convoy(winter, move))
+    if not gainful.is_empty() { return best_of(winter, gainful, skill) }
+  }
+
+  best_of(winter, free, skill)
 }
 
 // The move that's rated best for the side whose turn it is. A tie goes to the one that spends less.
 fn best_of(winter: Winter, moves: [Move], skill: Skill) -> Move? {
+  proved require every move in moves { winter.allows(move) }
+
   sign = if winter.turn() == :captain { -1 } else { 1 }
   moves.min_by(move => (sign * rating(winter, move, skill), cost(winter, move)))
 }
 
 fn rating(winter: Winter, move: Move, skill: Skill) -> Int {
+  proved require winter.allows(move)
+
   foresight = if winter.has_supplies { skill.foresight_with_supplies } else { skill.foresight }
   outlook(winter, move, foresight, Bounds {})
 }
 
 // What one of the candidates spends, in sacks by day and in snaps by night.
 fn cost(winter: Winter, move: Move) -> Int {
+  claim if winter.turn() == :captain and winter.after(move) returns some(next) {
+    result == winter.coal - next.coal
+  }
+
   if winter.turn() == :captain { return winter.approach_to(winter.channels[move.at]).steps }
   if move.is_snap { 1 } else { 0 }
 }
@@ -159,6 +172,10 @@ fn is_beside(winter: Winter, move: Move) -> Bool {
 }
 
 fn grows_convoy(winter: Winter, move: Move) -> Bool {
+  claim if result {
+    winter.allows(move) and winter.survey.bottleneck.has(move.at)
+  }
+
   winter.after(move) is some(next) and next.survey.ships > winter.survey.ships
 }
 
@@ -204,23 +221,66 @@ spec fn steers_as_well(winter: Winter, at: Int, other: Int) -> Bool {
 
 // The moves that are worth a look. The likeliest come first, and so win a tie. Coal is only for
 // steaming to the bottleneck, and a snap for a channel that one night wouldn't lock.
-fn candidates(winter: Winter) -> List<Move> {
-  allowed = winter.allowed_moves().filter(move => not move.is_snap)
-  if winter.turn() == :captain {
-    return toward_bottleneck(
-      winter,
-      allowed.filter(move => is_beside(winter, move) or winter.survey.bottleneck.has(move.at)),
-    )
+fn candidates(winter: Winter, may_spend: Bool = true) -> List<Move> {
+  claim every move in result { winter.allows(move) and (may_spend or not move.is_snap) }
+  claim every move: Move {
+    if winter.allows(move) { not result.is_empty() }
   }
 
-  targets = frost_targets(winter, allowed)
-  if not winter.can_snap() { return targets }
+  claim if winter.turn() == :captain {
+    is_in_steering_order(winter, result) and every move: Move {
+      result.has(move)
+        == (winter.allows(move)
+          and (is_beside(winter, move) or (may_spend and winter.survey.bottleneck.has(move.at))))
+    }
+  }
+
+  claim if winter.turn() == :frost {
+    every move: Move {
+      if winter.allows(move) and winter.survey.bottleneck.has(move.at) {
+        (every target in result { winter.survey.bottleneck.has(target.at) })
+          and (result.has(move)
+            or (move.is_snap and (not may_spend or winter.channels[move.at].width <= 2)))
+      }
+    }
+  }
+
+  allowed = winter.allowed_moves()
+  if winter.turn() == :captain {
+    telling = allowed.filter(move => {
+      is_beside(winter, move) or (may_spend and winter.survey.bottleneck.has(move.at))
+    })
+
+    // The icebreaker is never shut in, so there's always a free move.
+    prove every at, channel in winter.channels {
+      if channel.width > 0 and channel.touches(winter.icebreaker) and not winter.is_over() {
+        allowed.has(Move(at)) and telling.has(Move(at))
+      }
+    }
+
+    return toward_bottleneck(winter, telling)
+  }
+
+  plain = allowed.filter(move => not move.is_snap)
+  prove every move: Move {
+    if winter.allows(move) { allowed.has(Move(move.at)) and plain.has(Move(move.at)) }
+  }
+
+  targets = frost_targets(winter, plain)
+  if not (may_spend and winter.can_snap()) { return targets }
   wide = targets.filter(move => winter.channels[move.at].width > widest_lockable)
   wide.map(move => Move(move.at, is_snap: true)) + targets
 }
 
 // The frost would rather strike the bottleneck, and whatever is narrowest.
 fn frost_targets(winter: Winter, moves: [Move]) -> List<Move> {
+  claim result.is_empty() == moves.is_empty() and every target in result { moves.has(target) }
+  claim every move in moves {
+    if winter.survey.bottleneck.has(move.at) {
+      result.has(move) and every target in result { winter.survey.bottleneck.has(target.at) }
+    }
+  }
+
   telling = moves.filter(move => winter.survey.bottleneck.has(move.at))
   if not telling.is_empty() {
     return telling.sorted_by(move => winter.channels[move.at].width)
@@ -229,13 +289,19 @@ fn frost_targets(winter: Winter, moves: [Move]) -> List<Move> {
   moves.sorted_by(move => winter.channels[move.at].width)[..min(moves.size, most_frost_candidates)]
 }
 
+spec fn is_in_steering_order(winter: Winter, moves: [Move]) -> Bool {
+  require every move in moves { 0 <= move.at < winter.channels.size }
+
+  every later in 0..moves.size {
+    every earlier in 0..=later { steers_as_well(winter, moves[earlier].at, moves[later].at) }
+  }
+}
+
 // The captain would rather sail the bottleneck, or else toward it, and widen what's narrowest.
 fn toward_bottleneck(winter: Winter, moves: [Move]) -> List<Move> {
   proved require every move in moves { 0 <= move.at < winter.channels.size }
   claim is_permutation(result, moves)
-  claim every later in 0..result.size {
-    every earlier in 0..=later { steers_as_well(winter, result[earlier].at, result[later].at) }
-  }
+  claim is_in_steering_order(winter, result)
 
   days = distances(winter.channels, bottleneck_ends(winter))
   moves.sorted_by(move => {

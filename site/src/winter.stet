@@ -57,15 +57,24 @@ pub type Winter {
 pub fn Winter.new(take channels: List<Channel>, has_supplies: Bool = false) -> Winter {
   require channels.any(channel => channel.touches(harbor) and channel.width > 0)
   claim result.channels == old channels and result.icebreaker == harbor and result.moves_made == 0
-  claim result.day() == 1
+  claim result.day() == 1 and not result.is_over()
   claim result.has_supplies == has_supplies
   claim if has_supplies { result.coal == 6 and result.snaps == 2 }
 
   survey = Survey(channels)
-  convoys: List<Int> = if survey.ships == 0 { [0, 0, 0] } else { [] }
+  if survey.ships == 0 { panic("every chart starts with a lane to the sea") }
   coal: Size = if has_supplies { coal_per_winter } else { 0 }
   snaps: Size = if has_supplies { snaps_per_winter } else { 0 }
-  Winter { channels, icebreaker: harbor, moves_made: 0, convoys, survey, has_supplies, coal, snaps }
+  Winter {
+    channels,
+    icebreaker: harbor,
+    moves_made: 0,
+    convoys: [],
+    survey,
+    has_supplies,
+    coal,
+    snaps,
+  }
 }
 
 // Every lane is locked, and so no ship will ever get through.
