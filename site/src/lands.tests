@@ -63,6 +63,11 @@ test "the line is right against the computer's frost too" (number: ChartNumber, 
   check_lines(Chart(number), wandering_winter(number, seed, :deckhand))
 }
 
+test "the line is right with coal and cold snaps" (number: ChartNumber, seed: u32) {
+  set_time_limit(120s)
+  check_lines(Chart(number), wandering_winter(number, seed, :pilot, has_supplies: true))
+}
+
 test "the line still runs from shore to shore when every lane is locked" {
   for number in 1..=3 { check_lines(Chart(number), icebound_winter(number)) }
 }

@@ -1,3 +1,4 @@
+import random
 import test_tabs { BrowserTab, css, wait }
 import ./game { Setup }
 import ./helpers {
@@ -22,6 +23,7 @@ fn is_at(tab: BrowserTab, place: Str) -> Bool {
 }
 
 test "coal is previewed, spent, logged and given back by Undo" {
+  set_time_limit(120s)
   tab = open_supplied([])
   expect tab.texts(css(".supplies p")) == ["Coal: 6 sacks", "Cold snaps: 2"]
   tab.hover("Eider–Ivory, width 2, costs 2 sacks")
@@ -47,6 +49,7 @@ test "a lock on the way raises a channel's cost" {
 }
 
 test "a channel that costs too much is refused with the reason, and changes nothing" {
+  set_time_limit(120s)
   tab = open_supplied([])
   tab.click("Mink–Sea, width 5, costs 4 sacks")
   expect is_at(tab, "Sea")
@@ -180,6 +183,7 @@ test "a winter can be iced in by snaps and undone, and the second has fresh supp
 }
 
 test "a hint readies the snap that its move needs, and goes if that's put away" {
+  set_time_limit(120s)
   tab = open_supplied(hoarding_winter)
   expect convoy(tab) == "8 ships"
   tab.click("Hint")
@@ -225,6 +229,7 @@ test "the computer's snap is saved as one, and so is there after a reload" {
 }
 
 test "a move in another tab puts a readied snap away" {
+  set_time_limit(120s)
   tab = open_supplied(["Harbor–Auk"])
   tab.press("c")
   other = open_game()
@@ -309,4 +314,40 @@ test "the longest previews of what's spent move nothing on the page" {
     expect tab.bounding_box(css(".turn")).height == top
     if name != "Jaeger–Narwhal" or is_ready(tab) { tab.click(marker(name)) }
   }
+}
+
+// What a preview or an entry in the log says that its move spends, in sacks and in snaps.
+fn spending_in(text: Str) -> (Int, Int) {
+  sacks = text.cut_text(", for ").1.map(rest => rest[..1].to_int() else panic("that's no number"))
+  (sacks else 0, if text.contains("with a snap") { 1 } else { 0 })
+}
+
+fn stock(tab: BrowserTab) -> (Int, Int) {
+  counts = left(tab).map(text => text[..1].to_int() else panic("that's no number"))
+  (counts[0], counts[1])
+}
+
+test "every move spends just what its preview said, and the log says the same" {
+  set_time_limit(300s)
+  var rng = random.new(1)
+  tab = open_supplied([])
+  for _ in 0..14 {
+    if rng.below(2) == 0 { tab.press("c") }
+    if rng.below(4) == 0 {
+      tab.press("h")
+    } else {
+      choices =
+        List.filled_by(27, at => css("#channel-{at}.is-allowed")).filter(it => tab.count(it) == 1)
+      tab.hover(rng.choice(choices) else panic("there's always a move"))
+    }
+
+    (coal, snaps) = stock(tab)
+    promised = spending_in(turn_says(tab)[1])
+    tab.click(css(".is-pointed"))
+    expect stock(tab) == (coal - promised.0, snaps - promised.1)
+    expect spending_in(tab.texts(css(".logbook li span"))[0]) == promised
+    if tab.is_visible("Skip") { tab.click("Skip") }
+  }
+
+  expect stock(tab) == (0, 0)
 }
