@@ -145,6 +145,14 @@ pub fn choose(winter: Winter, skill: Skill) -> Move? {
 // The move that's rated best for the side whose turn it is. A tie goes to the one that spends less.
 fn best_of(winter: Winter, moves: [Move], skill: Skill) -> Move? {
   proved require every move in moves { winter.allows(move) }
+  claim if winter.turn() == :frost and result is some(chosen) {
+    every other in moves {
+      if rating(winter, other, skill) returns its_total
+          and rating(winter, chosen, skill) returns total {
+        total < its_total or (total == its_total and (other.is_snap or not chosen.is_snap))
+      }
+    }
+  }
 
   sign = if winter.turn() == :captain { -1 } else { 1 }
   moves.min_by(move => (sign * rating(winter, move, skill), cost(winter, move)))

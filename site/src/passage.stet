@@ -31,7 +31,10 @@ pub fn distances(channels: [Channel], starts: [Place]) -> List<Int> {
 
     if not steps.has(round) { break }
     for i, channel in channels {
+      // No step that's been found is lost, or made too short.
       invariant are_enough(channels, starts, steps) and are_settled(channels, starts, steps, round)
+
+      // Each channel that this round has looked at is settled for one more step.
       invariant every j in 0..i { is_settled(channels[j], steps, round + 1) }
 
       if channel.width == 0 { continue }
