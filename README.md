@@ -33,8 +33,8 @@ only clicked or tapped shows no preview for having kept the focus.
   0. The line then runs over the locks.
 - After day 12, the players swap roles on a fresh copy of the chart. The larger total wins.
 
-A first visit has supplies, and so does a new match unless "Coal and cold snaps" is unticked. They're
-fresh for each winter, leftovers are worth nothing, and Undo gives back what a move spent.
+A first visit has supplies, and so does a new match unless "Coal and cold snaps" is unticked.
+They're fresh for each winter, leftovers are worth nothing, and Undo gives back what a move spent.
 
 - **The captain has 6 sacks of coal,** and may choose any open channel within reach. The icebreaker
   steams to its nearer end by the fewest open channels, burning a sack for each and widening none,
@@ -46,7 +46,8 @@ fresh for each winter, leftovers are worth nothing, and Undo gives back what a m
   Undo puts a readied snap away, but a refused choice doesn't.
 
 The icebreaker sails only along open channels, and follows its route. Where neither that nor one
-channel will bring it to its place, as after quick moves or an undone swap, it simply appears there.
+channel will bring it to its place, as after quick moves, a lock on the route ahead or an undone
+swap, it simply appears there. The computer's frost waits for it to steam to its channel.
 
 The browser keeps the match. Every tab shows the same one, and it can be played on in any of them.
 A tab that hasn't heard of another's move never saves over it, and catches up instead. A match that
@@ -55,23 +56,26 @@ count, for Undo either.
 
 ## How the computer plays
 
-A hint is the move that the ice master would make, and readies or puts away the snap to match.
+A hint is the move that the ice master would make, and readies or puts away the snap to match. It
+goes if you then change the snap yourself.
 
 - **As the frost,** it strikes the bottleneck whenever it may, with one exception.
 - **On night 11,** the ice master weighs every channel that the frost may choose, with and without a
   snap, and takes the move that leaves the smallest last convoy after the best reply that the
   captain can afford. A tie goes to a channel of the bottleneck, then to keeping the snap, and then
   to the narrowest. That hint also says the most ships that can then sail on day 12.
-- **As captain,** the pilot and the ice master may turn away from the bottleneck.
+- **As captain,** the pilot and the ice master may turn away from the bottleneck. No level burns
+  coal except to sail a channel of it.
 - **The deckhand** makes its mistakes on days 3, 6, 9 and 12, and on nights 3, 6 and 9. It spends
-  coal just when that grows the convoy at once and no free move does, but never on those days. It
-  never uses a snap.
+  coal just when that grows the convoy at once and no free move does, but never on those days. Then
+  it takes the largest gain, and the cheapest of those. It never uses a snap.
 - **The pilot and the ice master** use both supplies, but spend less where they rate moves equally.
+  The pilot looks two days ahead. The ice master looks three with supplies, and four without.
 
 ## What's proved
 
-These hold for any channels between up to 16 places, if an open one leaves the harbor at the start,
-and after any moves.
+These hold for any channels between up to 16 places, if there's a lane to the sea at the start, and
+after any moves, with supplies or without.
 
 - No channel carries more than its width, and no ship appears or vanishes on the way.
 - The convoy is the largest whole number of ships that can be sent like that. The search for it
@@ -80,48 +84,60 @@ and after any moves.
   widths add up to the convoy. Of several equally tight divides, it's the one nearest the harbor:
   every place on its harbor side is on the harbor side of all the others.
 - A board's convoy and bottleneck are never out of date. The convoy that's recorded on each sailing
-  day is that board's, and none is recorded on another day.
+  day is that board's, and none is recorded on another day, but for the 0s when a winter is iced in.
+- A winter ends after day 12, or as soon as no ship can get through, and at no other time.
 - Just the moves above are allowed, and each changes one channel by just that much. A lock is never
   undone, the icebreaker is never shut in, the captain's move never shrinks the convoy, and the
   frost's never grows it.
+- A captain's move costs a sack for each channel of the shortest open way to the nearer end, and a
+  tie goes to the end named first. A snap does just what two nights would, and is spent unless the
+  first would lock the channel.
+- Nobody spends more than 6 sacks or 2 snaps in a winter. What the log's moves spent and what's left
+  always add up to those, or to none in a match without supplies.
+- The figures that are worked out for a preview, and for the log, are what that move does and
+  spends. Its route leads from where the icebreaker was to where it is, and never passes a lock.
 - The bottleneck is a true guide. Narrowing or locking one of its channels always costs ships, and
   widening any other channel gains none on that move.
 - The computer picks an allowed move whenever there is one.
 - On night 11, no allowed move holds the captain's best last convoy lower than the ice master's
-  does, and a tie goes to a channel of the bottleneck. The figure that's worked out for a move is
-  the largest last convoy that any reply sends.
+  does, with or without a snap, and ties go as above. The figure that's worked out for a move is the
+  largest last convoy that any affordable reply sends, or 0 if the move ices the winter in.
 - On every other move as the frost, the computer picks a channel of the current bottleneck whenever
   it may, and of those, the one that its look-ahead rates worst for the captain. On nights 3, 6 and
-  9 the deckhand needn't take that one.
-- As captain, the deckhand sails a channel of the current bottleneck if it can, and otherwise ends
-  its move as few open channels from one as it can. On days 3, 6, 9 and 12 it takes the least direct
+  9 the deckhand needn't take that one. The pilot and the ice master weigh those channels with a
+  snap too, and keep it if one of them is rated as well without.
+- The deckhand never uses a snap, and spends coal just when it's said to above. Otherwise, as
+  captain, it sails a channel of the current bottleneck if that's free, or else ends its move as few
+  open channels from one as a free move can. On days 3, 6, 9 and 12 it takes the least direct free
   move instead, to give a beginner a chance.
-- As captain, the pilot and the ice master take the move that their look-ahead rates highest, and
-  break a tie by that same steering. So they may turn away from the bottleneck. The ratings
-  themselves are only tested.
+- As captain, the pilot and the ice master take the move that their look-ahead rates highest, of the
+  free ones and those that steam to the bottleneck. A tie goes to the cheapest, and then by that
+  same steering. So they may turn away from the bottleneck. The ratings themselves are only tested.
 - A match accepts every allowed choice, and plays and logs just that one move. It accepts a swap of
   roles once, at the end of the first winter. Anything else is refused, and changes nothing.
 - Against the computer, it has the days of one winter and the nights of the other, and the person
   has every other turn. Between friends, it has none.
-- Both captains start in the harbor, with the chart's first widths. Each convoy goes to the player
-  who's captain when it sails, and no later move or swap changes it.
+- Both captains start in the harbor, with the chart's first widths and fresh supplies. Each convoy
+  goes to the player who's captain when it sails, and no later move or swap changes it.
 - A player's total is the sum of their convoys. The match ends when both have had three, and the
   larger total wins, or else it's a draw. The words that announce the winner and the totals say so.
 
 ## Where the proofs stop
 
 - They're about calls that return, and don't rule out a panic. Some indexes and sums are checked at
-  run time, and would panic if they failed. So would the checks that the computer has a move, that
-  the captain has a reply to the last night's, that the amber line reaches the south shore, and that
-  each drawn ship has a way on to the sea.
+  run time, and would panic if they failed. So would the checks that a chart starts with a lane,
+  that the computer has a move, that the captain has a reply to the last night's, that a route can
+  be traced, that the amber line reaches the south shore, and that each drawn ship has a way on to
+  the sea.
 - Apart from the ice master's on night 11, they don't say that the computer's move is the best there
   is. For the frost, it weighs only the bottleneck's channels, or the six narrowest others if it may
-  touch none of those.
+  touch none of those. In that case, its keeping a snap on a tie is only tested.
 - They cover one step of a match at a time. Which steps the page takes, saves, replays and undoes
   is only tested, and so is its waiting for whoever has the turn.
 - They end at the figures and the words of the result. No claim says what a view draws.
 - The claims share a few one-line definitions with the code, such as whether a channel touches a
-  place or crosses a divide, and how "3 ships" is spelled. Those are only tested.
+  place or crosses a divide, whether a move grows the convoy, how far a level looks ahead, and how
+  "3 ships" is spelled. Those are only tested.
 
 ## What's only tested
 
@@ -134,12 +150,21 @@ and after any moves.
   pins every chart's channels, since a saved match depends on them.
 - That the computer's look-ahead agrees with a plain search of the same moves, that the deckhand's
   frost takes the bottleneck's widest channel on nights 3, 6 and 9, and that its captain scores more
-  at a higher level.
-- That the icebreaker is in a pool or an open channel in every frame, however the match changes.
+  at a higher level. With supplies, each level does better than the one below in both roles.
+- That the deckhand's coal goes for the largest gain, and that without supplies the levels score
+  what they did before there were any.
+- That the icebreaker is in a pool or an open channel in every frame, however the match changes, and
+  is seen to follow its route.
+- Which reason a refusal gives, the costs on the chart, and readying a snap. So is that the page
+  makes the move that it previewed, and so spends what it said.
+- That an old save opens with no supplies, and without its moves after being iced in.
 - That for someone who uses only the keyboard, Enter on a number makes the move that's previewed.
 - That a hint is the ice master's move, and that the last night's shows the figure for that move.
 - Undo, saving, playing in two tabs, the pointer, the other keys and the layout on a phone. That
   includes a move, Undo, the computer's move and a new match in a tab that has missed a save.
+
+How long the computer takes was measured by hand. The slowest hint that was found, on the first days
+of all 9,999 charts and in 1,600 whole winters, took a quarter of a second in Chromium on a server.
 
 ## The code
 
@@ -147,12 +172,12 @@ It's in site/src, with each file's tests beside it, and the longer proofs in sit
 
 | Part | Files |
 |-|-|
-| The rules | network says what a convoy is, and survey finds the largest. Then winter and game |
+| The rules | network says what a convoy is, survey finds the largest, and passage measures the icebreaker's way. Then winter and game |
 | The computer | opponent and last_night |
 | The map | chart, lands, scenery, voyage and point |
 | The canvas | easel, brush, backdrop, waterways, vessels, motion and picture |
 | The state | session and focus |
-| The views | app, board, turn, calendar, panels, toolbar, dialogs, new_match, help and words |
+| The views | app, board, turn, supplies, calendar, panels, toolbar, dialogs, new_match, help and words |
 
 The page uses Stet's look, icons, dialog, toasts, shortcuts and data_table. It leaves out tooltips,
 since one would cover the channels round the move that it describes. It leaves out extra/undo, since
