@@ -31,7 +31,7 @@ only clicked or tapped shows no preview for having kept the focus.
   one nearest the harbor, so widening it may only move it.
 - **Iced in.** Once every lane is locked, the winter ends at once, and its remaining convoys count
   0. The line then runs over the locks.
-- After day 12, the players swap roles on a fresh copy of the chart. The larger total wins.
+- After a winter, the players swap roles on a fresh copy of the chart. The larger total wins.
 
 A first visit has supplies, and so does a new match unless "Coal and cold snaps" is unticked.
 They're fresh for each winter, leftovers are worth nothing, and Undo gives back what a move spent.
@@ -106,10 +106,11 @@ after any moves, with supplies or without.
   it may, and of those, the one that its look-ahead rates worst for the captain. On nights 3, 6 and
   9 the deckhand needn't take that one. The pilot and the ice master weigh those channels with a
   snap too, and keep it if one of them is rated as well without.
-- The deckhand never uses a snap, and spends coal just when it's said to above. Otherwise, as
-  captain, it sails a channel of the current bottleneck if that's free, or else ends its move as few
-  open channels from one as a free move can. On days 3, 6, 9 and 12 it takes the least direct free
-  move instead, to give a beginner a chance.
+- The deckhand never uses a snap, and spends coal just when that grows the convoy at once and no
+  free move does, but never on its mistake days. Otherwise, as captain, it sails a channel of the
+  current bottleneck if that's free, or else ends its move as few open channels from one as a free
+  move can. On days 3, 6, 9 and 12 it takes the least direct free move instead, to give a beginner a
+  chance.
 - As captain, the pilot and the ice master take the move that their look-ahead rates highest, of the
   free ones and those that steam to the bottleneck. A tie goes to the cheapest, and then by that
   same steering. So they may turn away from the bottleneck. The ratings themselves are only tested.
@@ -151,8 +152,8 @@ after any moves, with supplies or without.
 - That the computer's look-ahead agrees with a plain search of the same moves, that the deckhand's
   frost takes the bottleneck's widest channel on nights 3, 6 and 9, and that its captain scores more
   at a higher level. With supplies, each level does better than the one below in both roles.
-- That the deckhand's coal goes for the largest gain, and that without supplies the levels score
-  what they did before there were any.
+- That the deckhand's coal goes for the largest gain at the least cost, and that without supplies
+  the levels score what they did before there were any.
 - That the icebreaker is in a pool or an open channel in every frame, however the match changes, and
   is seen to follow its route.
 - Which reason a refusal gives, the costs on the chart, and readying a snap. So is that the page

@@ -218,7 +218,9 @@ test "the deckhand spends only coal, and just when that's the one way to grow th
     is_stuck = free_moves(winter).all(move => gain(winter, move) <= 0)
     is_due = is_stuck and most > 0 and winter.day() is not (3 | 6 | 9 | 12)
     expect not chosen.is_snap and (spent(winter, chosen) > 0) == is_due
-    if is_due { expect gain(winter, chosen) == most }
+    if not is_due { continue }
+    best = winter.allowed_moves().filter(move => gain(winter, move) == most)
+    expect best.has(chosen) and best.all(move => spent(winter, move) >= spent(winter, chosen))
   }
 }
 
