@@ -45,6 +45,17 @@ They're fresh for each winter, leftovers are worth nothing, and Undo gives back 
   width 3 locks, and anything wider loses 2. Width 2 locks without spending the snap. Any move or
   Undo puts a readied snap away, but a refused choice doesn't.
 
+On a person's turn, **each channel where their move would change the convoy at once** is edged in
+violet, and has a figure: +2 if the convoy would grow by two ships, or −1 if it would lose one. A
+channel that they may not choose, or that would leave the convoy as it is, has none.
+
+- A list beside the chart has these channels, with their widths and figures. The largest change
+  comes first, and ties are in the chart's order, as in the bottleneck's list.
+- The figures follow the snap, whether a person or a hint readies it or puts it away.
+- There are none on the computer's turn, while a convoy sails, or once a winter is over.
+- The bottleneck keeps its amber and its own list, since its widths have to add up to the convoy,
+  and those of the channels with figures needn't. A channel can have both colors.
+
 The icebreaker sails only along open channels, and follows its route. Where neither that nor one
 channel will bring it to its place, as after quick moves, a lock on the route ahead or an undone
 swap, it simply appears there. The computer's frost waits for it to steam to its channel.
