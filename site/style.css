@@ -11,6 +11,7 @@
   --frost: #8fd3ff;
   --bottleneck: #ffb020;
   --convoy: #8ff0c8;
+  --change: #9526c9;
   color-scheme: dark;
 }
 
@@ -65,6 +66,18 @@ main:has(> .supplies) { grid-template-rows: auto auto 1fr }
   border: 1px solid var(--panel-edge);
   border-radius: 12px;
   background: var(--panel);
+}
+
+/* What a move would do to the convoy. It has a sign and a color that no width or cost has. */
+.change {
+  padding: 0 0.25em;
+  border: 1px solid #4a0d68;
+  border-radius: 0.25em;
+  background: var(--change);
+  color: white;
+  font-weight: 700;
+  line-height: 1;
+  white-space: nowrap;
 }
 
 dialog { border: 1px solid var(--panel-edge); background: var(--popover) }

@@ -73,6 +73,19 @@ canvas.is-pointing { cursor: pointer }
   line-height: 1;
 }
 
+/* On a small chart this tucks in under the width, to keep clear of the next channel's cost. */
+.change {
+  position: absolute;
+  top: calc(50% + 1.35cqmax);
+  left: 50%;
+  translate: -50%;
+  font-size: clamp(10px, 2cqmax, 0.95em);
+  transform-origin: top;
+}
+
+/* A free channel's number is enlarged, but not its figure. */
+.captain .marker:not(.costs-coal) .change { scale: 0.8 }
+
 @keyframes beckon {
   from { box-shadow: 0 0 0 0 rgb(224 64 47 / 0.6) }
   to { box-shadow: 0 0 0 0.7em transparent }

@@ -71,6 +71,7 @@ view Marker(at: Int, channel: Channel) {
   live deed = session.game.winter.deed(channel, session.is_snap_ready)
   live is_for_captain = session.can_choose(at) and @deed == :widen
   live cost = if @is_for_captain { session.game.winter.approach_to(channel).steps } else { 0 }
+  live change = session.figures.first_where(figure => figure.at == at)?.change
 
   // A number can slide under a pointer that's lying still, and then the keyboard comes first.
   fn meet_pointer() {
@@ -94,7 +95,7 @@ view Marker(at: Int, channel: Channel) {
     class.in-bottleneck={session.game.winter.survey.bottleneck.has(at)}
     style.--along={@middle.x / chart_width}
     style.--across={@middle.y / chart_height}
-    aria-label={words.channel_label(channel, cost: @cost)}
+    aria-label={words.channel_label(channel, cost: @cost, change: @change)}
     tabindex={if session.can_choose(at) { 0 } else { -1 }}
     on.pointerenter={meet_pointer()}
     on.pointermove={session.point_at(at)}
@@ -110,6 +111,7 @@ view Marker(at: Int, channel: Channel) {
       <span class="width">"{channel.width}"</span>
     }
     if @cost > 0 { <small class="cost">"{@cost}"</small> }
+    if @change is some(change) { <small class="change">{words.signed(change)}</small> }
   </button>
 }
 

@@ -193,9 +193,9 @@ test "the dashed line moves with the bottleneck" {
   expect has_line_beside(tab, 12) and not has_line_beside(tab, 24)
 
   // The channels to the sea come down from 14 to 11.
-  for width in [5, 4, 3] {
+  for state in ["width 5", "width 4", "width 3, convoy −1"] {
     tab.click(css("[aria-label^='Harbor–Auk']"))
-    tab.click("Mink–Sea, width {width}")
+    tab.click("Mink–Sea, {state}")
   }
 
   tab.click("Harbor–Auk, width 14")

@@ -123,9 +123,9 @@ test "a person can open as the frost, and has to keep away from the icebreaker" 
   expect turn_says(tab)[0] == "Your move, as frost"
   tab.click("Auk–Bear, width 3")
   expect tab.is_visible("The frost can't touch a channel that's beside the icebreaker.")
-  tab.hover("Dunlin–Hare, width 3")
+  tab.hover("Dunlin–Hare, width 3, convoy −1")
   expect turn_says(tab)[1] == "Narrow Dunlin–Hare, 3 → 2. The convoy shrinks to 11."
-  tab.hover("Eider–Ivory, width 2")
+  tab.hover("Eider–Ivory, width 2, convoy −2")
   expect turn_says(tab)[1] == "Lock Eider–Ivory for good. The convoy shrinks to 10."
 }
 

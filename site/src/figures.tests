@@ -1,7 +1,8 @@
 import random
+import test_tabs { BrowserTab, css, wait }
 import ./chart { Chart, ChartNumber, channel_name }
 import ./game { Setup, replay }
-import ./helpers { steps_on }
+import ./helpers { hoarding_winter, open_saved, saved_match, steps_on, turn_says, voyage_by_gull }
 
 fn named(chart: ChartNumber, moves: [Str], is_snap: Bool = false) -> List<Text> {
   winter = replay(Setup { chart, has_supplies: true }, steps_on(chart, moves)).winter
@@ -34,4 +35,145 @@ test "the figures are what the log would say of each allowed move, all through a
   }
 
   expect figures_for(winter, false) == []
+}
+
+fn open_after(setup: Setup, moves: [Str]) -> BrowserTab {
+  open_saved(saved_match(setup, steps_on(setup.chart, moves)))
+}
+
+fn friends_on(chart: ChartNumber) -> Setup { Setup { chart, computer: none, has_supplies: true } }
+
+fn marker(name: Str, part: Str = "") -> Text { css("[aria-label^='{name},'] {part}") }
+
+// The page has just these figures, each written as "Mink–Sea +2", and a screen reader says them.
+fn expect_figures(tab: BrowserTab, expected: [Str]) {
+  expect tab.count(css(".marker .change")) == expected.size
+  expect tab.count(css(".marker[aria-label*='convoy']")) == expected.size
+  for entry in expected {
+    (name, some(figure)) = entry.cut(' ') else panic("that has no figure")
+    expect tab.texts(marker(name, part: ".change")) == [figure]
+    expect tab.name_of(marker(name)).ends_with(", convoy {figure}")
+  }
+}
+
+const first_on_10: List<Str> = [
+  "Mink–Sea +2", "Hare–Loon +1", "Krill–Narwhal +1", "Mink–Narwhal +1",
+]
+
+test "the captain's figures stand with the widths and the costs" with test_tabs {
+  tab = open_after(friends_on(10), [])
+  expect tab.texts(css(".figure")) == ["11 ships"]
+  expect_figures(tab, first_on_10)
+  names = ["Mink–Sea", "Hare–Loon", "Krill–Narwhal", "Mink–Narwhal"]
+  expect names.flat_map(name => tab.texts(marker(name, part: ".width"))) == ["4", "2", "3", "2"]
+  expect names.flat_map(name => tab.texts(marker(name, part: ".cost"))) == ["4", "3", "3", "4"]
+  expect tab.name_of(marker("Mink–Sea")) == "Mink–Sea, width 4, costs 4 sacks, convoy +2"
+}
+
+test "the frost's figures last through a reload, and Undo brings back the captain's"
+    with test_tabs {
+  set_time_limit(120s)
+  losses = ["Hare–Loon −2", "Mink–Narwhal −2", "Krill–Narwhal −1", "Mink–Sea −1"]
+  tab = open_after(friends_on(10), [])
+  tab.click(marker("Harbor–Auk"))
+  expect_figures(tab, losses)
+  tab.reload()
+  expect_figures(tab, losses)
+  tab.click("Undo")
+  expect_figures(tab, first_on_10)
+}
+
+test "readying a snap or putting it away changes the figures" with test_tabs {
+  set_time_limit(120s)
+  plain = ["Cod–Gull −2", "Harbor–Auk −1", "Harbor–Bear −1"]
+  tab = open_after(friends_on(36), [])
+  tab.click(marker("Auk–Dunlin"))
+  expect tab.texts(css(".figure")) == ["11 ships"]
+  expect_figures(tab, plain)
+  tab.click("Ready a snap")
+  expect_figures(tab, ["Harbor–Auk −2", "Harbor–Bear −2", "Cod–Gull −2"])
+  tab.click("Put it away")
+  expect_figures(tab, plain)
+}
+
+test "a hint that readies a snap changes the figures" with test_tabs {
+  tab = open_after(friends_on(1), hoarding_winter)
+  expect tab.texts(marker("Gull–Krill", part: ".change")) == ["−1"]
+  tab.click("Hint")
+  expect tab.texts(marker("Gull–Krill", part: ".change")) == ["−3"]
+}
+
+test "a hint that puts a snap away changes them back" with test_tabs {
+  tab = open_after(friends_on(9), voyage_by_gull)
+  plain = tab.texts(css(".marker"))
+  tab.press("c")
+  expect tab.texts(css(".marker")) != plain
+  tab.press("h")
+  expect tab.texts(css(".marker")) == plain
+}
+
+test "without supplies, only the channels beside the icebreaker have figures" with test_tabs {
+  tab = open_after(Setup { chart: 9, computer: none }, [])
+  expect tab.texts(css(".figure")) == ["13 ships"]
+  expect_figures(tab, ["Harbor–Auk +1", "Harbor–Bear +1", "Harbor–Cod +1"])
+  tab.click(marker("Harbor–Cod"))
+  expect tab.texts(css(".figure")) == ["14 ships"]
+}
+
+test "there are no figures while the computer thinks" with test_tabs {
+  tab = open_after(Setup { chart: 14, has_supplies: true }, [])
+  expect tab.texts(css(".figure")) == ["11 ships"]
+  expect_figures(tab, ["Cod–Gull +2", "Harbor–Auk +1", "Harbor–Bear +1", "Bear–Cod +1"])
+  tab.click(marker("Cod–Gull"))
+  expect tab.texts(css(".figure")) == ["13 ships"]
+  expect turn_says(tab)[0] == "Deckhand's move, as frost"
+  expect_figures(tab, [])
+}
+
+test "there are no figures while a convoy sails, or once the winter is iced in" with test_tabs {
+  set_time_limit(120s)
+  tab = open_after(friends_on(1), [])
+  nights = ["Eider–Ivory", "Dunlin–Hare", "Krill–Narwhal", "Jaeger–Narwhal", "Jaeger–Narwhal"]
+  for i, name in nights {
+    tab.click(marker("Harbor–Bear"))
+    if i == 3 {
+      expect_figures(tab, [])
+      tab.click("Skip")
+      expect_figures(tab, ["Jaeger–Narwhal −1"])
+    }
+
+    if i is 1 | 2 { tab.press("c") }
+    tab.click(marker(name))
+  }
+
+  tab.click(marker("Harbor–Bear"))
+  expect_figures(tab, ["Jaeger–Narwhal −2"])
+  tab.click(marker("Jaeger–Narwhal"))
+  expect tab.texts(css("dialog > p"))[0].starts_with("Iced in on night 6.")
+  tab.click("See the chart")
+  expect_figures(tab, [])
+}
+
+test "a click on a figure makes its move" with test_tabs {
+  tab = open_after(friends_on(10), [])
+  tab.tap(marker("Mink–Sea", part: ".change"))
+  expect tab.texts(css(".logbook li")) == ["Day 1 Mink–Sea widened to 7, for 4 sacks +2"]
+}
+
+test "no figure covers a width, a cost or another figure" with test_tabs {
+  set_time_limit(120s)
+  tab = open_after(friends_on(each(10, 14)), [])
+  for is_night in [false, true] {
+    if is_night {
+      tab.click(marker("Harbor–Auk"))
+      tab.press("c")
+    }
+
+    for width in [320, 390, 900, 1280] {
+      tab.resize(width, 800)
+      numbers = tab.bounding_boxes(css(".marker > *"))
+      figures = tab.bounding_boxes(css(".marker .change"))
+      expect figures.size > 0 and figures.all(it => numbers.count(other => it.overlaps(other)) == 1)
+    }
+  }
 }

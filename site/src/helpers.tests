@@ -54,7 +54,7 @@ pub fn play_to_first_convoy(tab: BrowserTab) {
     wait(1s)
   }
 
-  tab.click("Jaeger–Narwhal, width 4")
+  tab.click("Jaeger–Narwhal, width 4, convoy +1")
 }
 
 pub fn start_match(

@@ -2,6 +2,7 @@
 import json { Json }
 import storage
 import widgets/toasts
+import ./figures { Figure, figures_for }
 import ./focus
 import ./game { Setup, Step, replay, undo_point }
 import ./motion { steaming_time }
@@ -37,6 +38,12 @@ pub live game = replay(@record.setup, @record.steps)
 pub live awaits_person = @game.awaits_person() and @sailing is none
 pub live can_snap = @awaits_person and @game.winter.can_snap()
 pub live points_at_move = @pointed is some(at) and can_choose(at)
+
+pub live figures: List<Figure> = if @awaits_person {
+  figures_for(@game.winter, @is_snap_ready)
+} else {
+  []
+}
 
 // The channel whose move the page previews.
 pub live considered = [@pointed, focus.at_keyboard, @hint?.at]

@@ -87,7 +87,8 @@ test "an old save's moves after it was iced in don't count, for Undo either" {
   tab.click("Undo")
   expect turn_says(tab)[0] == "Player 2's move, as frost"
   expect tab.texts(css("[aria-current=step] span")) == ["8"]
-  expect tab.is_visible("Jaeger–Narwhal, width 2") and tab.texts(css(".figure")) == ["2 ships"]
+  expect tab.is_visible("Jaeger–Narwhal, width 2, convoy −2")
+    and tab.texts(css(".figure")) == ["2 ships"]
 }
 
 test "an old save keeps the second winter that followed one which was iced in" {
@@ -98,7 +99,7 @@ test "an old save keeps the second winter that followed one which was iced in" {
   for _ in 0..2 { tab.click("Undo") }
   tab.click("See the chart")
   tab.click("Undo")
-  expect tab.is_visible("Jaeger–Narwhal, width 2")
+  expect tab.is_visible("Jaeger–Narwhal, width 2, convoy −2")
 }
 
 test "a reload keeps the match, even while the computer is thinking" {
@@ -268,12 +269,12 @@ test "a match between friends is still one after a reload" {
 test "a friend can't freeze a channel under a convoy" {
   tab = open_game()
   start_match(tab, "A friend")
-  for width in [5, 4, 3, 2] {
+  for state in ["width 5", "width 4", "width 3, convoy −1", "width 2"] {
     tab.click(css("[aria-label^='Harbor–Auk']"))
-    tab.click("Mink–Sea, width {width}")
+    tab.click("Mink–Sea, {state}")
   }
 
   tab.click("Skip")
-  tab.click("Mink–Sea, width 2")
+  tab.click("Mink–Sea, width 2, convoy −2")
   expect tab.is_visible("Mink–Sea, locked")
 }

@@ -26,12 +26,12 @@ test "coal is previewed, spent, logged and given back by Undo" {
   set_time_limit(120s)
   tab = open_supplied([])
   expect tab.texts(css(".supplies p")) == ["Coal: 6 sacks", "Cold snaps: 2"]
-  tab.hover("Eider–Ivory, width 2, costs 2 sacks")
+  tab.hover("Eider–Ivory, width 2, costs 2 sacks, convoy +2")
   expect turn_says(tab)[1] == "Sail Eider–Ivory, 2 → 5, for 2 sacks. The convoy grows to 14."
   tab.click(marker("Eider–Ivory"))
   expect is_at(tab, "Ivory") and left(tab) == ["4 sacks", "2"]
   expect tab.count(css(".captain .is-spent")) == 2
-  expect tab.is_visible("Harbor–Auk, width 5") and tab.is_visible("Auk–Eider, width 3")
+  expect tab.is_visible("Harbor–Auk, width 5") and tab.is_visible("Auk–Eider, width 3, convoy −1")
   expect tab.texts(css(".logbook li")) == ["Day 1 Eider–Ivory widened to 5, for 2 sacks +2"]
   tab.click("Undo")
   expect is_at(tab, "Harbor") and left(tab) == ["6 sacks", "2"]
@@ -43,7 +43,7 @@ test "a lock on the way raises a channel's cost" {
   tab = open_supplied(["Harbor–Auk", "Fox–Gull"])
   expect tab.is_visible("Ivory–Mink, width 4, costs 2 sacks")
   tab.click("Undo")
-  tab.click("Eider–Ivory, width 2")
+  tab.click("Eider–Ivory, width 2, convoy −2")
   tab.click("Ivory–Mink, width 4, costs 3 sacks")
   expect is_at(tab, "Mink") and left(tab)[0] == "3 sacks"
 }
@@ -53,12 +53,12 @@ test "a channel that costs too much is refused with the reason, and changes noth
   tab = open_supplied([])
   tab.click("Mink–Sea, width 5, costs 4 sacks")
   expect is_at(tab, "Sea")
-  tab.click("Eider–Ivory, width 2")
+  tab.click("Eider–Ivory, width 2, convoy −2")
   saved = tab.stored(:local, "match")
   tab.click("Auk–Dunlin, width 3")
   expect tab.is_visible("That channel would cost 3 sacks of coal, with only 2 left.")
   expect tab.stored(:local, "match") == saved and left(tab)[0] == "2 sacks"
-  tab.click("Dunlin–Hare, width 3, costs 2 sacks")
+  tab.click("Dunlin–Hare, width 3, costs 2 sacks, convoy +3")
   expect left(tab)[0] == "0 sacks"
   tab.click("Fox–Gull, width 4")
   tab.click("Harbor–Auk, width 5")
@@ -101,22 +101,22 @@ test "a snap counts as two nights, is kept if one would do, and can't be readied
   tab.click("Auk–Dunlin, width 3")
   expect tab.is_visible("The frost can't touch a channel that's beside the icebreaker.")
   expect left(tab)[1] == "2" and is_ready(tab)
-  tab.hover("Jaeger–Narwhal, width 4")
+  tab.hover("Jaeger–Narwhal, width 4, convoy −2")
   expect turn_says(tab)[1] == "Narrow Jaeger–Narwhal, 4 → 2, with a snap. The convoy shrinks to 10."
-  tab.click("Jaeger–Narwhal, width 4")
+  tab.click("Jaeger–Narwhal, width 4, convoy −2")
   expect convoy(tab) == "10 ships" and left(tab)[1] == "1" and not is_ready(tab)
 
   tab.click(marker("Harbor–Auk"))
   tab.press("c")
-  tab.hover("Eider–Ivory, width 2")
+  tab.hover("Eider–Ivory, width 2, convoy −2")
   expect turn_says(tab)[1]
     == "Lock Eider–Ivory for good, keeping the snap. The convoy shrinks to 8."
-  tab.click("Eider–Ivory, width 2")
+  tab.click("Eider–Ivory, width 2, convoy −2")
   expect convoy(tab) == "8 ships" and left(tab)[1] == "1" and not is_ready(tab)
 
   tab.click(marker("Harbor–Auk"))
   tab.press("c")
-  tab.click("Dunlin–Hare, width 3")
+  tab.click("Dunlin–Hare, width 3, convoy −3")
   expect convoy(tab) == "5 ships" and left(tab)[1] == "0"
 
   tab.click(marker("Harbor–Auk"))
@@ -133,10 +133,10 @@ test "a snap counts as two nights, is kept if one would do, and can't be readied
 
 test "the squares and the preview follow the snap, which Undo puts away and gives back" {
   tab = open_supplied(["Harbor–Auk"])
-  expect Set.of(tab.texts(css(".is-lockable"))) == Set.of<Text>(["2"])
-  tab.focus("Dunlin–Hare, width 3")
+  expect Set.of(tab.texts(css(".is-lockable .width"))) == Set.of<Text>(["2"])
+  tab.focus("Dunlin–Hare, width 3, convoy −1")
   tab.press("c")
-  expect Set.of(tab.texts(css(".is-lockable"))) == Set.of<Text>(["2", "3"])
+  expect Set.of(tab.texts(css(".is-lockable .width"))) == Set.of<Text>(["2", "3"])
   expect turn_says(tab)[1] == "Lock Dunlin–Hare for good, with a snap. The convoy shrinks to 9."
   tab.press("c")
   expect turn_says(tab)[1] == "Narrow Dunlin–Hare, 3 → 2. The convoy shrinks to 11."
@@ -177,7 +177,7 @@ test "a winter can be iced in by snaps and undone, and the second has fresh supp
   expect tab.texts(css("tbody tr"))[0] == "Player 1 4 0 0 4"
   tab.click("Undo")
   expect tab.texts(css("[aria-current=step] span")) == ["6"]
-  tab.click("Jaeger–Narwhal, width 2")
+  tab.click("Jaeger–Narwhal, width 2, convoy −2")
   tab.click(css("dialog button", text: "Swap roles"))
   expect left(tab) == ["6 sacks", "2"] and tab.is_visible("Second winter")
 }

@@ -47,9 +47,11 @@ pub fn instruction(game: Game, is_snap_ready: Bool) -> Text {
   }
 }
 
-pub fn channel_label(channel: Channel, cost: Int = 0) -> Text {
+pub fn channel_label(channel: Channel, cost: Int = 0, change: Int? = none) -> Text {
   state = if channel.width == 0 { "locked" } else { "width {channel.width}" }
-  "{channel_name(channel)}, {state}{if cost > 0 { ", costs {sacks(cost)}" } else { "" }}"
+  price = if cost > 0 { ", costs {sacks(cost)}" } else { "" }
+  figure = if change is some(count) { ", convoy {signed(count)}" } else { "" }
+  "{channel_name(channel)}, {state}{price}{figure}"
 }
 
 pub fn preview(effect: Effect, is_snap_ready: Bool = false) -> Text {
