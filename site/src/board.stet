@@ -136,7 +136,8 @@ fn animate(canvas: HTMLCanvasElement) {
 
     last_frame = now
     brush = easel.begin_frame(session.game.chart) else continue
-    paint_game(brush, session.game, motion, @line, session.considered, ships_under_way(is_still))
+    ships = ships_under_way(is_still)
+    paint_game(brush, session.game, motion, @line, session.figures, session.considered, ships)
   }
 }
 

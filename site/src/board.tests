@@ -3,7 +3,10 @@ import random
 import test_tabs { BrowserTab, css, wait }
 import ./chart { Chart }
 import ./game { Game, Setup }
-import ./helpers { color_at, on_canvas, open_game, start_match, turn_says, voyage_to_sea }
+import ./helpers {
+  color_at, on_canvas, open_game, open_saved, saved_match, start_match, steps_on, turn_says,
+  voyage_to_sea,
+}
 import ./winter { Move }
 
 with test_tabs
@@ -176,6 +179,33 @@ test "the canvas highlights the bottleneck, and no other channel" {
   }
 
   expect tab.texts(css(".in-bottleneck")) == ["3", "4", "3"]
+}
+
+// The channels that have this color along a bank.
+fn edged_in(tab: BrowserTab, color: Str) -> List<Int> {
+  List.filled_by(27, at => at).filter(at => cross_section(tab, at).has(color))
+}
+
+test "the canvas highlights just the channels with figures, and the bottleneck keeps its amber" {
+  set_time_limit(180s)
+  (violet, amber) = ("#9526c9", "#ffb020")
+  tab = open_saved(saved_match(Setup { computer: none, has_supplies: true }, steps_on(1, [
+    "Eider–Ivory",
+  ])))
+  tab.resize(1280, 800, pixel_ratio: 2.0)
+  wait(1s)
+  with_figures =
+    List.filled_by(27, at => at).filter(at => tab.count(css("#channel-{at} .change")) == 1)
+  expect edged_in(tab, violet) == with_figures
+
+  // The frost has many channels that would cost ships, but may not touch Eider–Ivory.
+  expect with_figures.size > 4 and not with_figures.has(13)
+  tab.click("Undo")
+  wait(3s)
+
+  // Of the bottleneck's four channels, only Dunlin–Hare and Eider–Ivory are worth widening.
+  expect edged_in(tab, violet) == [12, 13]
+  expect edged_in(tab, amber) == [12, 13, 20, 21]
 }
 
 // Whether the dashed line runs ashore beside a channel of the north coast.

@@ -3,6 +3,7 @@ import browser
 import random
 import ./brush { Brush }
 import ./chart { chart_height, chart_width }
+import ./figures { Figure }
 import ./game { Game }
 import ./motion { Motion }
 import ./point { Point }
@@ -16,6 +17,7 @@ pub fn paint_game(
   game: Game,
   motion: Motion,
   line: [Point],
+  figures: [Figure],
   pointed: Int?,
   ships: [Ship],
 ) {
@@ -24,7 +26,7 @@ pub fn paint_game(
     if width < 1.0 { paint_ridge(brush, game.chart.course(at), 1.0 - width) }
   }
 
-  paint_water(brush, game.chart, motion.widths, game.winter.survey.bottleneck)
+  paint_water(brush, game.chart, motion.widths, game.winter.survey.bottleneck, figures)
   if pointed is some(at) {
     course = game.chart.course(at)
     brush.line([course.from, course.to], 1.5 * half_width(motion.widths[at]), "#3f86bd")

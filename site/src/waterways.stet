@@ -1,17 +1,19 @@
-// Paints the channels and the bottleneck.
+// Paints the channels, their highlights and the bottleneck.
 import browser
 import math { tau }
 import ./backdrop { water_color }
 import ./brush { Brush }
 import ./chart { Chart }
+import ./figures { Figure }
 import ./network { harbor, sea }
 import ./point { Point, Segment }
 import ./scenery { clearance, roughness }
 
 const bottleneck_color = "#ffb020"
+const figure_color = "#9526c9"
 
 // `widths` may be partway between whole numbers, while a channel opens or freezes.
-pub fn paint_water(brush: Brush, chart: Chart, widths: [F64], bottleneck: [Int]) {
+pub fn paint_water(brush: Brush, chart: Chart, widths: [F64], bottleneck: [Int], figures: [Figure]) {
   var outlines = List<List<Point>>()
   for place, spot in chart.spots {
     outlines.push(pool(spot, if place == harbor { 31.0 } else { 20.0 }))
@@ -19,6 +21,11 @@ pub fn paint_water(brush: Brush, chart: Chart, widths: [F64], bottleneck: [Int])
 
   for at, width in widths {
     if width > 0.0 { outlines.push(banks(chart.course(at), width)) }
+  }
+
+  // This is the widest edge, so that it shows outside the bottleneck's.
+  for figure in figures {
+    brush.outline(banks(chart.course(figure.at), widths[figure.at]), 18.0, figure_color)
   }
 
   // All the edges go down first, so that none shows where two waters meet.
