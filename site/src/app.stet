@@ -4,7 +4,7 @@ import ./calendar { Calendar }
 import ./dialogs { Dialogs }
 import ./focus
 import ./help { Legend }
-import ./panels { Forecast, Logbook, Scores }
+import ./panels { Figures, Forecast, Logbook, Scores }
 import ./session
 import ./supplies { Supplies }
 import ./toolbar { Toolbar }
@@ -31,7 +31,7 @@ view Page() {
       <Turn/>
       if session.game.setup.has_supplies { <Supplies/> }
       <div class="chart-column"><Calendar/><Board/><Legend/></div>
-      <aside><Forecast/><Scores/><Logbook/></aside>
+      <aside><Figures/><Forecast/><Scores/><Logbook/></aside>
     </main>
     <Dialogs/>
     <toasts.ToastList/>

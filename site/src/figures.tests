@@ -3,6 +3,7 @@ import test_tabs { BrowserTab, css, wait }
 import ./chart { Chart, ChartNumber, channel_name }
 import ./game { Setup, replay }
 import ./helpers { hoarding_winter, open_saved, saved_match, steps_on, turn_says, voyage_by_gull }
+import ./words
 
 fn named(chart: ChartNumber, moves: [Str], is_snap: Bool = false) -> List<Text> {
   winter = replay(Setup { chart, has_supplies: true }, steps_on(chart, moves)).winter
@@ -45,14 +46,22 @@ fn friends_on(chart: ChartNumber) -> Setup { Setup { chart, computer: none, has_
 
 fn marker(name: Str, part: Str = "") -> Text { css("[aria-label^='{name},'] {part}") }
 
-// The page has just these figures, each written as "Mink–Sea +2", and a screen reader says them.
+fn convoy(tab: BrowserTab) -> Int {
+  tab.texts(css(".figure"))[0].cut(' ').0.to_int() else panic("that isn't a number")
+}
+
+// The chart and the list have just these figures, each written as "Mink–Sea +2", and a screen
+// reader says them. They're in the list's order.
 fn expect_figures(tab: BrowserTab, expected: [Str]) {
   expect tab.count(css(".marker .change")) == expected.size
   expect tab.count(css(".marker[aria-label*='convoy']")) == expected.size
-  for entry in expected {
+  rows = tab.texts(css(".figures li"))
+  expect rows.size == expected.size
+  for i, entry in expected {
     (name, some(figure)) = entry.cut(' ') else panic("that has no figure")
     expect tab.texts(marker(name, part: ".change")) == [figure]
     expect tab.name_of(marker(name)).ends_with(", convoy {figure}")
+    expect rows[i] == "{name} width {tab.texts(marker(name, part: ".width"))[0]} {figure}"
   }
 }
 
@@ -62,7 +71,7 @@ const first_on_10: List<Str> = [
 
 test "the captain's figures stand with the widths and the costs" with test_tabs {
   tab = open_after(friends_on(10), [])
-  expect tab.texts(css(".figure")) == ["11 ships"]
+  expect convoy(tab) == 11
   expect_figures(tab, first_on_10)
   names = ["Mink–Sea", "Hare–Loon", "Krill–Narwhal", "Mink–Narwhal"]
   expect names.flat_map(name => tab.texts(marker(name, part: ".width"))) == ["4", "2", "3", "2"]
@@ -88,7 +97,7 @@ test "readying a snap or putting it away changes the figures" with test_tabs {
   plain = ["Cod–Gull −2", "Harbor–Auk −1", "Harbor–Bear −1"]
   tab = open_after(friends_on(36), [])
   tab.click(marker("Auk–Dunlin"))
-  expect tab.texts(css(".figure")) == ["11 ships"]
+  expect convoy(tab) == 11
   expect_figures(tab, plain)
   tab.click("Ready a snap")
   expect_figures(tab, ["Harbor–Auk −2", "Harbor–Bear −2", "Cod–Gull −2"])
@@ -114,20 +123,21 @@ test "a hint that puts a snap away changes them back" with test_tabs {
 
 test "without supplies, only the channels beside the icebreaker have figures" with test_tabs {
   tab = open_after(Setup { chart: 9, computer: none }, [])
-  expect tab.texts(css(".figure")) == ["13 ships"]
+  expect convoy(tab) == 13
   expect_figures(tab, ["Harbor–Auk +1", "Harbor–Bear +1", "Harbor–Cod +1"])
   tab.click(marker("Harbor–Cod"))
-  expect tab.texts(css(".figure")) == ["14 ships"]
+  expect convoy(tab) == 14
 }
 
 test "there are no figures while the computer thinks" with test_tabs {
   tab = open_after(Setup { chart: 14, has_supplies: true }, [])
-  expect tab.texts(css(".figure")) == ["11 ships"]
+  expect convoy(tab) == 11
   expect_figures(tab, ["Cod–Gull +2", "Harbor–Auk +1", "Harbor–Bear +1", "Bear–Cod +1"])
   tab.click(marker("Cod–Gull"))
-  expect tab.texts(css(".figure")) == ["13 ships"]
+  expect convoy(tab) == 13
   expect turn_says(tab)[0] == "Deckhand's move, as frost"
   expect_figures(tab, [])
+  expect tab.texts(css(".figures p")) == ["These show when it's your move."]
 }
 
 test "there are no figures while a convoy sails, or once the winter is iced in" with test_tabs {
@@ -176,4 +186,57 @@ test "no figure covers a width, a cost or another figure" with test_tabs {
       expect figures.size > 0 and figures.all(it => numbers.count(other => it.overlaps(other)) == 1)
     }
   }
+}
+
+test "the list says so when no move would change the convoy" with test_tabs {
+  tab = open_after(Setup {}, [])
+  expect_figures(tab, [])
+  expect tab.texts(css(".figures p")) == ["No move would change it at once."]
+}
+
+test "a long list scrolls, moves nothing on the page, and starts again from its top"
+    with test_tabs {
+  set_time_limit(120s)
+  tab = open_after(friends_on(1), ["Eider–Ivory"])
+  tab.resize(each(320, 1280), 800)
+  list = css(".figures div")
+  height = tab.bounding_box(css(".figures")).height
+  for key in ["c", "u"] {
+    tab.scroll_by(list, 0, 500)
+    expect tab.bounding_box(css(".figures li:first-child")).y < tab.bounding_box(list).y
+    expect tab.bounding_box(css(".figures li:last-child")).overlaps(tab.bounding_box(list))
+    tab.press(key)
+    expect tab.bounding_box(css(".figures li:first-child")).y == tab.bounding_box(list).y
+    expect tab.bounding_box(css(".figures")).height == height
+  }
+
+  expect not tab.overflows_horizontally(css("html, .figures div"))
+}
+
+test "whichever number is chosen, the convoy changes by its figure, or else stays" with test_tabs {
+  set_time_limit(300s)
+  (seed, has_supplies) = each((1, true), (2, false))
+  var rng = random.new(seed)
+  tab = open_after(Setup { chart: 36, computer: none, has_supplies }, [])
+  names = Chart(36).channels.map(channel_name)
+  var figures_taken = 0
+  for _ in 0..12 {
+    if rng.below(2) == 0 { tab.press("c") }
+    kind = if rng.below(2) == 0 and tab.count(css(".marker .change")) > 0 {
+      ":has(.change)"
+    } else {
+      ""
+    }
+
+    choices = names.filter(name => tab.count(css("[aria-label^='{name},'].is-allowed{kind}")) == 1)
+    name = rng.choice(choices) else panic("there's always a move")
+    promised = tab.texts(marker(name, part: ".change")).join("")
+    before = convoy(tab)
+    tab.click(marker(name))
+    expect words.signed(convoy(tab) - before) == promised
+    if promised != "" { figures_taken += 1 }
+    if tab.is_visible("Skip") { tab.click("Skip") }
+  }
+
+  expect 0 < figures_taken < 12
 }

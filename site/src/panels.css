@@ -23,6 +23,13 @@ mark { padding: 0; background: none; color: var(--bottleneck); font-weight: 700 
   background: linear-gradient(90deg, var(--bottleneck) 78%, transparent 0) 0 / calc(100% / var(--count));
 }
 
+/* It keeps its height, so that nothing moves between turns. Half a row shows that there are more. */
+.figures div { height: 7.2em; overflow-y: auto; scrollbar-width: thin }
+.figures ul { margin: 0 }
+.figures li { grid-template-columns: 7.5rem 1fr auto }
+.figures small { color: var(--quiet); font-size: inherit }
+.figures .change { padding-block: 0.1em }
+
 .logbook { display: flex; flex: 1; flex-direction: column }
 
 /* The log takes the room that's left, and then scrolls. */

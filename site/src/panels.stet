@@ -7,6 +7,30 @@ import ./session
 import ./winter { sailing_days }
 import ./words
 
+pub view Figures() {
+  <section class="panel figures">
+    <h2>"Moves that change the convoy"</h2>
+    // Each new list starts from its top, where the largest change is.
+    <div key={session.figures}>
+      if not session.awaits_person {
+        <p>"These show when it's your move."</p>
+      } else if session.figures.is_empty() {
+        <p>"No move would change it at once."</p>
+      }
+      <ul>
+        for figure in session.figures key figure.at {
+          channel = session.game.winter.channels[figure.at]
+          <li>
+            <span>{channel_name(channel)}</span>
+            <small>"width {channel.width}"</small>
+            <b class="change">{words.signed(figure.change)}</b>
+          </li>
+        }
+      </ul>
+    </div>
+  </section>
+}
+
 pub view Forecast() {
   live winter = session.game.winter
 
