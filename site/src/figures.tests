@@ -240,3 +240,14 @@ test "whichever number is chosen, the convoy changes by its figure, or else stay
 
   expect 0 < figures_taken < 12
 }
+
+test "the key and the rules explain the figures, with supplies and without" with test_tabs {
+  tab = open_after(Setup { has_supplies: each(false, true) }, [])
+  expect tab.texts(css(".legend li:has(.change)"))
+    == ["+2 The convoy would gain 2 ships", "−1 The convoy would lose 1"]
+  tab.click("How to play")
+  expect tab.has_text(
+    css("dialog"),
+    "+2 if it would grow by two ships, and −1 if it would lose one.",
+  )
+}

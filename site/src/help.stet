@@ -31,6 +31,15 @@ pub view Rules(on.close) {
       "convoy. Narrowing one always costs ships, and widening one helps until another line is as tight."
     </p>
     <p>
+      <b>"The violet figures"</b>
+      " show where your move would change the convoy at once: "
+      <b class="change">"+2"</b>
+      " if it would grow by two ships, and "
+      <b class="change">"−1"</b>
+      " if it would lose one. Those channels are edged in violet, and listed with the largest change "
+      "first. One that you can't choose, or that would leave the convoy as it is, has no figure."
+    </p>
+    <p>
       <b class="frost">"Iced in."</b>
       " Once every lane is locked, the winter ends at once, and its remaining convoys count 0."
     </p>
@@ -46,14 +55,14 @@ pub view Rules(on.close) {
       <b class="captain">"The captain has {coal_per_winter} sacks of coal,"</b>
       " to reach a channel that's further off. The icebreaker steams to its nearer end by the fewest "
       "open channels, burning a sack for each and widening none, and then sails it. If both ends are "
-      "equally near, it starts from the one named first. A red number is free, and a tag gives the "
-      "cost of each other one that you can afford. The icebreaker can't pass a lock."
+      "equally near, it starts from the one named first. A red number is free, and a pink tag gives "
+      "the cost of each other one that you can afford. The icebreaker can't pass a lock."
     </p>
     <p>
       <b class="frost">"The frost has {snaps_per_winter} cold snaps."</b>
       " Ready one with its button, or C, and your move counts as two nights: width 3 locks, and "
       "anything wider loses 2. Width 2 locks without spending the snap, and the channels beside the "
-      "icebreaker stay safe. Any move or Undo puts a readied snap away."
+      "icebreaker stay safe. The figures count a readied snap. Any move or Undo puts it away."
     </p>
     <div class="wide-only"><shortcuts.Sheet commands={commands}/></div>
     <footer><button class="primary" on.click={on.close()}>"Aye aye"</button></footer>
@@ -66,6 +75,8 @@ pub view Legend() {
     if session.game.setup.has_supplies {
       <li><span class="tag">"2"</span>"Costs 2 sacks of coal"</li>
     }
+    <li><span class="change">"+2"</span>"The convoy would gain 2 ships"</li>
+    <li><span class="change">"−1"</span>"The convoy would lose 1"</li>
     <li><span class="line"></span>"The bottleneck"</li>
     <li><span class="specks"></span>"The way ships would go"</li>
     <li><Icon name={icons.lock}/>"Locked for good"</li>

@@ -39,7 +39,7 @@ pub fn instruction(game: Game, is_snap_ready: Bool) -> Text {
   if game.awaits_computer() { return "Studying the bottleneck…" }
   match game.winter.turn() {
     :captain if game.winter.coal > 0 =>
-      "Pick a number to widen by {widening}. Red ones are free, and tags cost coal."
+      "Pick a number to widen by {widening}. Red ones are free, and pink tags cost coal."
     :captain => "Pick a red number to sail that channel. It gets {widening} wider."
     :frost if is_snap_ready =>
       "A snap is ready. A blue number loses 2, and a square one gets locked."
