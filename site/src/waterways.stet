@@ -13,7 +13,13 @@ const bottleneck_color = "#ffb020"
 const figure_color = "#9526c9"
 
 // `widths` may be partway between whole numbers, while a channel opens or freezes.
-pub fn paint_water(brush: Brush, chart: Chart, widths: [F64], bottleneck: [Int], figures: [Figure]) {
+pub fn paint_water(
+  brush: Brush,
+  chart: Chart,
+  widths: [F64],
+  bottleneck: [Int],
+  figures: [Figure],
+) {
   var outlines = List<List<Point>>()
   for place, spot in chart.spots {
     outlines.push(pool(spot, if place == harbor { 31.0 } else { 20.0 }))
