@@ -107,6 +107,10 @@ after any moves, with supplies or without.
   always add up to those, or to none in a match without supplies.
 - The figures that are worked out for a preview, and for the log, are what that move does and
   spends. Its route leads from where the icebreaker was to where it is, and never passes a lock.
+- The figure that's worked out for a channel is exactly what that move does to the convoy, with a
+  snap ready or without. Every allowed move that would change the convoy has one, and no other does.
+  The largest comes first, and ties are in the chart's order. The captain's are all gains, and the
+  frost's are all losses, of no more ships than there are.
 - The bottleneck is a true guide. Narrowing or locking one of its channels always costs ships, and
   widening any other channel gains none on that move.
 - The computer picks an allowed move whenever there is one.
@@ -154,6 +158,9 @@ after any moves, with supplies or without.
 ## What's only tested
 
 - That the page shows those figures and words in the right places, and all that's on the canvas.
+- That the channels' figures show only on a person's turn, and not under a convoy, that they follow
+  the snap, and that a screen reader is given them. That none covers a width or a cost is tried on
+  four charts. On the tightest, at 320 pixels wide, the corners of two tags can touch.
 - That the amber line crosses the bottleneck and no other open channel, and bars every lane.
 - That the ships which are drawn number the convoy, and crowd no channel. These and the line are
   tried against both a random frost and the computer's, which often locks every lane.
@@ -184,7 +191,7 @@ It's in site/src, with each file's tests beside it, and the longer proofs in sit
 
 | Part | Files |
 |-|-|
-| The rules | network says what a convoy is, survey finds the largest, and passage measures the icebreaker's way. Then winter and game |
+| The rules | network says what a convoy is, survey finds the largest, and passage measures the icebreaker's way. Then winter, figures and game |
 | The computer | opponent and last_night |
 | The map | chart, lands, scenery, voyage and point |
 | The canvas | easel, brush, backdrop, waterways, vessels, motion and picture |
@@ -193,4 +200,6 @@ It's in site/src, with each file's tests beside it, and the longer proofs in sit
 
 The page uses Stet's look, icons, dialog, toasts, shortcuts and data_table. It leaves out tooltips,
 since one would cover the channels round the move that it describes. It leaves out extra/undo, since
-a match is saved as its list of moves, and shortening that list still works after a reload.
+a match is saved as its list of moves, and shortening that list still works after a reload. The
+channels beside the chart are plain lists and not data_tables, since they have one order and no
+headings.
