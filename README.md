@@ -86,78 +86,90 @@ goes if you then change the snap yourself.
 ## What's proved
 
 These hold for any channels between up to 16 places, if there's a lane to the sea at the start, and
-after any moves, with supplies or without.
+after any moves, with supplies or without. They're about what the game works out. That the page
+shows it is only tested.
+
+**The convoy and the bottleneck**
 
 - No channel carries more than its width, and no ship appears or vanishes on the way.
 - The convoy is the largest whole number of ships that can be sent like that. The search for it
   always ends.
-- The bottleneck is all the open channels across a divide between the harbor and the sea, and their
-  widths add up to the convoy. Of several equally tight divides, it's the one nearest the harbor:
-  every place on its harbor side is on the harbor side of all the others.
-- A board's convoy and bottleneck are never out of date. The convoy that's recorded on each sailing
-  day is that board's, and none is recorded on another day, but for the 0s when a winter is iced in.
-- A winter ends after day 12, or as soon as no ship can get through, and at no other time.
-- Just the moves above are allowed, and each changes one channel by just that much. A lock is never
-  undone, the icebreaker is never shut in, the captain's move never shrinks the convoy, and the
-  frost's never grows it.
-- A captain's move costs a sack for each channel of the shortest open way to the nearer end, and a
-  tie goes to the end named first. A snap does just what two nights would, and is spent unless the
-  first would lock the channel.
+- The bottleneck is all the open channels that cross a line between the harbor and the sea, and
+  their widths add up to the convoy. Of several equally tight lines, it's the one nearest the harbor.
+- Narrowing or locking a channel of the bottleneck always costs ships. Widening a channel outside it
+  gains none on that move.
+- A board's convoy and bottleneck are never out of date. Each sailing day scores that board's
+  convoy. No other day scores, but for the 0s when a winter is iced in.
+
+**The moves**
+
+- The allowed moves are just those in "How to play", and each changes one channel by just the amount
+  given there. A lock is for good, and the icebreaker always has an open channel beside it.
+- The captain's move never shrinks the convoy, and the frost's never grows it.
+- The captain pays a sack for each channel on the shortest open way to the chosen channel's nearer
+  end. If both ends are equally near, it's the one named first.
+- A snap does just what two nights would, and is spent unless the first would lock the channel.
 - Nobody spends more than 6 sacks or 2 snaps in a winter. What the log's moves spent and what's left
   always add up to those, or to none in a match without supplies.
-- The figures that are worked out for a preview, and for the log, are what that move does and
-  spends. Its route leads from where the icebreaker was to where it is, and never passes a lock.
-- The figure that's worked out for a channel is exactly what that move does to the convoy, with a
-  snap ready or without. Every allowed move that would change the convoy has one, and no other does.
-  The largest comes first, and ties are in the chart's order. The captain's are all gains, and the
-  frost's are all losses, of no more ships than there are.
-- The bottleneck is a true guide. Narrowing or locking one of its channels always costs ships, and
-  widening any other channel gains none on that move.
-- The computer picks an allowed move whenever there is one.
-- On night 11, no allowed move holds the captain's best last convoy lower than the ice master's
-  does, with or without a snap, and ties go as above. The figure that's worked out for a move is the
-  largest last convoy that any affordable reply sends, or 0 if the move ices the winter in.
-- On every other move as the frost, the computer picks a channel of the current bottleneck whenever
-  it may, and of those, the one that its look-ahead rates worst for the captain. On nights 3, 6 and
-  9 the deckhand needn't take that one. The pilot and the ice master weigh those channels with a
-  snap too, and keep it if one of them is rated as well without.
-- The deckhand never uses a snap, and spends coal just when that grows the convoy at once and no
-  free move does, but never on its mistake days. Otherwise, as captain, it sails a channel of the
-  current bottleneck if that's free, or else ends its move as few open channels from one as a free
-  move can. On days 3, 6, 9 and 12 it takes the least direct free move instead, to give a beginner a
-  chance.
-- As captain, the pilot and the ice master take the move that their look-ahead rates highest, of the
-  free ones and those that steam to the bottleneck. A tie goes to the cheapest, and then by that
-  same steering. So they may turn away from the bottleneck. The ratings themselves are only tested.
-- A match accepts every allowed choice, and plays and logs just that one move. It accepts a swap of
-  roles once, at the end of the first winter. Anything else is refused, and changes nothing.
-- Against the computer, it has the days of one winter and the nights of the other, and the person
-  has every other turn. Between friends, it has none.
+- A preview and a line of the log have the move's true widths, convoy and cost. The icebreaker's
+  route leads from where it was to where it is, and never passes a lock.
+- A winter ends after day 12, or as soon as no ship can get through, and at no other time.
+
+**The violet figures**
+
+- A figure is exactly what that move does to the convoy, with a snap ready or without.
+- Every allowed move that would change the convoy has one, and no other does.
+- The largest comes first, and ties are in the chart's order.
+- The captain's are all gains. The frost's are all losses, of no more ships than there are.
+
+**The match**
+
+- Every allowed choice is accepted, and just that one move is played and logged. The roles can be
+  swapped once, at the end of the first winter. Anything else is refused, and changes nothing.
+- A computer opponent has the days of one winter and the nights of the other, and the person has the
+  rest. Between friends, the computer has no turn.
 - Both captains start in the harbor, with the chart's first widths and fresh supplies. Each convoy
   goes to the player who's captain when it sails, and no later move or swap changes it.
 - A player's total is the sum of their convoys. The match ends when both have had three, and the
-  larger total wins, or else it's a draw. The words that announce the winner and the totals say so.
+  larger total wins, or else it's a draw. The words of the result give that winner and those totals.
+
+**The computer**
+
+- It picks an allowed move whenever there is one.
+- On night 11, the ice master's frost leaves the smallest last convoy that any allowed move could,
+  given the captain's best reply. Ties go as in "How the computer plays". The "most ships" in that
+  night's hint is just what the best reply sends, or 0 if the move ices the winter in.
+- Apart from that, the frost picks a channel of the bottleneck whenever it may. Of those, it takes
+  the one that it rates worst for the captain, though the deckhand needn't on nights 3, 6 and 9.
+- The pilot and the ice master rate those channels with a snap too, and keep the snap on a tie. The
+  deckhand never uses one.
+- As captain, the pilot and the ice master take the move that they rate highest, of the free ones
+  and those that steam to the bottleneck. A tie goes to the cheapest, and then to the most direct.
+  The most direct move sails the bottleneck, or else ends the fewest open channels from it.
+- As captain, the deckhand spends coal just when that grows the convoy at once and no free move
+  does. Otherwise it takes the most direct free move. But on days 3, 6, 9 and 12 it always takes the
+  least direct free move, to give a beginner a chance.
 
 ## Where the proofs stop
 
-- They're about calls that return, and don't rule out a panic. Some indexes and sums are checked at
-  run time, and would panic if they failed. So would the checks that a chart starts with a lane,
-  that the computer has a move, that the captain has a reply to the last night's, that a route can
-  be traced, that the amber line reaches the south shore, and that each drawn ship has a way on to
-  the sea.
-- Apart from the ice master's on night 11, they don't say that the computer's move is the best there
-  is. For the frost, it weighs only the bottleneck's channels, or the six narrowest others if it may
-  touch none of those. In that case, its keeping a snap on a tie is only tested.
+- They don't rule out a panic, or say that anything but the search for a convoy finishes. Some
+  indexes and sums are checked at run time, and would panic if they failed. So would the checks that
+  a chart starts with a lane, that the computer has a move, that the captain has a reply to the last
+  night's, that a route can be traced, that the amber line reaches the south shore, and that each
+  drawn ship has a way on to the sea.
+- Apart from the ice master's on night 11, they don't say that the computer's move or a hint is the
+  best there is, and it may not be. How it rates a move, in either role, is only tested.
+  As the frost, it weighs only the bottleneck's channels, and so can miss a better move elsewhere.
+  If it may touch none of those, it weighs the six narrowest others, and which it picks isn't proved.
 - They cover one step of a match at a time. Which steps the page takes, saves, replays and undoes
   is only tested, and so is its waiting for whoever has the turn.
-- They end at the figures and the words of the result. No claim says what a view draws.
 - The claims share a few one-line definitions with the code, such as whether a channel touches a
-  place or crosses a divide, whether a move grows the convoy, how far a level looks ahead, and how
+  place or crosses a line, whether a move grows the convoy, how far a level looks ahead, and how
   "3 ships" is spelled. Those are only tested.
 
 ## What's only tested
 
-- That the page shows those figures and words in the right places, and all that's on the canvas.
+- That the page shows its numbers and words in the right places, and all that's on the canvas.
 - That the channels' figures show only on a person's turn, and not under a convoy, that they follow
   the snap, and that a screen reader is given them. That none covers a width or a cost is tried on
   four charts. On the tightest, at 320 pixels wide, the corners of two tags can touch.
@@ -178,7 +190,7 @@ after any moves, with supplies or without.
   makes the move that it previewed, and so spends what it said.
 - That an old save opens with no supplies, and without its moves after being iced in.
 - That for someone who uses only the keyboard, Enter on a number makes the move that's previewed.
-- That a hint is the ice master's move, and that the last night's shows the figure for that move.
+- That a hint is the ice master's move, and that the last night's gives that move's most ships.
 - Undo, saving, playing in two tabs, the pointer, the other keys and the layout on a phone. That
   includes a move, Undo, the computer's move and a new match in a tab that has missed a save.
 
