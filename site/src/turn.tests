@@ -201,3 +201,16 @@ test "the last night's longer hint moves nothing on the page" {
   tab.click("Hint")
   expect tab.bounding_box(css(".turn")).height == height
 }
+
+test "in a narrow window, the chart stays under the pointer, and a click makes the previewed move" {
+  tab = open_after(Setup { computer: none, has_supplies: true }, [])
+  tab.resize(280, 800)
+  chart = tab.bounding_box(css(".board"))
+  tab.hover("Auk–Eider, width 3, costs 1 sack")
+  expect tab.bounding_box(css(".board")) == chart
+  expect turn_says(tab)[1] == "Sail Auk–Eider, 3 → 6, for 1 sack. The convoy stays at 12."
+  tab.pointer_down()
+  tab.pointer_up()
+  expect tab.texts(css(".logbook li span")) == ["Auk–Eider widened to 6, for 1 sack"]
+  expect tab.texts(css(".supplies .captain b")) == ["5 sacks"]
+}
