@@ -7,7 +7,7 @@ the computer at one of three levels, or against a friend at the same screen, on 
 It's written in Stet, whose pages are experimental. It has only been tried in Chromium.
 
     stet run --watch    # serves the page, and prints its address
-    stet test           # needs Node 22.15 or later, and Chromium
+    stet test --scripts # needs Node 22.15 or later, and Chromium
     stet prove
     stet release        # writes the site to site/dist
 
@@ -21,6 +21,11 @@ A number that has the keyboard's focus shows its preview whenever it can be chos
 another move previews that one, until the pointer leaves or the keyboard goes to another number. If
 a number has the focus when you ask for a hint, the focus moves to the hinted one. A number that was
 only clicked or tapped shows no preview for having kept the focus.
+
+The chart stays still as previews come and go, and each can be read in full, in any window from 280
+pixels wide and with fonts of up to 24. It stays still from turn to turn too, but for the last
+night, whose hint needs more room, and the winter's end. If the focus goes to a number that's out of
+sight, the page scrolls to it.
 
 - **Each day, the captain** sails one channel beside the icebreaker, which gets 3 wider.
 - **Each night, the frost** picks a channel that isn't beside the icebreaker. If that's 2 wide, it's
@@ -191,6 +196,8 @@ shows it is only tested.
 - That an old save opens with no supplies, and without its moves after being iced in.
 - That for someone who uses only the keyboard, Enter on a number makes the move that's previewed.
 - That a hint is the ice master's move, and that the last night's gives that move's most ships.
+- That the chart stays still, and that each preview fits. Every preview of a day and two nights is
+  tried at seven widths, with fonts of 16, 20 and 24 pixels.
 - Undo, saving, playing in two tabs, the pointer, the other keys and the layout on a phone. That
   includes a move, Undo, the computer's move and a new match in a tab that has missed a save.
 
@@ -199,7 +206,8 @@ of all 9,999 charts and in 1,600 whole winters, took a quarter of a second in Ch
 
 ## The code
 
-It's in site/src, with each file's tests beside it, and the longer proofs in site/src/proofs.
+It's in site/src, with each file's tests beside it, and the longer proofs in site/src/proofs. The
+scripts in test/ drive the built page, for what a page test can't do to a browser.
 
 | Part | Files |
 |-|-|

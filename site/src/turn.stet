@@ -13,7 +13,32 @@ live preview = if session.considered is some(at) {
 
 live shown_hint = if session.considered == session.hint?.at { session.hint } else { none }
 
+// The panel lies over unseen ones that have the longest texts. So whatever the window and the font,
+// neither a preview nor the next turn changes its height, and the chart stays under the pointer.
 pub view Turn() {
+  live is_last_night = session.game.winter.is_last_night() and session.awaits_person
+
+  <div class="layers">
+    <Status/>
+    for text in words.all_instructions() { <Spacer>{text}</Spacer> }
+    for text in words.longest_previews {
+      <Spacer>
+        <b>"Hint: "</b>
+        {text}
+        if @is_last_night { " {words.last_convoy_limit(88)}" }
+      </Spacer>
+    }
+  </div>
+}
+
+view Spacer(children: view()) {
+  <div class="panel spacer" aria-hidden="true">
+    <h2><Icon name={icons.ship_wheel}/>{words.turn(session.game.setup, :two, :captain)}</h2>
+    <div><p>children()</p></div>
+  </div>
+}
+
+view Status() {
   live winter = session.game.winter
   live is_moving = session.sailing is none and not @winter.is_over()
 
@@ -34,9 +59,9 @@ pub view Turn() {
     } else {
       <h2>
         <Icon name={if @winter.turn() == :captain { icons.ship_wheel } else { icons.snowflake }}/>
-        {words.turn(session.game)}
+        {words.turn(session.game.setup, session.game.player_to_move(), @winter.turn())}
       </h2>
-      <div class.is-last-night={@winter.is_last_night() and session.awaits_person}>
+      <div>
         <p>
           if @shown_hint is not none { <b>"Hint: "</b> }
           if @preview is some(effect) {

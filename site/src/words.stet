@@ -2,7 +2,7 @@
 import ./chart { channel_name }
 import ./game { Game, Player, Setup }
 import ./network { Channel }
-import ./winter { Effect, Refusal, last_day, widening }
+import ./winter { Effect, Refusal, Role, last_day, widening }
 
 pub fn refusal(reason: Refusal) -> Text {
   match reason {
@@ -28,23 +28,29 @@ pub fn player_name(setup: Setup, player: Player) -> Text {
   }
 }
 
-pub fn turn(game: Game) -> Text {
-  name = player_name(game.setup, game.player_to_move())
-  role = game.winter.turn().name
-  if game.setup.computer is not none and game.awaits_person() { return "Your move, as {role}" }
-  "{name}'s move, as {role}"
+pub fn turn(setup: Setup, player: Player, role: Role) -> Text {
+  if setup.computer is not none and player == :one { return "Your move, as {role.name}" }
+  "{player_name(setup, player)}'s move, as {role.name}"
 }
 
 pub fn instruction(game: Game, is_snap_ready: Bool) -> Text {
   if game.awaits_computer() { return "Studying the bottleneck…" }
-  match game.winter.turn() {
-    :captain if game.winter.coal > 0 =>
+  how_to_move(game.winter.turn(), game.winter.coal > 0, is_snap_ready)
+}
+
+fn how_to_move(role: Role, has_coal: Bool, is_snap_ready: Bool) -> Text {
+  match role {
+    :captain if has_coal =>
       "Pick a number to widen by {widening}. Red ones are free, and pink tags cost coal."
     :captain => "Pick a red number to sail that channel. It gets {widening} wider."
     :frost if is_snap_ready =>
       "A snap is ready. A blue number loses 2, and a square one gets locked."
     :frost => "Pick a blue number to narrow it by 1. A square one gets locked."
   }
+}
+
+pub fn all_instructions() -> List<Text> {
+  Role.all.flat_map(role => [how_to_move(role, false, false), how_to_move(role, true, true)])
 }
 
 pub fn channel_label(channel: Channel, cost: Int = 0, change: Int? = none) -> Text {
@@ -70,6 +76,14 @@ pub fn preview(effect: Effect, is_snap_ready: Bool = false) -> Text {
 
   "{move}{cost}. The convoy {trend(effect.old_ships, effect.new_ships)}."
 }
+
+// Word for word, any preview is as short as one of these, and so it takes no more lines.
+pub const longest_previews: List<Text> = [
+  "Sail Narwhal–Narwhal, 88 → 88, for 8 sacks. The convoy grows to 88.",
+  "Narrow Narwhal–Narwhal, 88 → 88, with a snap. The convoy shrinks to 88.",
+  "Lock Narwhal–Narwhal for good, with a snap. The convoy shrinks to 88.",
+  "Lock Narwhal–Narwhal for good, keeping the snap. The convoy shrinks to 88.",
+]
 
 fn spending(effect: Effect) -> Text {
   if effect.coal_spent > 0 { return ", for {sacks(effect.coal_spent)}" }
