@@ -1,7 +1,7 @@
 import math { tau }
 import random
 import test_tabs { BrowserTab, css, wait }
-import ./chart { Chart }
+import ./chart { Chart, ChartNumber }
 import ./game { Game, Setup }
 import ./helpers {
   color_at, on_canvas, open_game, open_saved, saved_match, start_match, steps_on, turn_says,
@@ -231,4 +231,39 @@ test "the dashed line moves with the bottleneck" {
   tab.click("Harbor–Auk, width 14")
   wait(2s)
   expect has_line_beside(tab, 24) and not has_line_beside(tab, 12)
+}
+
+fn open_chart(chart: ChartNumber, moves: [Str] = []) -> BrowserTab {
+  open_saved(
+    saved_match(Setup { chart, computer: none, has_supplies: true }, steps_on(chart, moves))
+  )
+}
+
+fn marker(name: Str) -> Text { css("[aria-label^='{name},']") }
+
+fn log_of(tab: BrowserTab) -> List<Text> { tab.texts(css(".logbook li span")).reversed() }
+
+test "a double click or tap by the frost leaves the captain's move to the captain" {
+  tab = open_chart(10, ["Harbor–Auk"])
+  if each(false, true) {
+    for _ in 0..2 { tab.tap(marker("Mink–Sea")) }
+  } else {
+    tab.double_click(marker("Mink–Sea"))
+  }
+
+  expect log_of(tab) == ["Harbor–Auk widened to 7", "Mink–Sea narrowed to 3"]
+  expect turn_says(tab)[0] == "Player 1's move, as captain"
+  expect tab.texts(css("[aria-current=step] span, .supplies .captain b")) == ["6 sacks", "2"]
+  wait(1s)
+  tab.click(marker("Mink–Sea"))
+  expect log_of(tab)[2] == "Mink–Sea widened to 6, for 4 sacks"
+  expect tab.texts(css(".supplies .captain b")) == ["2 sacks"]
+}
+
+test "a double click by the captain shows no refusal, and another channel works at once" {
+  tab = open_chart(10)
+  tab.double_click(marker("Harbor–Auk"))
+  expect log_of(tab) == ["Harbor–Auk widened to 7"] and tab.count(css(".toast")) == 0
+  tab.click(marker("Mink–Sea"))
+  expect log_of(tab)[1] == "Mink–Sea narrowed to 3"
 }
