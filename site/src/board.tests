@@ -1,11 +1,11 @@
 import math { tau }
 import random
 import test_tabs { BrowserTab, css, wait }
-import ./chart { Chart, ChartNumber }
+import ./chart { Chart, ChartNumber, channel_name }
 import ./game { Game, Setup }
 import ./helpers {
-  color_at, on_canvas, open_game, open_saved, saved_match, start_match, steps_on, turn_says,
-  voyage_to_sea,
+  color_at, hoarding_winter, shuttling, on_canvas, open_game, open_saved, saved_match, start_match,
+  steps_on, turn_says, voyage_to_sea,
 }
 import ./winter { Move }
 
@@ -266,4 +266,91 @@ test "a double click by the captain shows no refusal, and another channel works 
   expect log_of(tab) == ["Harbor–Auk widened to 7"] and tab.count(css(".toast")) == 0
   tab.click(marker("Mink–Sea"))
   expect log_of(tab)[1] == "Mink–Sea narrowed to 3"
+}
+
+fn click_here(tab: BrowserTab) {
+  tab.pointer_down()
+  tab.pointer_up()
+}
+
+test "wherever a double click lands, it makes just the move that was previewed there" {
+  set_time_limit(300s)
+  var rng = random.new(1)
+  tab = open_chart(1300)
+  tab.resize(280, 800)
+  var moves_made = 0
+  for _ in 0..24 {
+    if tab.is_visible("Skip") { tab.click("Skip") }
+    spot = Chart(1300).course(rng.below(27)).middle().moved(tau * rng.float(), 45.0 * rng.float())
+    point_to(tab, spot)
+    if tab.count(css(".is-pointed")) == 0 { continue }
+    aimed_at = tab.name_of(css(".is-pointed")).cut(',').0
+    click_here(tab)
+    wait(Duration.from_ms(rng.below(500)))
+    click_here(tab)
+    moves_made += 1
+    log = log_of(tab)
+    expect log.size == moves_made and log[moves_made - 1].starts_with(aimed_at)
+    expect tab.count(css(".toast")) == 0
+    wait(500ms)
+  }
+
+  expect moves_made >= 8
+}
+
+// The room for the last night's hint goes with that night, and Bear–Cod slides under the pointer.
+test "a double click makes one move, even if its first half shifts the chart" {
+  tab = open_chart(1, hoarding_winter)
+  tab.resize(280, 800)
+  point_to(tab, Point(222.0, 469.0))
+  for _ in 0..2 { click_here(tab) }
+  expect log_of(tab)[hoarding_winter.size..] == ["Harbor–Cod narrowed to 2"]
+}
+
+fn point_to_water(tab: BrowserTab, chart: Chart, name: Str) {
+  at = chart.channels.map(channel_name).find(name) else panic("there's no such channel")
+  point_to(tab, chart.course(at).at(0.25))
+}
+
+test "a double click that ices the winter in leaves its result open" {
+  nights = ["Eider–Ivory", "Dunlin–Hare", "Dunlin–Hare", "Krill–Narwhal", "Krill–Narwhal"]
+    + List.filled(2, "Jaeger–Narwhal")
+  tab = open_chart(1, shuttling(nights) + ["Harbor–Bear"])
+  point_to_water(tab, Chart(1), "Jaeger–Narwhal")
+  tab.double_click(css(".board"))
+  expect tab.texts(css("dialog h2")) == ["The first winter is over"]
+}
+
+type Gesture = click | tap | click_on_water | enter
+
+fn choose_mink_sea(tab: BrowserTab, gesture: Gesture) {
+  match gesture {
+    :click => tab.click(marker("Mink–Sea"))
+    :tap => tab.tap(marker("Mink–Sea"))
+    :enter => tab.press_in(marker("Mink–Sea"), "enter")
+    :click_on_water => {
+      point_to_water(tab, Chart(10), "Mink–Sea")
+      click_here(tab)
+    }
+  }
+}
+
+test "only the pointer waits for a channel, for half a second after its own move, or until Undo" {
+  set_time_limit(300s)
+  first = each(Gesture.all)
+  tab = open_chart(10, ["Harbor–Auk"])
+  for second in Gesture.all {
+    choose_mink_sea(tab, first)
+    wait(480ms)
+    choose_mink_sea(tab, second)
+    is_ignored = first != :enter and second != :enter
+    expect log_of(tab).size == if is_ignored { 2 } else { 3 }
+    if is_ignored {
+      wait(20ms)
+      choose_mink_sea(tab, second)
+      expect log_of(tab).size == 3
+    }
+
+    for _ in 0..2 { tab.press("u") }
+  }
 }
