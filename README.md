@@ -27,6 +27,10 @@ pixels wide and with fonts of up to 24. It stays still from turn to turn too, bu
 night, whose hint needs more room, and the winter's end. If the focus goes to a number that's out of
 sight, the page scrolls to it.
 
+A double click or tap makes one move. For half a second after a move by click or tap, another on
+that channel, or within 10 pixels of that spot, does nothing and shows no refusal. Undo ends the
+wait, and so does a move by click or tap on another channel. The keyboard never waits.
+
 - **Each day, the captain** sails one channel beside the icebreaker, which gets 3 wider.
 - **Each night, the frost** picks a channel that isn't beside the icebreaker. If that's 2 wide, it's
   locked for the rest of the winter, and otherwise it gets 1 narrower. It can't lock a channel
@@ -198,6 +202,7 @@ shows it is only tested.
 - That a hint is the ice master's move, and that the last night's gives that move's most ships.
 - That the chart stays still, and that each preview fits. Every preview of a day and two nights is
   tried at seven widths, with fonts of 16, 20 and 24 pixels.
+- That a double click or tap makes just the previewed move, and the half second's wait.
 - Undo, saving, playing in two tabs, the pointer, the other keys and the layout on a phone. That
   includes a move, Undo, the computer's move and a new match in a tab that has missed a save.
 

@@ -26,7 +26,7 @@ pub view Board() {
       on.mount={await animate(element)}
       on.pointermove={session.point_at(channel_under(event))}
       on.pointerleave={session.point_at(none)}
-      on.click={if channel_under(event) is some(at) { session.choose(at) }}
+      on.click={if channel_under(event) is some(at) { session.choose(at, event) }}
     ></canvas>
     for place, spot in session.game.chart.spots key place {
       <span
@@ -103,7 +103,7 @@ view Marker(at: Int, channel: Channel) {
     on.mousedown={focus.note_click(at)}
     on.focus={take_focus()}
     on.blur={focus.note_departure(at)}
-    on.click={session.choose(at)}
+    on.click={session.choose(at, event)}
   >
     if channel.width == 0 {
       <Icon name={icons.lock}/>

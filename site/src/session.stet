@@ -7,11 +7,16 @@ import ./focus
 import ./game { Setup, Step, replay, undo_point }
 import ./motion { steaming_time }
 import ./opponent
+import ./point { Point }
 import ./voyage { Voyage }
 import ./winter { Move }
 import ./words
 
 const thinking_time = 900ms
+
+// How far apart the two halves of a double click or tap may be.
+const double_click_ms = 500.0
+const double_click_pixels = 10.0
 
 // A match is its setup and its steps. The board is always worked out from those.
 data Record { setup: Setup = Setup {}, steps: List<Step> = [] }
@@ -33,6 +38,12 @@ pub var sailing: Sailing? = none
 var pointed: Int? = none
 pub var hint: Move? = none
 pub var is_snap_ready = false
+
+// `spot` is in the window's pixels.
+data Click { channel: Int, spot: Point, ms: F64 }
+
+// The latest click or tap that made a move.
+var last_click: Click? = none
 
 pub live game = replay(@record.setup, @record.steps)
 pub live awaits_person = @game.awaits_person() and @sailing is none
@@ -62,13 +73,24 @@ pub fn can_choose(channel: Int) -> Bool { @awaits_person and @game.winter.allows
 
 pub fn point_at(channel: Int?) { @pointed = channel }
 
-pub fn choose(channel: Int) {
-  if not @awaits_person { return }
+pub fn choose(channel: Int, event: PointerEvent) {
+  // Enter and Space send a click too, but one that counts no presses of the pointer.
+  is_by_pointer = event.click_count > 0
+  click = Click { channel, spot: Point(event.client_x, event.client_y), ms: event.time_stamp }
+  if not @awaits_person or (is_by_pointer and repeats_last(click)) { return }
   if @game.winter.refusal(move_on(channel)) is some(refusal) {
     toasts.show(words.refusal(refusal), duration: 3s)
   } else {
     advance(Step.making(move_on(channel)))
+    if is_by_pointer { @last_click = click }
   }
+}
+
+// The last night begins and ends by shifting the chart, so the same spot may be another channel's.
+fn repeats_last(click: Click) -> Bool {
+  last = @last_click else return false
+  is_on_spot = click.spot.distance_to(last.spot) < double_click_pixels
+  click.ms - last.ms < double_click_ms and (click.channel == last.channel or is_on_spot)
 }
 
 // A hint was for the snap as it was, so it doesn't outlast this.
@@ -114,6 +136,7 @@ fn show_saved() {
   @pointed = none
   @hint = none
   @is_snap_ready = false
+  if not is_one_step_on { @last_click = none }
   has_set_sail = @game.winter.convoys.size > convoys_before and not @game.winter.is_iced_in()
   if is_one_step_on and has_set_sail {
     @sailing = Sailing { voyage: Voyage(@game.chart, @game.winter.survey), departure: Clock.now() }
