@@ -9,15 +9,15 @@ const flags = [
   "--ignore-gpu-blocklist", "--enable-gpu-rasterization",
 ]
 
-// Ends the GPU's process, and waits until the canvas has lost its picture.
+// Ends the GPU's process, and waits until the browser has given the canvas back, blank.
 async function resetGraphics(tab) {
   await tab.run(() => {
-    window.isLost = false
-    document.querySelector("canvas").oncontextlost = () => { window.isLost = true }
+    window.wasReset = false
+    document.querySelector("canvas").oncontextrestored = () => { window.wasReset = true }
   })
 
   await tab.send("Browser.crashGpuProcess")
-  await eventually(async () => assert(await tab.run(() => window.isLost), "nothing was reset"))
+  await eventually(async () => assert(await tab.run(() => window.wasReset), "nothing was reset"))
 }
 
 // A hash of the canvas. It reads a copy, since a canvas that's often read is taken off the GPU.
@@ -58,3 +58,31 @@ await withTab(flags, async tab => {
   assert.deepEqual(await tab.texts(".figures li span"),
     ["Cod–Gull", "Harbor–Auk", "Harbor–Bear", "Bear–Cod"])
 })
+
+const situations = {
+  "a night, with nothing done afterward": async (tab, reset) => {
+    await click(tab, marker("Harbor–Auk"))
+    await reset()
+  },
+  "a lock between two resets, on a phone": async (tab, reset) => {
+    await tab.resize(390, 1000)
+    await click(tab, marker("Harbor–Auk"))
+    await reset()
+    await click(tab, marker("Hare–Loon"))
+    await reset()
+  },
+}
+
+// The right picture is a newly loaded page's, since that has nothing to keep from an earlier board.
+for (const [situation, steps] of Object.entries(situations)) {
+  await withTab(flags, async tab => {
+    await openStill(tab, 10)
+    await steps(tab, () => {})
+    await tab.reload()
+    const right = await picture(tab)
+    await openStill(tab, 10)
+    await steps(tab, () => resetGraphics(tab))
+    await eventually(async () =>
+      assert.equal(await picture(tab), right, `the chart is wrong after ${situation}`))
+  })
+}

@@ -71,8 +71,15 @@ class Tab {
     const match = { setup: { computer: null, has_supplies: true, ...setup }, steps: [] }
     await this.send("Page.navigate", { url: `${this.address}/icon.svg` })
     await this.run(text => localStorage.setItem("match", text), JSON.stringify(match))
+    await this.reload()
+  }
+
+  async reload() {
     await this.send("Page.navigate", { url: this.address })
-    await eventually(() => this.box("canvas"))
+    await eventually(() => this.run(() => {
+      const canvas = document.querySelector("canvas")
+      if (canvas.width !== canvas.clientWidth) throw new Error("the chart hasn't been painted")
+    }))
   }
 
   // `font` is the size in the browser's settings.
