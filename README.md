@@ -69,6 +69,8 @@ The icebreaker sails only along open channels, and follows its route. Where neit
 channel will bring it to its place, as after quick moves, a lock on the route ahead or an undone
 swap, it simply appears there. The computer's frost waits for it to steam to its channel.
 
+The chart shows just the current board. If the browser resets its graphics, it comes back by itself.
+
 The browser keeps the match. Every tab shows the same one, and it can be played on in any of them.
 A tab that hasn't heard of another's move never saves over it, and catches up instead. A match that
 was saved before there were supplies has none, and any moves that it made after being iced in don't
@@ -203,6 +205,8 @@ shows it is only tested.
 - That the chart stays still, and that each preview fits. Every preview of a day and two nights is
   tried at seven widths, with fonts of 16, 20 and 24 pixels.
 - That a double click or tap makes just the previewed move, and the half second's wait.
+- That the chart comes back after a reset of the graphics. The test causes a real one, by ending
+  Chromium's GPU process, though its GPU is drawn in software.
 - Undo, saving, playing in two tabs, the pointer, the other keys and the layout on a phone. That
   includes a move, Undo, the computer's move and a new match in a tab that has missed a save.
 

@@ -7,7 +7,12 @@ import ./chart { Chart }
 pub type Easel { canvas: HTMLCanvasElement, backdrop: HTMLCanvasElement, chart_number: Int? = none }
 
 pub fn Easel.new(canvas: HTMLCanvasElement) -> Easel {
-  Easel { canvas, backdrop: document.create_element("canvas") }
+  backdrop = document.create_element("canvas")
+
+  // A browser that resets its graphics gives each canvas back blank, in its own time. The next
+  // frame then finds the size wrong, and so paints everything afresh.
+  for either in [canvas, backdrop] { either.on_contextrestored(_ => canvas.width = 0) }
+  Easel { canvas, backdrop }
 }
 
 // Returns none if the canvas has no room on the screen.
@@ -26,6 +31,9 @@ pub fn Easel.begin_frame(edit self, chart: Chart) -> Brush? {
 
   pen = try @canvas.get_context("2d")
   pen.reset_transform()
+
+  // The backdrop may be blank during a reset, and the last frame mustn't show through it.
+  pen.clear_rect(0, 0, width, height)
   pen.draw_image(@backdrop, 0, 0)
   Brush.on(@canvas)
 }
