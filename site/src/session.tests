@@ -2,8 +2,8 @@ import random
 import test_tabs { BrowserTab, css, wait }
 import ./chart { Chart }
 import ./helpers {
-  color_at, open_game, open_saved, play_to_first_convoy, shuttling, start_match, steps_on,
-  turn_says,
+  color_at, open_first_visit, open_game, open_saved, play_to_first_convoy, saved_match, shuttling,
+  start_match, steps_on, turn_says,
 }
 
 with test_tabs
@@ -277,4 +277,32 @@ test "a friend can't freeze a channel under a convoy" {
   tab.click("Skip")
   tab.click("Mink–Sea, width 2, convoy −2")
   expect tab.is_visible("Mink–Sea, locked")
+}
+
+// What's in the live regions that a screen reader can hear, which an open dialog limits to its own.
+// The turn's status is left out, since it's said again for every preview.
+fn announced(tab: BrowserTab) -> List<Text> {
+  scope = if tab.count(css("dialog")) > 0 { "dialog " } else { "" }
+  tab.texts(css("{scope}[aria-live]")).filter(text => text != "")
+}
+
+test "a screen reader is told the frost's move, apart from the previews, and not after a reload" {
+  tab = open_first_visit()
+  tab.click("Harbor–Auk, width 5")
+  expect announced(tab) == []
+  wait(1s)
+  expect announced(tab) == ["Eider–Ivory locked. The convoy is 10."]
+  expect tab.is_focused("Harbor–Auk, width 8")
+  tab.hover("Auk–Dunlin, width 3")
+  expect announced(tab) == ["Eider–Ivory locked. The convoy is 10."]
+  expect not tab.has_text(css("[role=status]"), "Eider–Ivory")
+  tab.reload()
+  wait(1s)
+  expect announced(tab) == []
+}
+
+test "a screen reader is told the computer's first move as captain" {
+  tab = open_saved(saved_match(Setup { chart: 14, first_captain: :two, has_supplies: true }, []))
+  wait(1s)
+  expect announced(tab) == ["Harbor–Auk widened to 5. The convoy is 12."]
 }
