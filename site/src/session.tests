@@ -306,3 +306,89 @@ test "a screen reader is told the computer's first move as captain" {
   wait(1s)
   expect announced(tab) == ["Harbor–Auk widened to 5. The convoy is 12."]
 }
+
+// The newest line of the log, and the convoy that's shown beside the chart.
+fn latest_news(tab: BrowserTab) -> List<Text> {
+  ships = tab.texts(css(".figure"))[0].cut(' ').0
+  ["{tab.texts(css(".logbook li span"))[0]}. The convoy is {ships}."]
+}
+
+// The deckhand ices the first winter in, and then sends three convoys of its own.
+test "all through a match, a screen reader is told each of the computer's moves, and no other" {
+  set_time_limit(300s)
+  tab = open_game()
+  for day in 1..=8 {
+    before = announced(tab)
+    tab.click(css("[aria-label^='Harbor–Auk']"))
+    if day % 4 == 0 { tab.click("Skip") }
+    expect announced(tab) == before
+    wait(1500ms)
+    expect announced(tab) == latest_news(tab)
+  }
+
+  expect announced(tab) == ["Krill–Narwhal locked. The convoy is 0."]
+  tab.click(css("dialog button", text: "Swap roles"))
+  expect announced(tab) == []
+  for day in 1..=12 {
+    wait(1s)
+    news = latest_news(tab)
+    expect announced(tab) == news and tab.is_visible("Skip") == (day % 4 == 0)
+    if day % 4 == 0 { tab.click("Skip") }
+    if day == 12 { break }
+    tab.press_in(css(".is-allowed:nth-last-child(1 of .is-allowed)"), "enter")
+    expect announced(tab) == news
+  }
+
+  expect tab.texts(css("dialog h2")) == ["Deckhand wins"] and announced(tab) == []
+}
+
+test "a screen reader is told of a move that's made behind a dialog, but not again as that closes" {
+  tab = open_game()
+  tab.click("Harbor–Auk, width 5")
+  tab.click(each("How to play", "New match"))
+  wait(1s)
+  expect announced(tab) == ["Eider–Ivory locked. The convoy is 10."]
+  tab.press("escape")
+  expect announced(tab) == []
+}
+
+test "Undo tells a screen reader no move, and the same move is told again when it's made again" {
+  set_time_limit(120s)
+  tab = open_game()
+  for _ in 0..2 {
+    tab.click(css("[aria-label^='Harbor–Auk']"))
+    wait(1s)
+  }
+
+  news = latest_news(tab)
+  tab.click("Undo")
+  wait(1s)
+  expect announced(tab) == []
+  tab.click("Harbor–Auk, width 8")
+  wait(1s)
+  expect announced(tab) == news
+}
+
+test "a screen reader is told the computer's move in each tab, whichever of them made it" {
+  set_time_limit(120s)
+  tabs = [open_game(), open_game()]
+  tabs[0].click("Harbor–Auk, width 5")
+  wait(2s)
+  for tab in tabs {
+    expect announced(tab) == ["Eider–Ivory locked. The convoy is 10."]
+  }
+}
+
+test "a tab that catches up tells a screen reader the computer's reply, and not another match's" {
+  set_time_limit(120s)
+  is_same_match = each(true, false)
+  tab = open_game()
+  tab.click("Harbor–Auk, width 5")
+  opening = if is_same_match { "Harbor–Auk" } else { "Harbor–Bear" }
+  newest = save_unheard(tab, steps_on(1, [opening, "Eider–Ivory"]))
+  wait(1s)
+
+  // The news of that save comes late.
+  tab.store(:local, "match", newest)
+  expect announced(tab) == if is_same_match { latest_news(tab) } else { [] }
+}
