@@ -69,6 +69,10 @@ The icebreaker sails only along open channels, and follows its route. Where neit
 channel will bring it to its place, as after quick moves, a lock on the route ahead or an undone
 swap, it simply appears there. The computer's frost waits for it to steam to its channel.
 
+A screen reader is told each of the computer's moves once, in the log's words, as in "Eider–Ivory
+locked. The convoy is 10." That doesn't move the focus, and works while a dialog is open, such as
+the winter's result. Undo and a reload announce no move.
+
 The chart shows just the current board. If the browser resets its graphics, it comes back by itself.
 
 The browser keeps the match. Every tab shows the same one, and it can be played on in any of them.
@@ -207,6 +211,8 @@ shows it is only tested.
 - That a double click or tap makes just the previewed move, and the half second's wait.
 - That the chart comes back after a reset of the graphics. The test causes a real one, by ending
   Chromium's GPU process, though its GPU is drawn in software.
+- What a screen reader is told of the computer's moves, through a whole match and in two tabs. The
+  tests read the page's live regions, and no real screen reader has been tried.
 - Undo, saving, playing in two tabs, the pointer, the other keys and the layout on a phone. That
   includes a move, Undo, the computer's move and a new match in a tab that has missed a save.
 
@@ -225,10 +231,10 @@ scripts in test/ drive the built page, for what a page test can't do to a browse
 | The map | chart, lands, scenery, voyage and point |
 | The canvas | easel, brush, backdrop, waterways, vessels, motion and picture |
 | The state | session and focus |
-| The views | app, board, turn, supplies, calendar, panels, toolbar, dialogs, new_match, help and words |
+| The views | app, announcer, board, turn, supplies, calendar, panels, toolbar, dialogs, new_match, help and words |
 
 The page uses Stet's look, icons, dialog, toasts, shortcuts and data_table. It leaves out tooltips,
 since one would cover the channels round the move that it describes. It leaves out extra/undo, since
 a match is saved as its list of moves, and shortening that list still works after a reload. The
 channels beside the chart are plain lists and not data_tables, since they have one order and no
-headings.
+headings. The computer's moves aren't announced by toasts, since those would cover a phone's chart.

@@ -1,4 +1,5 @@
 import widgets/toasts
+import ./announcer { Announcer }
 import ./board { Board }
 import ./calendar { Calendar }
 import ./dialogs { Dialogs }
@@ -27,6 +28,7 @@ view Page() {
       </hgroup>
       <Toolbar/>
     </header>
+    <Announcer/>
     <main>
       <Turn/>
       if session.game.setup.has_supplies { <Supplies/> }

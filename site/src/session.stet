@@ -2,6 +2,7 @@
 import json { Json }
 import storage
 import widgets/toasts
+import ./announcer
 import ./figures { Figure, figures_for }
 import ./focus
 import ./game { Setup, Step, replay, undo_point }
@@ -13,6 +14,7 @@ import ./winter { Move }
 import ./words
 
 const thinking_time = 900ms
+const dialog_opening_time = 250ms
 
 // How far apart the two halves of a double click or tap may be.
 const double_click_ms = 500.0
@@ -21,6 +23,10 @@ const double_click_pixels = 10.0
 // A match is its setup and its steps. The board is always worked out from those.
 data Record { setup: Setup = Setup {}, steps: List<Step> = [] }
 Record is Json
+
+fn Record.is_one_step_after(self, before: Record) -> Bool {
+  @setup == before.setup and @steps.last() is some(step) and @steps == before.steps + [step]
+}
 
 const first_match = Record { setup: Setup { has_supplies: true } }
 
@@ -128,18 +134,30 @@ fn go_to(next: Record) {
   show_saved()
 }
 
+// A tab that's catching up comes here twice, and the second time nothing has changed.
 fn show_saved() {
-  is_one_step_on = @saved.value.steps.size == @record.steps.size + 1
+  has_changed = @saved.value != @record
+  is_one_step_on = @saved.value.is_one_step_after(@record)
+  was_computers_turn = @game.awaits_computer()
   convoys_before = @game.winter.convoys.size
   @record = @saved.value
   @sailing = none
   @pointed = none
   @hint = none
   @is_snap_ready = false
-  if not is_one_step_on { @last_click = none }
   has_set_sail = @game.winter.convoys.size > convoys_before and not @game.winter.is_iced_in()
   if is_one_step_on and has_set_sail {
     @sailing = Sailing { voyage: Voyage(@game.chart, @game.winter.survey), departure: Clock.now() }
+  }
+
+  if has_changed and not is_one_step_on {
+    @last_click = none
+    announcer.hush()
+  }
+
+  if is_one_step_on and was_computers_turn and @game.log.last() is some(effect) {
+    // The result's dialog would cut short whatever was being said as it opened.
+    announcer.say(words.announcement(effect), if @is_resting { dialog_opening_time } else { 0s })
   }
 }
 

@@ -110,6 +110,10 @@ pub fn log_entry(effect: Effect) -> Text {
   change + spending(effect)
 }
 
+pub fn announcement(effect: Effect) -> Text {
+  "{log_entry(effect)}. The convoy is {effect.new_ships}."
+}
+
 pub fn signed(change: Int) -> Text {
   if change == 0 { return "" }
   if change > 0 { "+{change}" } else { "−{-change}" }
