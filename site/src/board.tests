@@ -28,7 +28,7 @@ test "the captain sails, and the computer answers at the bottleneck" {
     == ["Your move, as captain", "Sail Harbor–Auk, 5 → 8. The convoy stays at 12."]
   tab.click("Harbor–Auk, width 5")
   expect tab.is_visible("Harbor–Auk, width 8")
-  expect tab.texts(css(".splash.widen")) == ["+3"]
+  expect tab.texts(css(".splash.widen")) == ["5 → 8"]
   expect turn_says(tab) == ["Deckhand's move, as frost", "Studying the bottleneck…"]
   wait(1s)
   expect tab.is_visible("Eider–Ivory, locked")

@@ -265,3 +265,21 @@ test "the key and the rules explain the figures, with supplies and without" with
     "+2 if it would grow by two ships, and −1 if it would lose one.",
   )
 }
+
+test "the tag that rises after a move has the two widths, and can't be taken for a figure"
+    with test_tabs {
+  tab = open_after(friends_on(10), [])
+  tab.click(marker("Harbor–Auk"))
+  expect tab.texts(css(".splash")) == ["4 → 7"]
+  tab.click(marker("Mink–Sea"))
+  expect tab.texts(css(".splash")) == ["4 → 3"]
+  expect tab.texts(marker("Mink–Sea", part: ".change")) == ["+3"]
+}
+
+test "the tag has both of a snap's nights, and a lock's says Locked" with test_tabs {
+  tab = open_after(friends_on(36), ["Auk–Dunlin"])
+  (name, tag) = each(("Harbor–Bear", "5 → 3"), ("Cod–Gull", "Locked"))
+  tab.click("Ready a snap")
+  tab.click(marker(name))
+  expect tab.texts(css(".splash")) == [tag]
+}
