@@ -283,3 +283,24 @@ test "the tag has both of a snap's nights, and a lock's says Locked" with test_t
   tab.click(marker(name))
   expect tab.texts(css(".splash")) == [tag]
 }
+
+test "after any move, the chart's signed numbers are just what moves would do to the convoy"
+    with test_tabs {
+  set_time_limit(300s)
+  var rng = random.new(1)
+  var winter = replay(friends_on(36), []).winter
+  tab = open_after(friends_on(36), [])
+  for _ in 0..12 {
+    move = rng.choice(winter.allowed_moves()) else panic("there's always a move")
+    if move.is_snap { tab.press("c") }
+    tab.press_in(css("#channel-{move.at}"), "enter")
+    if tab.is_visible("Skip") { tab.click("Skip") }
+    winter.play(move)
+    changes = List
+      .filled_by(27, at => winter.effect_of(Move(at)))
+      .filter_map(effect => effect.map(it => words.signed(it.new_ships - it.old_ships)))
+    signed = tab.texts(css(".board :not(:has(*))"))
+      .filter(text => ["+", "−", "-"].any(sign => text.contains(sign)))
+    expect signed == changes.filter(change => change != "")
+  }
+}
