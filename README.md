@@ -65,6 +65,9 @@ channel that they may not choose, or that would leave the convoy as it is, has n
 - The bottleneck keeps its amber and its own list, since its widths have to add up to the convoy,
   and those of the channels with figures needn't. A channel can have both colors.
 
+On the chart, a number with a sign always means a change in the convoy. The tag that rises after a
+move has the channel's old and new widths, such as "4 → 3", or else says "Locked".
+
 The icebreaker sails only along open channels, and follows its route. Where neither that nor one
 channel will bring it to its place, as after quick moves, a lock on the route ahead or an undone
 swap, it simply appears there. The computer's frost waits for it to steam to its channel.
@@ -188,6 +191,7 @@ shows it is only tested.
 - That the channels' figures show only on a person's turn, and not under a convoy, that they follow
   the snap, and that a screen reader is given them. That none covers a width or a cost is tried on
   four charts. On the tightest, at 320 pixels wide, the corners of two tags can touch.
+- That no other number on the chart has a sign.
 - That the amber line crosses the bottleneck and no other open channel, and bars every lane.
 - That the ships which are drawn number the convoy, and crowd no channel. These and the line are
   tried against both a random frost and the computer's, which often locks every lane.

@@ -99,6 +99,7 @@ canvas.is-pointing { cursor: pointer }
   color: #1670d0;
   font-size: max(14px, 2cqmax);
   font-weight: 700;
+  white-space: nowrap;
   opacity: 0;
   pointer-events: none;
   animation: rise 2.4s ease-out;

@@ -61,7 +61,7 @@ view Splash(effect: Effect) {
     if effect.deed == :lock {
       "Locked"
     } else {
-      {words.signed(effect.new_width - effect.channel.width)}
+      {words.widths(effect)}
     }
   </span>
 }

@@ -60,11 +60,13 @@ pub fn channel_label(channel: Channel, cost: Int = 0, change: Int? = none) -> Te
   "{channel_name(channel)}, {state}{price}{figure}"
 }
 
+pub fn widths(effect: Effect) -> Text { "{effect.channel.width} → {effect.new_width}" }
+
 pub fn preview(effect: Effect, is_snap_ready: Bool = false) -> Text {
   name = channel_name(effect.channel)
   move = match effect.deed {
-    :widen => "Sail {name}, {effect.channel.width} → {effect.new_width}"
-    :narrow => "Narrow {name}, {effect.channel.width} → {effect.new_width}"
+    :widen => "Sail {name}, {widths(effect)}"
+    :narrow => "Narrow {name}, {widths(effect)}"
     :lock => "Lock {name} for good"
   }
 
@@ -114,6 +116,7 @@ pub fn announcement(effect: Effect) -> Text {
   "{log_entry(effect)}. The convoy is {effect.new_ships}."
 }
 
+// A sign always means a change in the convoy, so this isn't for widths.
 pub fn signed(change: Int) -> Text {
   if change == 0 { return "" }
   if change > 0 { "+{change}" } else { "−{-change}" }
