@@ -4,7 +4,9 @@ A game for a web page, drawn on a canvas. An icebreaker widens the channels betw
 the frost narrows them, and the score is how many ships get from the harbor to the sea. Play against
 the computer at one of three levels, or against a friend at the same screen, on any of 9,999 charts.
 
-It's written in Stet, whose pages are experimental. It has only been tried in Chromium.
+It's written in Stet, whose pages are experimental. It has only been tried in Chromium. One limit is
+known: with forced colors, as in a high-contrast theme, the numbers lose their red and blue, so it's
+hard to see which can be chosen.
 
     stet run --watch    # serves the page, and prints its address
     stet test --scripts # needs Node 22.15 or later, and Chromium
