@@ -24,15 +24,6 @@ another move previews that one, until the pointer leaves or the keyboard goes to
 a number has the focus when you ask for a hint, the focus moves to the hinted one. A number that was
 only clicked or tapped shows no preview for having kept the focus.
 
-The chart stays still as previews come and go, and each can be read in full, in any window from 280
-pixels wide and with fonts of up to 24. It stays still from turn to turn too, but for the last
-night, whose hint needs more room, and the winter's end. If the focus goes to a number that's out of
-sight, the page scrolls to it.
-
-A double click or tap makes one move. For half a second after a move by click or tap, another on
-that channel, or within 10 pixels of that spot, does nothing and shows no refusal. Undo ends the
-wait, and so does a move by click or tap on another channel. The keyboard never waits.
-
 - **Each day, the captain** sails one channel beside the icebreaker, which gets 3 wider.
 - **Each night, the frost** picks a channel that isn't beside the icebreaker. If that's 2 wide, it's
   locked for the rest of the winter, and otherwise it gets 1 narrower. It can't lock a channel
@@ -66,6 +57,15 @@ channel that they may not choose, or that would leave the convoy as it is, has n
 - There are none on the computer's turn, while a convoy sails, or once a winter is over.
 - The bottleneck keeps its amber and its own list, since its widths have to add up to the convoy,
   and those of the channels with figures needn't. A channel can have both colors.
+
+The chart stays still as previews come and go, and each can be read in full, in any window from 280
+pixels wide and with fonts of up to 24. It stays still from turn to turn too, but for the last
+night, whose hint needs more room, and the winter's end. If the focus goes to a number that's out of
+sight, the page scrolls to it.
+
+A double click or tap makes one move. For half a second after a move by click or tap, another on
+that channel, or within 10 pixels of that spot, does nothing and shows no refusal. Undo ends the
+wait, and so does a move by click or tap on another channel. The keyboard never waits.
 
 On the chart, a number with a sign always means a change in the convoy. The tag that rises after a
 move has the channel's old and new widths, such as "4 → 3", or else says "Locked".

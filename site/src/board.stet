@@ -58,11 +58,7 @@ view Splash(effect: Effect) {
     style.--along={@middle.x / chart_width}
     style.--across={@middle.y / chart_height}
   >
-    if effect.deed == :lock {
-      "Locked"
-    } else {
-      {words.widths(effect)}
-    }
+    if effect.deed == :lock { "Locked" } else { {words.widths(effect)} }
   </span>
 }
 

@@ -79,7 +79,8 @@ pub fn preview(effect: Effect, is_snap_ready: Bool = false) -> Text {
   "{move}{cost}. The convoy {trend(effect.old_ships, effect.new_ships)}."
 }
 
-// Word for word, any preview is as short as one of these, and so it takes no more lines.
+// Word for word, any preview is as short as one of these, and so it takes no more lines. Narwhal is
+// the longest name, and 88 is as wide as any number.
 pub const longest_previews: List<Text> = [
   "Sail Narwhal–Narwhal, 88 → 88, for 8 sacks. The convoy grows to 88.",
   "Narrow Narwhal–Narwhal, 88 → 88, with a snap. The convoy shrinks to 88.",
