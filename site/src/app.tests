@@ -1,5 +1,5 @@
 import test_tabs { BrowserTab, css, role, wait }
-import ./helpers { open_first_visit, open_game, play_to_first_convoy }
+import ./page_helpers { open_first_visit, open_game, play_to_first_convoy }
 
 with test_tabs
 

@@ -1,11 +1,11 @@
 import math { tau }
 import random
 import test_tabs { BrowserTab, css, wait }
-import ./chart { Chart, ChartNumber, channel_name }
+import ./chart { Chart, ChartNumber }
+import ./fixtures { channel_named, hoarding_winter, shuttling, steps_on, voyage_to_sea }
 import ./game { Game, Setup }
-import ./helpers {
-  color_at, hoarding_winter, shuttling, on_canvas, open_game, open_saved, saved_match, start_match,
-  steps_on, turn_says, voyage_to_sea,
+import ./page_helpers {
+  color_at, on_canvas, open_game, open_saved, saved_match, start_match, turn_says,
 }
 import ./winter { Move }
 
@@ -308,8 +308,7 @@ test "a double click makes one move, even if its first half shifts the chart" {
 }
 
 fn point_to_water(tab: BrowserTab, chart: Chart, name: Str) {
-  at = chart.channels.map(channel_name).find(name) else panic("there's no such channel")
-  point_to(tab, chart.course(at).at(0.25))
+  point_to(tab, chart.course(channel_named(chart.channels, name)).at(0.25))
 }
 
 test "a double click that ices the winter in leaves its result open" {

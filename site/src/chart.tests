@@ -1,10 +1,7 @@
 import crc { crc32 }
+import ./fixtures { all_charts, intersect }
 import ./network { place_count }
-import ./point { intersect }
 import ./winter { last_day }
-
-// There are few enough to try them all, and a fault may show on just one.
-pub fn all_charts() -> List<Chart> { List.filled_by(chart_count, i => Chart(i + 1)) }
 
 test "channels only meet at their ends" {
   set_time_limit(120s)

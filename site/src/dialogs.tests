@@ -1,5 +1,5 @@
 import test_tabs { BrowserTab, css, wait }
-import ./helpers { open_game, play_to_first_convoy, start_match, turn_says }
+import ./page_helpers { open_game, play_to_first_convoy, start_match, turn_says }
 
 with test_tabs
 

@@ -1,12 +1,13 @@
 import random
-import test_tabs { BrowserTab, css, wait }
+import test_tabs { BrowserTab, css }
 import ./chart { Chart, ChartNumber, channel_name }
-import ./game { Setup, replay }
-import ./helpers { hoarding_winter, open_saved, saved_match, steps_on, turn_says, voyage_by_gull }
+import ./fixtures { friends_on, hoarding_winter, steps_on, voyage_by_gull, winter_after }
+import ./game { Setup }
+import ./page_helpers { open_saved, saved_match, turn_says }
 import ./words
 
 fn named(chart: ChartNumber, moves: [Str], is_snap: Bool = false) -> List<Text> {
-  winter = replay(Setup { chart, has_supplies: true }, steps_on(chart, moves)).winter
+  winter = winter_after(chart, moves)
   figures_for(winter, is_snap).map(it => "{channel_name(winter.channels[it.at])} {it.change}")
 }
 
@@ -41,8 +42,6 @@ test "the figures are what the log would say of each allowed move, all through a
 fn open_after(setup: Setup, moves: [Str]) -> BrowserTab {
   open_saved(saved_match(setup, steps_on(setup.chart, moves)))
 }
-
-fn friends_on(chart: ChartNumber) -> Setup { Setup { chart, computer: none, has_supplies: true } }
 
 fn marker(name: Str, part: Str = "") -> Text { css("[aria-label^='{name},'] {part}") }
 
@@ -288,7 +287,7 @@ test "after any move, the chart's signed numbers are just what moves would do to
     with test_tabs {
   set_time_limit(300s)
   var rng = random.new(1)
-  var winter = replay(friends_on(36), []).winter
+  var winter = winter_after(36, [])
   tab = open_after(friends_on(36), [])
   for _ in 0..12 {
     move = rng.choice(winter.allowed_moves()) else panic("there's always a move")

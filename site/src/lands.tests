@@ -1,7 +1,7 @@
-import ./chart { ChartNumber, all_charts }
+import ./chart { ChartNumber }
+import ./fixtures { all_charts, icebound_winter, intersect, wandering_winter }
 import ./network { place_count }
-import ./opponent { icebound_winter, wandering_winter }
-import ./point { Segment, intersect }
+import ./point { Segment }
 import ./survey { Survey }
 import ./winter { Winter }
 
@@ -56,11 +56,11 @@ fn check_lines(chart: Chart, boards: [Winter]) {
 }
 
 test "the line crosses the bottleneck, and no other open channel" (number: ChartNumber, seed: u32) {
-  check_lines(Chart(number), wandering_winter(number, seed, none))
+  check_lines(Chart(number), wandering_winter(number, seed, none, has_supplies: false))
 }
 
 test "the line is right against the computer's frost too" (number: ChartNumber, seed: u32) {
-  check_lines(Chart(number), wandering_winter(number, seed, :deckhand))
+  check_lines(Chart(number), wandering_winter(number, seed, :deckhand, has_supplies: false))
 }
 
 test "the line is right with coal and cold snaps" (number: ChartNumber, seed: u32) {

@@ -1,41 +1,37 @@
 import ./chart { ChartNumber, channel_name }
-import ./game { Setup, replay }
-import ./helpers { hoarding_winter, steps_on, voyage_by_gull, voyage_to_sea }
-import ./opponent { Skill, choose, wandering_winter }
-
-fn board_after(number: ChartNumber, names: [Str], has_supplies: Bool = false) -> Winter {
-  replay(Setup { chart: number, has_supplies }, steps_on(number, names)).winter
+import ./fixtures {
+  channel_named, hoarding_winter, voyage_by_gull, voyage_to_sea, wandering_winter, winter_after,
 }
+import ./opponent { Skill, choose }
 
-fn ships_after(night: Winter, name: Str) -> Int? {
-  at = try night.channels.find_where(channel => channel_name(channel) == name)
-  most_ships_after(night, Move(at))
+fn ships_after(night: Winter, name: Str) -> Int {
+  most_ships_after(night, Move(channel_named(night.channels, name)))
 }
 
 fn name_of_move(night: Winter, move: Move?) -> Text? { channel_name(night.channels[try move?.at]) }
 
 test "the ice master looks outside the bottleneck on the last night, and the pilot doesn't" {
-  night = board_after(11, voyage_to_sea)
+  night = winter_after(11, voyage_to_sea, has_supplies: false)
   expect name_of_move(night, choose(night, :ice_master)) == "Fox–Jaeger"
   expect name_of_move(night, choose(night, :pilot)) == "Loon–Mink"
   expect ships_after(night, "Fox–Jaeger") == 11 and ships_after(night, "Loon–Mink") == 13
 }
 
 test "of two moves that hold the last convoy as low, it takes the one in the bottleneck" {
-  night = board_after(9, voyage_by_gull)
+  night = winter_after(9, voyage_by_gull, has_supplies: false)
   expect ships_after(night, "Harbor–Cod") == 11 and ships_after(night, "Jaeger–Narwhal") == 11
   expect name_of_move(night, choose(night, :ice_master)) == "Harbor–Cod"
 }
 
 test "with coal to allow for, another move does better, and needs no snap" {
-  night = board_after(9, voyage_by_gull, has_supplies: true)
+  night = winter_after(9, voyage_by_gull)
   chosen = choose(night, :ice_master) else panic("there's always a move")
   expect name_of_move(night, chosen) == "Jaeger–Narwhal" and not chosen.is_snap
   expect most_ships_after(night, chosen) == 11
 }
 
 test "a snap is spent where no move without one does as well" {
-  night = board_after(1, hoarding_winter, has_supplies: true)
+  night = winter_after(1, hoarding_winter)
   chosen = choose(night, :ice_master) else panic("there's always a move")
   expect name_of_move(night, chosen) == "Gull–Krill" and chosen.is_snap
   expect most_ships_after(night, chosen) == 6

@@ -1,7 +1,7 @@
 import random
 import ./chart { ChartNumber, chart_count, place_names }
+import ./fixtures { steps_on, voyage_to_sea }
 import ./game { Setup, Step, replay }
-import ./helpers { steps_on, voyage_to_sea }
 
 const frame = 1.0 / 60.0
 

@@ -1,49 +1,6 @@
-import random
 import ./chart { Chart, ChartNumber }
+import ./fixtures { free_moves, spent, two_lanes_after, wandering_winter }
 import ./network { Channel, harbor, sea }
-import ./winter { played }
-
-fn spent(winter: Winter, move: Move) -> Int {
-  next = winter.after(move) else panic("that move isn't allowed")
-  winter.coal + winter.snaps - next.coal - next.snaps
-}
-
-fn free_moves(winter: Winter) -> List<Move> {
-  winter.allowed_moves().filter(move => not move.is_snap and spent(winter, move) == 0)
-}
-
-// Every board of a winter, from the first to the last. The captain wanders at random, as a beginner
-// might. The frost is the computer, or else moves at random too.
-pub fn wandering_winter(
-  number: ChartNumber,
-  seed: u32,
-  frost: Skill?,
-  has_supplies: Bool = false,
-) -> List<Winter> {
-  var winter = Winter(Chart(number).channels, has_supplies: has_supplies)
-  var rng = random.new(seed)
-  var boards: List<Winter> = [winter]
-  while not winter.is_over() {
-    move = match (winter.turn(), frost) {
-      (:frost, some(skill)) => choose(winter, skill)
-      // Most moves would spend something, and then no supplies would last until late in the winter.
-      _ if has_supplies and rng.below(6) > 0 => rng.choice(free_moves(winter))
-      else => rng.choice(winter.allowed_moves())
-    }
-
-    winter.play(move else panic("there's always a move"))
-    boards.push(winter)
-  }
-
-  boards
-}
-
-// A winter in which the deckhand locks every lane, as it does on the first three charts.
-pub fn icebound_winter(number: ChartNumber) -> List<Winter> {
-  boards = wandering_winter(number, u32(number), :deckhand)
-  expect boards.last()?.survey.ships == 0
-  boards
-}
 
 fn total_between(
   number: ChartNumber,
@@ -61,17 +18,17 @@ fn total_between(
 }
 
 test "the frost follows the bottleneck when the captain moves it" {
-  expect played([]).survey.bottleneck == [0, 3, 4]
-  expect choose(played([0]), each(Skill.all)) == Move(3)
+  expect two_lanes_after([]).survey.bottleneck == [0, 3, 4]
+  expect choose(two_lanes_after([0]), each(Skill.all)) == Move(3)
 
   // Nine trips along channel 0 leave the last stretch to the sea as the narrowest.
-  late = played([0, 1, 0, 2, 0, 1, 0, 2, 0, 1, 0, 2, 0, 1, 0, 2, 0, 1, 0])
+  late = two_lanes_after([0, 1, 0, 2, 0, 1, 0, 2, 0, 1, 0, 2, 0, 1, 0, 2, 0, 1, 0])
   expect late.survey.bottleneck == [2, 3]
   expect choose(late, :deckhand) == Move(3)
 }
 
 test "the captain widens the bottleneck and not the wide channel beside it" {
-  expect choose(played([]), :deckhand) == Move(0)
+  expect choose(two_lanes_after([]), :deckhand) == Move(0)
 }
 
 test "the captain heads for a bottleneck that's too far off to see a gain from" {
@@ -165,7 +122,7 @@ test "in either role, the pilot makes the move that a plain search of two days f
 }
 
 test "as the frost, the deckhand does the most damage that it can, except on every third night" {
-  for winter in wandering_winter(each(1, 2, 3), 1, :deckhand) {
+  for winter in wandering_winter(each(1, 2, 3), 1, :deckhand, has_supplies: false) {
     targets = winter.survey.bottleneck.filter_map(at => winter.effect_of(Move(at)))
     if winter.turn() == :captain or targets.is_empty() { continue }
     chosen = winter.effect_of(choose(winter, :deckhand) else panic("there's always a move"))

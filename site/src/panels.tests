@@ -1,6 +1,7 @@
 import test_tabs { BrowserTab, css, wait }
+import ./fixtures { hoarding_winter, steps_on }
 import ./game { Setup }
-import ./helpers { hoarding_winter, open_game, open_saved, saved_match, steps_on }
+import ./page_helpers { open_game, open_saved, saved_match }
 
 with test_tabs
 

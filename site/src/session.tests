@@ -1,9 +1,10 @@
 import random
 import test_tabs { BrowserTab, css, wait }
 import ./chart { Chart }
-import ./helpers {
-  color_at, open_first_visit, open_game, open_saved, play_to_first_convoy, saved_match, shuttling,
-  start_match, steps_on, turn_says,
+import ./fixtures { shuttling, steps_on }
+import ./page_helpers {
+  color_at, open_first_visit, open_game, open_saved, play_to_first_convoy, saved_match, start_match,
+  turn_says,
 }
 
 with test_tabs

@@ -1,11 +1,11 @@
 import random
 import test_tabs { BrowserTab, css, wait }
+import ./fixtures { hoarding_winter, shuttling, steps_on, voyage_by_gull }
 import ./game { Setup }
-import ./helpers {
-  open_first_visit, start_match, hoarding_winter, open_game, open_saved, saved_match, shuttling,
-  steps_on, turn_says, voyage_by_gull,
-}
 import ./opponent { Skill }
+import ./page_helpers {
+  open_first_visit, open_game, open_saved, saved_match, start_match, turn_says,
+}
 
 with test_tabs
 

@@ -1,5 +1,5 @@
 import test_tabs { css, role, wait }
-import ./helpers { open_game, play_to_first_convoy, turn_says }
+import ./page_helpers { open_game, play_to_first_convoy, turn_says }
 
 with test_tabs
 

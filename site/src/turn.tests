@@ -1,10 +1,8 @@
 import random
 import test_tabs { BrowserTab, css, wait }
+import ./fixtures { steps_on, voyage_by_gull, voyage_to_sea }
 import ./game { Setup }
-import ./helpers {
-  open_game, open_saved, saved_match, start_match, steps_on, turn_says, voyage_by_gull,
-  voyage_to_sea,
-}
+import ./page_helpers { open_game, open_saved, saved_match, start_match, turn_says }
 
 with test_tabs
 

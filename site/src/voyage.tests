@@ -1,5 +1,5 @@
 import ./chart { ChartNumber }
-import ./opponent { icebound_winter, wandering_winter }
+import ./fixtures { icebound_winter, wandering_winter }
 import ./winter { Winter }
 
 fn check_routes(chart: Chart, boards: [Winter]) {
@@ -21,11 +21,11 @@ fn check_routes(chart: Chart, boards: [Winter]) {
 }
 
 test "the ships that are drawn never crowd a channel" (number: ChartNumber, seed: u32) {
-  check_routes(Chart(number), wandering_winter(number, seed, none))
+  check_routes(Chart(number), wandering_winter(number, seed, none, has_supplies: false))
 }
 
 test "the routes are right against the computer's frost too" (number: ChartNumber, seed: u32) {
-  check_routes(Chart(number), wandering_winter(number, seed, :deckhand))
+  check_routes(Chart(number), wandering_winter(number, seed, :deckhand, has_supplies: false))
 }
 
 test "when every lane is locked, no ship sets out, but there's a pause to say so" {

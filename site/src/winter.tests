@@ -1,49 +1,33 @@
 import random
-import ./chart { Chart, ChartNumber, channel_name, place_names }
+import ./chart { Chart, ChartNumber, place_names }
+import ./fixtures { channel_named, two_lanes_after, winter_after }
 import ./network { sea }
-
-// Two lanes lead from the harbor to the sea, by pools 2 and 3, and the last channel joins those.
-pub fn two_lanes() -> Winter {
-  Winter([
-    Channel { from: harbor, to: 2, width: 2 },
-    Channel { from: harbor, to: 3, width: 30 },
-    Channel { from: 2, to: sea, width: 30 },
-    Channel { from: 3, to: sea, width: 3 },
-    Channel { from: 2, to: 3, width: 1 },
-  ])
-}
-
-pub fn played(moves: [Int]) -> Winter {
-  var winter = two_lanes()
-  for at in moves { winter.play(Move(at)) }
-  winter
-}
 
 fn widths(winter: Winter) -> List<Int> { winter.channels.map(channel => Int(channel.width)) }
 
 test "the captain sails a channel beside the icebreaker, and widens it" {
-  expect played([2]) fails Refusal.out_of_reach
-  expect played([5]) fails Refusal.no_such_channel
-  expect played([-1]) fails Refusal.no_such_channel
-  expect two_lanes().survey.ships == 6
-  winter = played([0])
+  expect two_lanes_after([2]) fails Refusal.out_of_reach
+  expect two_lanes_after([5]) fails Refusal.no_such_channel
+  expect two_lanes_after([-1]) fails Refusal.no_such_channel
+  expect two_lanes_after([]).survey.ships == 6
+  winter = two_lanes_after([0])
   expect widths(winter) == [5, 30, 30, 3, 1]
   expect winter.icebreaker == 2 and winter.survey.ships == 9
 }
 
 test "the frost narrows a distant channel, and locks it once it's narrow" {
-  expect played([0, 4]) fails Refusal.guarded
-  expect widths(played([0, 3])) == [5, 30, 30, 2, 1]
-  expect widths(played([0, 3, 0, 3])) == [8, 30, 30, 0, 1]
+  expect two_lanes_after([0, 4]) fails Refusal.guarded
+  expect widths(two_lanes_after([0, 3])) == [5, 30, 30, 2, 1]
+  expect widths(two_lanes_after([0, 3, 0, 3])) == [8, 30, 30, 0, 1]
 }
 
 test "neither side can use a locked channel" {
-  expect played([0, 3, 0, 3, 0, 3]) fails Refusal.locked
-  expect played([0, 3, 0, 3, 1, 2, 3]) fails Refusal.locked
+  expect two_lanes_after([0, 3, 0, 3, 0, 3]) fails Refusal.locked
+  expect two_lanes_after([0, 3, 0, 3, 1, 2, 3]) fails Refusal.locked
 }
 
 test "convoys follow the captain on days 4, 8 and 12, and then the winter is over" {
-  var winter = two_lanes()
+  var winter = two_lanes_after([])
   for day in 1..=12 {
     expect winter.day() == day
     winter.play(Move(0))
@@ -82,41 +66,31 @@ test "the winter ends when its last lane is locked, and the convoys still to com
   }
 }
 
-fn at(name: Str) -> Int {
-  Chart(1).channels.map(channel_name).find(name) else panic("there's no such channel")
-}
-
-// A winter with supplies on chart 1, after these moves.
-fn supplied(names: [Str]) -> Winter {
-  var winter = Winter(Chart(1).channels, has_supplies: true)
-  for name in names { winter.play(Move(at(name))) }
-  winter
-}
-
 fn berth_and_coal(winter: Winter) -> (Text, Int) { (place_names[winter.icebreaker], winter.coal) }
 
 test "the icebreaker steams to a channel's nearer end for a sack a step, and widens only that one" {
-  winter = supplied(["Eider–Ivory"])
+  winter = winter_after(1, ["Eider–Ivory"])
   expect berth_and_coal(winter) == ("Ivory", 4) and winter.survey.ships == 14
-  var expected = widths(supplied([]))
-  expected[at("Eider–Ivory")] = 5
+  var expected = widths(winter_after(1, []))
+  expected[channel_named(winter.channels, "Eider–Ivory")] = 5
   expect widths(winter) == expected
-  expect berth_and_coal(supplied(["Harbor–Auk"])) == ("Auk", 6)
+  expect berth_and_coal(winter_after(1, ["Harbor–Auk"])) == ("Auk", 6)
 }
 
 test "if both ends are equally near, it starts from the one named first" {
-  expect berth_and_coal(supplied(["Auk–Bear"])) == ("Bear", 5)
+  expect berth_and_coal(winter_after(1, ["Auk–Bear"])) == ("Bear", 5)
 }
 
 test "a lock on the way makes a channel cost more" {
-  expect berth_and_coal(supplied(["Harbor–Auk", "Fox–Gull", "Ivory–Mink"])) == ("Mink", 4)
-  expect berth_and_coal(supplied(["Harbor–Auk", "Eider–Ivory", "Ivory–Mink"])) == ("Mink", 3)
+  expect berth_and_coal(winter_after(1, ["Harbor–Auk", "Fox–Gull", "Ivory–Mink"])) == ("Mink", 4)
+  expect berth_and_coal(winter_after(1, ["Harbor–Auk", "Eider–Ivory", "Ivory–Mink"])) == ("Mink", 3)
 }
 
 test "a channel that costs too much is refused, and one that takes the last sack isn't" {
-  expect berth_and_coal(supplied(["Mink–Sea"])) == ("Sea", 2)
-  expect supplied(["Mink–Sea", "Eider–Ivory", "Auk–Dunlin"]) fails Refusal.too_costly(3, 2)
-  expect berth_and_coal(supplied(["Mink–Sea", "Eider–Ivory", "Dunlin–Hare"])) == ("Dunlin", 0)
+  expect berth_and_coal(winter_after(1, ["Mink–Sea"])) == ("Sea", 2)
+  expect winter_after(1, ["Mink–Sea", "Eider–Ivory", "Auk–Dunlin"]) fails Refusal.too_costly(3, 2)
+  expect berth_and_coal(winter_after(1, ["Mink–Sea", "Eider–Ivory", "Dunlin–Hare"]))
+    == ("Dunlin", 0)
 }
 
 test "a channel that locks have cut off is refused, however much coal there is" {
@@ -134,22 +108,24 @@ test "a channel that locks have cut off is refused, however much coal there is" 
   expect winter.refusal(Move(2)) == :cut_off
 }
 
-fn snap(edit winter: Winter, name: Str) { winter.play(Move(at(name), is_snap: true)) }
+fn snap(edit winter: Winter, name: Str) {
+  winter.play(Move(channel_named(winter.channels, name), is_snap: true))
+}
 
 test "a snap counts as two nights, and is kept if one would lock the channel" {
   (name, width, snaps) =
     each(("Mink–Sea", 3, 1), ("Jaeger–Narwhal", 2, 1), ("Dunlin–Hare", 0, 1), ("Eider–Ivory", 0, 2))
-  var winter = supplied(["Harbor–Auk"])
+  var winter = winter_after(1, ["Harbor–Auk"])
   var expected = widths(winter)
-  expected[at(name)] = width
+  expected[channel_named(winter.channels, name)] = width
   snap(edit winter, name)
   expect widths(winter) == expected and winter.snaps == snaps and winter.coal == 6
 }
 
 test "a snap is refused beside the icebreaker, by day, without supplies, and once both are spent" {
-  var winter = supplied(["Harbor–Auk"])
+  var winter = winter_after(1, ["Harbor–Auk"])
   expect snap(edit winter, "Auk–Dunlin") fails Refusal.guarded
-  expect played([0]).refusal(Move(3, is_snap: true)) == :no_snap
+  expect two_lanes_after([0]).refusal(Move(3, is_snap: true)) == :no_snap
   for name in ["Dunlin–Hare", "Krill–Narwhal"] {
     snap(edit winter, name)
     expect snap(edit winter, "Harbor–Auk") fails Refusal.no_snap

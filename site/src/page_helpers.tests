@@ -1,7 +1,7 @@
 // What the page tests share.
 import json
 import test_tabs { BrowserTab, css, open_blank_tab, wait }
-import ./chart { Chart, ChartNumber, channel_name, chart_width }
+import ./chart { ChartNumber, chart_width }
 import ./game { Setup, Step }
 import ./point { Point }
 
@@ -72,37 +72,6 @@ pub fn start_match(
   tab.click("Cast off")
 }
 
-// The steps that choose these channels in turn, in the first winter of a chart.
-pub fn steps_on(number: ChartNumber, names: [Str]) -> List<Step> {
-  channels = Chart(number).channels.map(channel_name)
-  names.map(name => Step.choose(channels.find(name) else panic("there's no such channel")))
-}
-
 pub fn saved_match(setup: Setup, steps: [Step]) -> Text {
   `{"setup":` + json.encode(setup) + `,"steps":` + json.encode<List<Step>>(steps) + `}`
 }
-
-// The captain sails Harbor–Bear before each of these nights.
-pub fn shuttling(nights: [Str]) -> List<Str> { nights.flat_map(night => ["Harbor–Bear", night]) }
-
-// A winter on chart 11, up to its last night. The icebreaker is then at the sea.
-pub const voyage_to_sea: List<Str> = [
-  "Harbor–Auk", "Eider–Ivory", "Auk–Dunlin", "Hare–Loon", "Dunlin–Eider", "Gull–Krill",
-  "Eider–Ivory", "Mink–Narwhal", "Ivory–Mink", "Gull–Krill", "Ivory–Mink", "Fox–Jaeger",
-  "Eider–Ivory", "Fox–Jaeger", "Eider–Ivory", "Loon–Mink", "Ivory–Mink", "Narwhal–Sea",
-  "Loon–Mink", "Narwhal–Sea", "Loon–Sea",
-]
-
-// A winter on chart 9, up to its last night.
-pub const voyage_by_gull: List<Str> = [
-  "Harbor–Cod", "Dunlin–Hare", "Cod–Gull", "Dunlin–Hare", "Gull–Krill", "Fox–Jaeger",
-  "Krill–Narwhal", "Fox–Jaeger", "Krill–Narwhal", "Eider–Ivory", "Gull–Krill", "Eider–Ivory",
-  "Gull–Krill", "Eider–Ivory", "Krill–Narwhal", "Eider–Ivory", "Krill–Narwhal", "Fox–Gull",
-  "Gull–Krill", "Bear–Cod", "Fox–Gull",
-]
-
-// A winter on chart 1, up to its last night, in which neither side spends anything.
-pub const hoarding_winter: List<Str> = shuttling([
-  "Mink–Sea", "Mink–Sea", "Mink–Sea", "Mink–Sea", "Fox–Jaeger",
-  "Fox–Jaeger", "Fox–Jaeger", "Fox–Jaeger", "Krill–Narwhal", "Krill–Narwhal",
-]) + ["Harbor–Bear"]
