@@ -1,5 +1,5 @@
 import test_tabs { BrowserTab, css, role, wait }
-import ./page_helpers { open_first_visit, open_game, play_to_first_convoy }
+import ./page_helpers { convoy_size, open_page, open_without_supplies, play_to_first_convoy }
 
 with test_tabs
 
@@ -11,7 +11,7 @@ fn sum_of(tab: BrowserTab, selector: Str) -> Int {
 fn follow_hints(tab: BrowserTab) {
   while tab.count(role(:dialog)) == 0 {
     width = sum_of(tab, ".in-bottleneck .width")
-    expect tab.texts(css(".figure")) == [width.with_noun("ship", "ships")]
+    expect convoy_size(tab) == width
     expect sum_of(tab, ".forecast li b") == width
     if tab.is_visible("Skip") {
       expect tab.texts(css("[aria-current=step] b")) == tab.texts(css(".figure"))
@@ -27,7 +27,7 @@ fn follow_hints(tab: BrowserTab) {
 
 test "someone who follows the hints beats the deckhand" {
   set_time_limit(300s)
-  tab = if each(false, true) { open_first_visit() } else { open_game() }
+  tab = if each(false, true) { open_page() } else { open_without_supplies() }
   follow_hints(tab)
   tab.press("enter")
   follow_hints(tab)
@@ -35,7 +35,7 @@ test "someone who follows the hints beats the deckhand" {
 }
 
 test "the page fits a small phone, and the chart says how many ships there's room for" {
-  tab = open_game()
+  tab = open_without_supplies()
   tab.resize(320, 640)
   tab.set_reduced_motion(each(false, true))
   play_to_first_convoy(tab)
@@ -46,6 +46,6 @@ test "the page fits a small phone, and the chart says how many ships there's roo
 
 test "clicking about at random breaks nothing" {
   set_time_limit(300s)
-  tab = if each(false, true) { open_first_visit() } else { open_game() }
+  tab = if each(false, true) { open_page() } else { open_without_supplies() }
   tab.run_random_steps(80)
 }

@@ -1,11 +1,12 @@
 import math { tau }
 import random
 import test_tabs { BrowserTab, css, wait }
-import ./chart { Chart, ChartNumber }
-import ./fixtures { channel_named, hoarding_winter, shuttling, steps_on, voyage_to_sea }
+import ./chart { Chart }
+import ./fixtures { channel_named, friends_on, hoarding_winter, shuttling, voyage_to_sea }
 import ./game { Game, Setup }
 import ./page_helpers {
-  color_at, on_canvas, open_game, open_saved, saved_match, start_match, turn_says,
+  channels_matching, click_here, color_at, log_of, marker, on_canvas, open_match,
+  open_without_supplies, point_to, start_match, turn_says,
 }
 import ./winter { Move }
 
@@ -21,7 +22,7 @@ fn cross_section(tab: BrowserTab, at: Int) -> List<Text> {
 }
 
 test "the captain sails, and the computer answers at the bottleneck" {
-  tab = open_game()
+  tab = open_without_supplies()
   expect tab.texts(css(".is-allowed")) == ["5", "7", "3"]
   tab.hover("Harbor–Auk, width 5")
   expect turn_says(tab)
@@ -36,7 +37,7 @@ test "the captain sails, and the computer answers at the bottleneck" {
 }
 
 test "a click on the computer's turn does nothing" {
-  tab = open_game()
+  tab = open_without_supplies()
   tab.double_click("Harbor–Auk, width 5")
   tab.click("Bear–Fox, width 5")
   wait(1s)
@@ -44,7 +45,7 @@ test "a click on the computer's turn does nothing" {
 }
 
 test "a channel that can't be chosen says why" {
-  tab = open_game()
+  tab = open_without_supplies()
   tab.click("Bear–Fox, width 5")
   expect tab.is_visible("The icebreaker can only sail a channel that's beside it.")
   tab.click("Harbor–Auk, width 5")
@@ -54,23 +55,16 @@ test "a channel that can't be chosen says why" {
 }
 
 test "a click on a channel's water sails it, whichever way the chart is turned" {
-  tab = open_game()
+  tab = open_without_supplies()
   tab.resize(each(1280, 390), 800)
   (x, y) = on_canvas(tab, Chart(1).course(2).at(0.75))
   tab.point_at(css("canvas"), x, y)
-  tab.pointer_down()
-  tab.pointer_up()
+  click_here(tab)
   expect tab.is_visible("Harbor–Cod, width 6")
 }
 
-// Moves the pointer to a point of the chart, whether that's on a number or on the canvas.
-fn point_to(tab: BrowserTab, point: Point) {
-  (x, y) = on_canvas(tab, point)
-  tab.point_at(css(".board"), x, y)
-}
-
 test "a pointer that has stayed on a number since the last move gets its preview" {
-  tab = open_game()
+  tab = open_without_supplies()
   tab.click("Harbor–Auk, width 5")
   wait(1s)
   point_to(tab, Chart(1).course(0).at(0.51))
@@ -78,7 +72,7 @@ test "a pointer that has stayed on a number since the last move gets its preview
 }
 
 test "a hint doesn't make the land look as if it could be clicked" {
-  tab = open_game()
+  tab = open_without_supplies()
   tab.click("Hint")
   point_to(tab, Point(50.0, 50.0))
   expect tab.count(css("canvas.is-pointing")) == 0
@@ -88,7 +82,7 @@ test "wherever the pointer moves, it offers just the move that a click there mak
   set_time_limit(120s)
   winter = Game(Setup {}).winter
   var rng = random.new(1)
-  tab = open_game()
+  tab = open_without_supplies()
   for _ in 0..16 {
     // Only the first three channels are allowed. A number is at 0.5, and a pool at 1.
     at = rng.below(5)
@@ -100,15 +94,14 @@ test "wherever the pointer moves, it offers just the move that a click there mak
     expect (tab.count(css("canvas.is-pointing")) == 1) == (effect is not none)
     if effect is some(move) { expect turn_says(tab)[1].ends_with(words.preview(move)) }
 
-    tab.pointer_down()
-    tab.pointer_up()
+    click_here(tab)
     expect tab.texts(css(".logbook li span")).first() == effect.map(words.log_entry)
     tab.press("u")
   }
 }
 
 test "each number stands on its own channel" {
-  tab = open_game()
+  tab = open_without_supplies()
   tab.resize(each(1280, 390), 800)
   canvas = tab.bounding_box(css("canvas"))
   for at, box in tab.bounding_boxes(css(".marker")) {
@@ -119,7 +112,7 @@ test "each number stands on its own channel" {
 }
 
 test "the keyboard reaches the channels that can be chosen" {
-  tab = open_game()
+  tab = open_without_supplies()
   tab.focus("Harbor–Auk, width 5")
   tab.press("tab")
   expect turn_says(tab)[1] == "Sail Harbor–Bear, 7 → 10. The convoy stays at 12."
@@ -128,7 +121,7 @@ test "the keyboard reaches the channels that can be chosen" {
 }
 
 test "the canvas shows the icebreaker's move and the frost's lock" {
-  tab = open_game()
+  tab = open_without_supplies()
   wait(2s)
   water = "#123a5c"
 
@@ -151,10 +144,10 @@ fn has_icebreaker_at(tab: BrowserTab, spot: Point) -> Bool {
 test "when a swap of roles is undone, the icebreaker is back at Narwhal in the very next frame" {
   set_time_limit(120s)
   (harbor, narwhal) = (Chart(11).spots[0], Chart(11).spots[15])
-  tab = open_game()
-  start_match(tab, "A friend", chart: 11)
+  tab = open_without_supplies()
+  start_match(tab, "A friend", chart: 11, has_supplies: false)
   for name in voyage_to_sea + ["Loon–Mink", "Narwhal–Sea"] {
-    tab.click(css("[aria-label^='{name}']"))
+    tab.click(marker(name))
     if tab.is_visible("Skip") { tab.click("Skip") }
   }
 
@@ -168,7 +161,7 @@ test "when a swap of roles is undone, the icebreaker is back at Narwhal in the v
 
 test "the canvas highlights the bottleneck, and no other channel" {
   set_time_limit(120s)
-  tab = open_game()
+  tab = open_without_supplies()
   tab.resize(1280, 800, pixel_ratio: 2.0)
   tab.click("Harbor–Cod, width 3")
   wait(3s)
@@ -189,13 +182,10 @@ fn edged_in(tab: BrowserTab, color: Str) -> List<Int> {
 test "the canvas highlights just the channels with figures, and the bottleneck keeps its amber" {
   set_time_limit(180s)
   (violet, amber) = ("#9526c9", "#ffb020")
-  tab = open_saved(saved_match(Setup { computer: none, has_supplies: true }, steps_on(1, [
-    "Eider–Ivory",
-  ])))
+  tab = open_match(friends_on(1), ["Eider–Ivory"])
   tab.resize(1280, 800, pixel_ratio: 2.0)
   wait(1s)
-  with_figures =
-    List.filled_by(27, at => at).filter(at => tab.count(css("#channel-{at} .change")) == 1)
+  with_figures = channels_matching(tab, ":has(.change)")
   expect edged_in(tab, violet) == with_figures
 
   // The frost has many channels that would cost ships, but may not touch Eider–Ivory.
@@ -217,14 +207,14 @@ fn has_line_beside(tab: BrowserTab, at: Int) -> Bool {
 }
 
 test "the dashed line moves with the bottleneck" {
-  tab = open_game()
-  start_match(tab, "A friend")
+  tab = open_without_supplies()
+  start_match(tab, "A friend", has_supplies: false)
   wait(1s)
   expect has_line_beside(tab, 12) and not has_line_beside(tab, 24)
 
   // The channels to the sea come down from 14 to 11.
   for state in ["width 5", "width 4", "width 3, convoy −1"] {
-    tab.click(css("[aria-label^='Harbor–Auk']"))
+    tab.click(marker("Harbor–Auk"))
     tab.click("Mink–Sea, {state}")
   }
 
@@ -233,18 +223,8 @@ test "the dashed line moves with the bottleneck" {
   expect has_line_beside(tab, 24) and not has_line_beside(tab, 12)
 }
 
-fn open_chart(chart: ChartNumber, moves: [Str] = []) -> BrowserTab {
-  open_saved(
-    saved_match(Setup { chart, computer: none, has_supplies: true }, steps_on(chart, moves))
-  )
-}
-
-fn marker(name: Str) -> Text { css("[aria-label^='{name},']") }
-
-fn log_of(tab: BrowserTab) -> List<Text> { tab.texts(css(".logbook li span")).reversed() }
-
 test "a double click or tap by the frost leaves the captain's move to the captain" {
-  tab = open_chart(10, ["Harbor–Auk"])
+  tab = open_match(friends_on(10), ["Harbor–Auk"])
   if each(false, true) {
     for _ in 0..2 { tab.tap(marker("Mink–Sea")) }
   } else {
@@ -261,22 +241,17 @@ test "a double click or tap by the frost leaves the captain's move to the captai
 }
 
 test "a double click by the captain shows no refusal, and another channel works at once" {
-  tab = open_chart(10)
+  tab = open_match(friends_on(10))
   tab.double_click(marker("Harbor–Auk"))
   expect log_of(tab) == ["Harbor–Auk widened to 7"] and tab.count(css(".toast")) == 0
   tab.click(marker("Mink–Sea"))
   expect log_of(tab)[1] == "Mink–Sea narrowed to 3"
 }
 
-fn click_here(tab: BrowserTab) {
-  tab.pointer_down()
-  tab.pointer_up()
-}
-
 test "wherever a double click lands, it makes just the move that was previewed there" {
   set_time_limit(300s)
   var rng = random.new(1)
-  tab = open_chart(1300)
+  tab = open_match(friends_on(1300))
   tab.resize(280, 800)
   var moves_made = 0
   for _ in 0..24 {
@@ -300,7 +275,7 @@ test "wherever a double click lands, it makes just the move that was previewed t
 
 // The room for the last night's hint goes with that night, and Bear–Cod slides under the pointer.
 test "a double click makes one move, even if its first half shifts the chart" {
-  tab = open_chart(1, hoarding_winter)
+  tab = open_match(friends_on(1), hoarding_winter)
   tab.resize(280, 800)
   point_to(tab, Point(222.0, 469.0))
   for _ in 0..2 { click_here(tab) }
@@ -314,7 +289,7 @@ fn point_to_water(tab: BrowserTab, chart: Chart, name: Str) {
 test "a double click that ices the winter in leaves its result open" {
   nights = ["Eider–Ivory", "Dunlin–Hare", "Dunlin–Hare", "Krill–Narwhal", "Krill–Narwhal"]
     + List.filled(2, "Jaeger–Narwhal")
-  tab = open_chart(1, shuttling(nights) + ["Harbor–Bear"])
+  tab = open_match(friends_on(1), shuttling(nights) + ["Harbor–Bear"])
   point_to_water(tab, Chart(1), "Jaeger–Narwhal")
   tab.double_click(css(".board"))
   expect tab.texts(css("dialog h2")) == ["The first winter is over"]
@@ -337,7 +312,7 @@ fn choose_mink_sea(tab: BrowserTab, gesture: Gesture) {
 test "only the pointer waits for a channel, for half a second after its own move, or until Undo" {
   set_time_limit(300s)
   first = each(Gesture.all)
-  tab = open_chart(10, ["Harbor–Auk"])
+  tab = open_match(friends_on(10), ["Harbor–Auk"])
   for second in Gesture.all {
     choose_mink_sea(tab, first)
     wait(480ms)

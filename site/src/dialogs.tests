@@ -1,5 +1,7 @@
 import test_tabs { BrowserTab, css, wait }
-import ./page_helpers { open_game, play_to_first_convoy, start_match, turn_says }
+import ./page_helpers {
+  marker, open_without_supplies, play_to_first_convoy, start_match, turn_says,
+}
 
 with test_tabs
 
@@ -8,9 +10,9 @@ with test_tabs
 fn play_winter(tab: BrowserTab, nights: [Str]) {
   for day in 1..=12 {
     if tab.count(css("dialog")) > 0 { return }
-    tab.click(css("[aria-label^='Harbor–Auk']"))
+    tab.click(marker("Harbor–Auk"))
     if day % 4 == 0 { tab.click("Skip") }
-    if nights.get(day - 1) is some(name) { tab.click(css("[aria-label^='{name}']")) }
+    if nights.get(day - 1) is some(name) { tab.click(marker(name)) }
   }
 }
 
@@ -30,8 +32,8 @@ const mild_frost: List<Str> = [
 
 test "two friends play both winters, and the larger total wins" {
   set_time_limit(300s)
-  tab = open_game()
-  start_match(tab, "A friend")
+  tab = open_without_supplies()
+  start_match(tab, "A friend", has_supplies: false)
   play_winter(tab, hard_frost)
   expect tab.texts(css("dialog > :is(h2, p)")) == [
     "The first winter is over",
@@ -58,8 +60,8 @@ test "two friends play both winters, and the larger total wins" {
 test "with Player 2 as the first captain, each total goes to its own player, and a tie is a draw" {
   set_time_limit(300s)
   is_tie = each(false, true)
-  tab = open_game()
-  start_match(tab, "A friend", role: "Frost")
+  tab = open_without_supplies()
+  start_match(tab, "A friend", role: "Frost", has_supplies: false)
   play_winter(tab, mild_frost)
   tab.click(css("dialog button", text: "Swap roles"))
   tab.reload()
@@ -77,8 +79,8 @@ test "with Player 2 as the first captain, each total goes to its own player, and
 
 // Opens the page at half time, and puts the result away.
 fn look_at_final_board() -> BrowserTab {
-  tab = open_game()
-  start_match(tab, "A friend")
+  tab = open_without_supplies()
+  start_match(tab, "A friend", has_supplies: false)
   play_winter(tab, mild_frost)
   tab.click("See the chart")
   tab
@@ -110,14 +112,14 @@ test "a result shows once each time a winter ends, however other dialogs come an
   }
 
   tab.click("Undo")
-  tab.click(css("[aria-label^='Harbor–Auk']"))
+  tab.click(marker("Harbor–Auk"))
   tab.click("Skip")
   expect tab.texts(css("dialog h2")) == ["The first winter is over"]
 }
 
 test "a person can open as the frost, and has to keep away from the icebreaker" {
-  tab = open_game()
-  start_match(tab, "Ice master", role: "Frost")
+  tab = open_without_supplies()
+  start_match(tab, "Ice master", role: "Frost", has_supplies: false)
   expect tab.texts(css("tbody tr")) == ["Ice master – – – 0", "You – – – 0"]
   wait(1s)
   expect turn_says(tab)[0] == "Your move, as frost"
@@ -130,7 +132,7 @@ test "a person can open as the frost, and has to keep away from the icebreaker" 
 }
 
 test "a chart that doesn't exist is refused, and Cancel keeps the match" {
-  tab = open_game()
+  tab = open_without_supplies()
   tab.click("Harbor–Auk, width 5")
   tab.click("New match")
   for text in ["", "0", "10000", "ice"] {
@@ -143,9 +145,9 @@ test "a chart that doesn't exist is refused, and Cancel keeps the match" {
 }
 
 test "a new match calls off a convoy that's under way" {
-  tab = open_game()
+  tab = open_without_supplies()
   play_to_first_convoy(tab)
-  start_match(tab, "Pilot")
+  start_match(tab, "Pilot", has_supplies: false)
   expect turn_says(tab)[0] == "Your move, as captain"
   wait(7s)
   expect tab.count(css(".logbook li")) == 0

@@ -1,9 +1,11 @@
 import random
 import test_tabs { BrowserTab, css }
 import ./chart { Chart, ChartNumber, channel_name }
-import ./fixtures { friends_on, hoarding_winter, steps_on, voyage_by_gull, winter_after }
+import ./fixtures { friends_on, hoarding_winter, voyage_by_gull, winter_after }
 import ./game { Setup }
-import ./page_helpers { open_saved, saved_match, turn_says }
+import ./page_helpers {
+  channels_matching, convoy_size, marker, open_match, open_without_supplies, turn_says,
+}
 import ./words
 
 fn named(chart: ChartNumber, moves: [Str], is_snap: Bool = false) -> List<Text> {
@@ -39,16 +41,6 @@ test "the figures are what the log would say of each allowed move, all through a
   expect figures_for(winter, false) == []
 }
 
-fn open_after(setup: Setup, moves: [Str]) -> BrowserTab {
-  open_saved(saved_match(setup, steps_on(setup.chart, moves)))
-}
-
-fn marker(name: Str, part: Str = "") -> Text { css("[aria-label^='{name},'] {part}") }
-
-fn convoy(tab: BrowserTab) -> Int {
-  tab.texts(css(".figure"))[0].cut(' ').0.to_int() else panic("that isn't a number")
-}
-
 // The chart and the list have just these figures, each written as "Mink–Sea +2", and a screen
 // reader says them. They're in the list's order.
 fn expect_figures(tab: BrowserTab, expected: [Str]) {
@@ -69,8 +61,8 @@ const first_on_10: List<Str> = [
 ]
 
 test "the captain's figures stand with the widths and the costs" with test_tabs {
-  tab = open_after(friends_on(10), [])
-  expect convoy(tab) == 11
+  tab = open_match(friends_on(10))
+  expect convoy_size(tab) == 11
   expect_figures(tab, first_on_10)
   names = ["Mink–Sea", "Hare–Loon", "Krill–Narwhal", "Mink–Narwhal"]
   expect names.flat_map(name => tab.texts(marker(name, part: ".width"))) == ["4", "2", "3", "2"]
@@ -82,7 +74,7 @@ test "the frost's figures last through a reload, and Undo brings back the captai
     with test_tabs {
   set_time_limit(120s)
   losses = ["Hare–Loon −2", "Mink–Narwhal −2", "Krill–Narwhal −1", "Mink–Sea −1"]
-  tab = open_after(friends_on(10), [])
+  tab = open_match(friends_on(10))
   tab.click(marker("Harbor–Auk"))
   expect_figures(tab, losses)
   tab.reload()
@@ -94,9 +86,9 @@ test "the frost's figures last through a reload, and Undo brings back the captai
 test "readying a snap or putting it away changes the figures" with test_tabs {
   set_time_limit(120s)
   plain = ["Cod–Gull −2", "Harbor–Auk −1", "Harbor–Bear −1"]
-  tab = open_after(friends_on(36), [])
+  tab = open_match(friends_on(36))
   tab.click(marker("Auk–Dunlin"))
-  expect convoy(tab) == 11
+  expect convoy_size(tab) == 11
   expect_figures(tab, plain)
   tab.click("Ready a snap")
   expect_figures(tab, ["Harbor–Auk −2", "Harbor–Bear −2", "Cod–Gull −2"])
@@ -105,14 +97,14 @@ test "readying a snap or putting it away changes the figures" with test_tabs {
 }
 
 test "a hint that readies a snap changes the figures" with test_tabs {
-  tab = open_after(friends_on(1), hoarding_winter)
+  tab = open_match(friends_on(1), hoarding_winter)
   expect tab.texts(marker("Gull–Krill", part: ".change")) == ["−1"]
   tab.click("Hint")
   expect tab.texts(marker("Gull–Krill", part: ".change")) == ["−3"]
 }
 
 test "a hint that puts a snap away changes them back" with test_tabs {
-  tab = open_after(friends_on(9), voyage_by_gull)
+  tab = open_match(friends_on(9), voyage_by_gull)
   plain = tab.texts(css(".marker"))
   tab.press("c")
   expect tab.texts(css(".marker")) != plain
@@ -121,19 +113,19 @@ test "a hint that puts a snap away changes them back" with test_tabs {
 }
 
 test "without supplies, only the channels beside the icebreaker have figures" with test_tabs {
-  tab = open_after(Setup { chart: 9, computer: none }, [])
-  expect convoy(tab) == 13
+  tab = open_match(friends_on(9, has_supplies: false))
+  expect convoy_size(tab) == 13
   expect_figures(tab, ["Harbor–Auk +1", "Harbor–Bear +1", "Harbor–Cod +1"])
   tab.click(marker("Harbor–Cod"))
-  expect convoy(tab) == 14
+  expect convoy_size(tab) == 14
 }
 
 test "there are no figures while the computer thinks" with test_tabs {
-  tab = open_after(Setup { chart: 14, has_supplies: true }, [])
-  expect convoy(tab) == 11
+  tab = open_match(Setup { chart: 14, has_supplies: true })
+  expect convoy_size(tab) == 11
   expect_figures(tab, ["Cod–Gull +2", "Harbor–Auk +1", "Harbor–Bear +1", "Bear–Cod +1"])
   tab.click(marker("Cod–Gull"))
-  expect convoy(tab) == 13
+  expect convoy_size(tab) == 13
   expect turn_says(tab)[0] == "Deckhand's move, as frost"
   expect_figures(tab, [])
   expect tab.texts(css(".figures p")) == ["These show when it's your move."]
@@ -141,7 +133,7 @@ test "there are no figures while the computer thinks" with test_tabs {
 
 test "there are no figures while a convoy sails, or once the winter is iced in" with test_tabs {
   set_time_limit(120s)
-  tab = open_after(friends_on(1), [])
+  tab = open_match(friends_on(1))
   nights = ["Eider–Ivory", "Dunlin–Hare", "Krill–Narwhal", "Jaeger–Narwhal", "Jaeger–Narwhal"]
   for i, name in nights {
     tab.click(marker("Harbor–Bear"))
@@ -164,7 +156,7 @@ test "there are no figures while a convoy sails, or once the winter is iced in" 
 }
 
 test "a click on a figure makes its move" with test_tabs {
-  tab = open_after(friends_on(10), [])
+  tab = open_match(friends_on(10))
   tab.tap(marker("Mink–Sea", part: ".change"))
   expect tab.texts(css(".logbook li")) == ["Day 1 Mink–Sea widened to 7, for 4 sacks +2"]
 }
@@ -180,7 +172,7 @@ fn expect_clear_figures(tab: BrowserTab, screens: [Int]) {
 
 test "no figure covers a width, a cost or another figure" with test_tabs {
   set_time_limit(120s)
-  tab = open_after(friends_on(each(10, 14)), [])
+  tab = open_match(friends_on(each(10, 14)))
   expect_clear_figures(tab, [320, 390, 900, 1280])
   tab.click(marker("Harbor–Auk"))
   tab.press("c")
@@ -189,7 +181,7 @@ test "no figure covers a width, a cost or another figure" with test_tabs {
 
 test "the figures keep clear on a night when nearly every channel has one" with test_tabs {
   set_time_limit(120s)
-  tab = open_after(friends_on(1300), ["Harbor–Auk"])
+  tab = open_match(friends_on(1300), ["Harbor–Auk"])
   tab.press("c")
   expect tab.count(css(".marker .change")) == 23 and tab.count(css(".figures li")) == 23
   expect_clear_figures(tab, [320, 390, 900, 1280])
@@ -198,11 +190,11 @@ test "the figures keep clear on a night when nearly every channel has one" with 
 // At 320 pixels, the corners of some tags touch here, though not their digits.
 test "the figures keep clear on a chart whose numbers stand as close as any" with test_tabs {
   set_time_limit(120s)
-  expect_clear_figures(open_after(friends_on(52), []), [390, 900, 1280])
+  expect_clear_figures(open_match(friends_on(52)), [390, 900, 1280])
 }
 
 test "the list says so when no move would change the convoy" with test_tabs {
-  tab = open_after(Setup {}, [])
+  tab = open_without_supplies()
   expect_figures(tab, [])
   expect tab.texts(css(".figures p")) == ["No move would change it at once."]
 }
@@ -210,7 +202,7 @@ test "the list says so when no move would change the convoy" with test_tabs {
 test "a long list scrolls, moves nothing on the page, and starts again from its top"
     with test_tabs {
   set_time_limit(120s)
-  tab = open_after(friends_on(1), ["Eider–Ivory"])
+  tab = open_match(friends_on(1), ["Eider–Ivory"])
   tab.resize(each(320, 1280), 800)
   list = css(".figures div")
   height = tab.bounding_box(css(".figures")).height
@@ -230,7 +222,7 @@ test "whichever number is chosen, the convoy changes by its figure, or else stay
   set_time_limit(300s)
   (seed, has_supplies) = each((1, true), (2, false))
   var rng = random.new(seed)
-  tab = open_after(Setup { chart: 36, computer: none, has_supplies }, [])
+  tab = open_match(friends_on(36, has_supplies: has_supplies))
   names = Chart(36).channels.map(channel_name)
   var figures_taken = 0
   for _ in 0..12 {
@@ -241,12 +233,12 @@ test "whichever number is chosen, the convoy changes by its figure, or else stay
       ""
     }
 
-    choices = names.filter(name => tab.count(css("[aria-label^='{name},'].is-allowed{kind}")) == 1)
-    name = rng.choice(choices) else panic("there's always a move")
+    choices = channels_matching(tab, ".is-allowed{kind}")
+    name = names[rng.choice(choices) else panic("there's always a move")]
     promised = tab.texts(marker(name, part: ".change")).join("")
-    before = convoy(tab)
+    before = convoy_size(tab)
     tab.click(marker(name))
-    expect words.signed(convoy(tab) - before) == promised
+    expect words.signed(convoy_size(tab) - before) == promised
     if promised != "" { figures_taken += 1 }
     if tab.is_visible("Skip") { tab.click("Skip") }
   }
@@ -255,7 +247,7 @@ test "whichever number is chosen, the convoy changes by its figure, or else stay
 }
 
 test "the key and the rules explain the figures, with supplies and without" with test_tabs {
-  tab = open_after(Setup { has_supplies: each(false, true) }, [])
+  tab = open_match(Setup { has_supplies: each(false, true) })
   expect tab.texts(css(".legend li:has(.change)"))
     == ["+2 The convoy would gain 2 ships", "−1 The convoy would lose 1"]
   tab.click("How to play")
@@ -267,7 +259,7 @@ test "the key and the rules explain the figures, with supplies and without" with
 
 test "the tag that rises after a move has the two widths, and can't be taken for a figure"
     with test_tabs {
-  tab = open_after(friends_on(10), [])
+  tab = open_match(friends_on(10))
   tab.click(marker("Harbor–Auk"))
   expect tab.texts(css(".splash")) == ["4 → 7"]
   tab.click(marker("Mink–Sea"))
@@ -276,7 +268,7 @@ test "the tag that rises after a move has the two widths, and can't be taken for
 }
 
 test "the tag has both of a snap's nights, and a lock's says Locked" with test_tabs {
-  tab = open_after(friends_on(36), ["Auk–Dunlin"])
+  tab = open_match(friends_on(36), ["Auk–Dunlin"])
   (name, tag) = each(("Harbor–Bear", "5 → 3"), ("Cod–Gull", "Locked"))
   tab.click("Ready a snap")
   tab.click(marker(name))
@@ -288,7 +280,7 @@ test "after any move, the chart's signed numbers are just what moves would do to
   set_time_limit(300s)
   var rng = random.new(1)
   var winter = winter_after(36, [])
-  tab = open_after(friends_on(36), [])
+  tab = open_match(friends_on(36))
   for _ in 0..12 {
     move = rng.choice(winter.allowed_moves()) else panic("there's always a move")
     if move.is_snap { tab.press("c") }

@@ -1,12 +1,11 @@
 import test_tabs { BrowserTab, css, wait }
-import ./fixtures { hoarding_winter, steps_on }
-import ./game { Setup }
-import ./page_helpers { open_game, open_saved, saved_match }
+import ./fixtures { friends_on, hoarding_winter }
+import ./page_helpers { marker, open_match, open_without_supplies }
 
 with test_tabs
 
 test "the forecast, the log and the calendar follow the board" {
-  tab = open_game()
+  tab = open_without_supplies()
   expect tab.texts(css(".figure")) == ["12 ships"]
   expect tab.texts(css(".forecast li b")) == ["3", "2", "4", "3"]
   expect tab.texts(css(".is-sailing")) == ["4 Convoy", "8 Convoy", "12 Convoy"]
@@ -24,10 +23,9 @@ fn headings(tab: BrowserTab) -> List<Text> { tab.texts(css("hgroup p, .forecast 
 
 test "the page says which winter it is, and forecasts no convoy once that's over" {
   set_time_limit(120s)
-  steps = steps_on(1, hoarding_winter + ["Gull–Krill"])
-  tab = open_saved(saved_match(Setup { computer: none }, steps))
+  tab = open_match(friends_on(1, has_supplies: false), hoarding_winter + ["Gull–Krill"])
   expect headings(tab) == ["First winter", "If the convoy sailed now"]
-  tab.click(css("[aria-label^='Harbor–Bear']"))
+  tab.click(marker("Harbor–Bear"))
   expect headings(tab) == ["First winter", "Room at the winter's end"]
   tab.click("Skip")
   tab.click(css("dialog button", text: "Swap roles"))

@@ -3,14 +3,14 @@ import test_tabs { BrowserTab, css, wait }
 import ./chart { Chart }
 import ./fixtures { shuttling, steps_on }
 import ./page_helpers {
-  color_at, open_first_visit, open_game, open_saved, play_to_first_convoy, saved_match, start_match,
-  turn_says,
+  color_at, convoy_size, marker, open_match, open_page, open_without_supplies, play_to_first_convoy,
+  start_match, turn_says,
 }
 
 with test_tabs
 
 test "the first convoy is scored, and the frost waits until it has gone" {
-  tab = open_game()
+  tab = open_without_supplies()
   play_to_first_convoy(tab)
   expect tab.texts(css("tbody tr")) == ["You 9 – – 9", "Deckhand – – – 0"]
   expect tab.texts(css(".is-sailing")) == ["4 9 ships", "8 Convoy", "12 Convoy"]
@@ -24,7 +24,7 @@ test "the first convoy is scored, and the frost waits until it has gone" {
 }
 
 test "Skip lets the game go on, and keeps the score" {
-  tab = open_game()
+  tab = open_without_supplies()
   play_to_first_convoy(tab)
   tab.click("Skip")
   wait(1s)
@@ -33,7 +33,7 @@ test "Skip lets the game go on, and keeps the score" {
 }
 
 test "the canvas shows ships in a channel that the convoy takes, and none in one that it doesn't" {
-  tab = open_game()
+  tab = open_without_supplies()
   play_to_first_convoy(tab)
   wait(1500ms)
   for (at, is_taken) in [(7, true), (8, false)] {
@@ -45,10 +45,10 @@ test "the canvas shows ships in a channel that the convoy takes, and none in one
 
 test "a beginner whose every lane is locked is told so at once, and no convoy sets out" {
   set_time_limit(120s)
-  tab = open_game()
+  tab = open_without_supplies()
   for day in 1..=8 {
     expect tab.count(css("dialog")) == 0
-    tab.click(css("[aria-label^='Harbor–Auk']"))
+    tab.click(marker("Harbor–Auk"))
     if day % 4 == 0 { tab.click("Skip") }
     wait(1s)
   }
@@ -80,7 +80,7 @@ fn played_on_after_icing_in() -> List<Step> {
 }
 
 test "an old save's moves after it was iced in don't count, for Undo either" {
-  tab = open_saved(old_save(played_on_after_icing_in()))
+  tab = open_page(saved: old_save(played_on_after_icing_in()))
   expect tab.texts(css("dialog > p"))[0].starts_with("Iced in on night 8.")
   tab.click("See the chart")
   expect tab.texts(css("tbody tr"))[0] == "Player 1 7 2 0 9"
@@ -88,13 +88,12 @@ test "an old save's moves after it was iced in don't count, for Undo either" {
   tab.click("Undo")
   expect turn_says(tab)[0] == "Player 2's move, as frost"
   expect tab.texts(css("[aria-current=step] span")) == ["8"]
-  expect tab.is_visible("Jaeger–Narwhal, width 2, convoy −2")
-    and tab.texts(css(".figure")) == ["2 ships"]
+  expect tab.is_visible("Jaeger–Narwhal, width 2, convoy −2") and convoy_size(tab) == 2
 }
 
 test "an old save keeps the second winter that followed one which was iced in" {
   steps = played_on_after_icing_in() + [:swap_roles, :choose(0)]
-  tab = open_saved(old_save(steps))
+  tab = open_page(saved: old_save(steps))
   expect tab.texts(css("tbody tr")) == ["Player 1 7 2 0 9", "Player 2 – – – 0"]
   expect tab.texts(css(".logbook li span")) == ["Harbor–Auk widened to 8"]
   for _ in 0..2 { tab.click("Undo") }
@@ -104,7 +103,7 @@ test "an old save keeps the second winter that followed one which was iced in" {
 }
 
 test "a reload keeps the match, even while the computer is thinking" {
-  tab = open_game()
+  tab = open_without_supplies()
   play_to_first_convoy(tab)
   tab.click("Skip")
   tab.reload()
@@ -115,7 +114,7 @@ test "a reload keeps the match, even while the computer is thinking" {
 
 test "when two tabs both think for the computer, it moves once" {
   set_time_limit(120s)
-  tabs = [open_game(), open_game()]
+  tabs = [open_without_supplies(), open_page()]
   tabs[0].click("Harbor–Auk, width 5")
   wait(300ms)
   tabs[1].click("Harbor–Cod, width 3")
@@ -128,7 +127,7 @@ test "when two tabs both think for the computer, it moves once" {
 
 test "the computer in another tab waits for the convoy too" {
   set_time_limit(120s)
-  (tab, other) = (open_game(), open_game())
+  (tab, other) = (open_without_supplies(), open_page())
   play_to_first_convoy(tab)
   wait(2s)
   for either in [tab, other] {
@@ -137,7 +136,7 @@ test "the computer in another tab waits for the convoy too" {
 }
 
 test "a match goes on while it can't be saved, and is all saved once it can be" {
-  tab = open_game()
+  tab = open_without_supplies()
   tab.set_storage_full(true)
   play_to_first_convoy(tab)
   expect tab.is_visible("Your changes couldn't be saved on this device.")
@@ -150,7 +149,7 @@ test "a match goes on while it can't be saved, and is all saved once it can be" 
 
 test "a move in a tab that was left open doesn't wipe out what was played in another" {
   set_time_limit(120s)
-  (left_open, tab) = (open_game(), open_game())
+  (left_open, tab) = (open_without_supplies(), open_page())
   play_to_first_convoy(tab)
   tab.click("Skip")
   wait(1s)
@@ -162,9 +161,9 @@ test "a move in a tab that was left open doesn't wipe out what was played in ano
 
 test "the computer in a tab that nobody touches doesn't save over a later move" {
   set_time_limit(120s)
-  tab = open_game()
+  tab = open_without_supplies()
   play_to_first_convoy(tab)
-  _ = open_game()
+  _ = open_page()
   tab.click("Undo")
   tab.click("Jaeger–Krill, width 4")
   wait(1s)
@@ -180,7 +179,7 @@ fn save_unheard(tab: BrowserTab, take steps: List<Step>) -> Text {
 }
 
 test "a move in a tab that hasn't heard of another's catches up, and saves nothing" {
-  tab = open_game()
+  tab = open_without_supplies()
   newest = save_unheard(tab, steps_on(1, ["Harbor–Auk", "Eider–Ivory"]))
   tab.click("Harbor–Cod, width 3")
   wait(2s)
@@ -199,7 +198,7 @@ test "nothing that such a tab does saves over the other's move, and it can play 
     ["Harbor–Auk", "Eider–Ivory", "Auk–Dunlin", "Krill–Narwhal"],
     ["Harbor–Bear", "Eider–Ivory"],
   )
-  tab = open_game()
+  tab = open_without_supplies()
   tab.click("Harbor–Auk, width 5")
   if deed != :computers_move { wait(1s) }
   newest = save_unheard(tab, steps_on(1, names))
@@ -207,7 +206,7 @@ test "nothing that such a tab does saves over the other's move, and it can play 
     :move => tab.click("Harbor–Auk, width 8")
     :undo => tab.click("Undo")
     :computers_move => wait(1s)
-    :new_match => start_match(tab, "A friend")
+    :new_match => start_match(tab, "A friend", has_supplies: false)
   }
 
   wait(1s)
@@ -223,7 +222,7 @@ test "nothing that such a tab does saves over the other's move, and it can play 
 test "whichever tabs a match is played, undone and reloaded in, they all have every move of it" {
   set_time_limit(300s)
   var rng = random.new(each(1, 2))
-  tabs = [open_game(), open_game()]
+  tabs = [open_without_supplies(), open_page()]
   for tab in tabs { tab.resize(390, 800) }
   var steps = List<Step>()
   for _ in 0..12 {
@@ -251,7 +250,7 @@ test "whichever tabs a match is played, undone and reloaded in, they all have ev
 }
 
 test "a damaged save still gives a match that can be played" {
-  tab = open_game()
+  tab = open_without_supplies()
   damaged = each("ice", `{"setup":{"chart":0}}`, `{"steps":[{"choose":99},"swap_roles"]}`)
   tab.store(:local, "match", damaged)
   tab.reload()
@@ -261,17 +260,17 @@ test "a damaged save still gives a match that can be played" {
 }
 
 test "a match between friends is still one after a reload" {
-  tab = open_game()
-  start_match(tab, "A friend")
+  tab = open_without_supplies()
+  start_match(tab, "A friend", has_supplies: false)
   tab.reload()
   expect turn_says(tab)[0] == "Player 1's move, as captain"
 }
 
 test "a friend can't freeze a channel under a convoy" {
-  tab = open_game()
-  start_match(tab, "A friend")
+  tab = open_without_supplies()
+  start_match(tab, "A friend", has_supplies: false)
   for state in ["width 5", "width 4", "width 3, convoy −1", "width 2"] {
-    tab.click(css("[aria-label^='Harbor–Auk']"))
+    tab.click(marker("Harbor–Auk"))
     tab.click("Mink–Sea, {state}")
   }
 
@@ -288,7 +287,7 @@ fn announced(tab: BrowserTab) -> List<Text> {
 }
 
 test "a screen reader is told the frost's move, apart from the previews, and not after a reload" {
-  tab = open_first_visit()
+  tab = open_page()
   tab.click("Harbor–Auk, width 5")
   expect announced(tab) == []
   wait(1s)
@@ -303,24 +302,23 @@ test "a screen reader is told the frost's move, apart from the previews, and not
 }
 
 test "a screen reader is told the computer's first move as captain" {
-  tab = open_saved(saved_match(Setup { chart: 14, first_captain: :two, has_supplies: true }, []))
+  tab = open_match(Setup { chart: 14, first_captain: :two, has_supplies: true })
   wait(1s)
   expect announced(tab) == ["Harbor–Auk widened to 5. The convoy is 12."]
 }
 
 // The newest line of the log, and the convoy that's shown beside the chart.
 fn latest_news(tab: BrowserTab) -> List<Text> {
-  ships = tab.texts(css(".figure"))[0].cut(' ').0
-  ["{tab.texts(css(".logbook li span"))[0]}. The convoy is {ships}."]
+  ["{tab.texts(css(".logbook li span"))[0]}. The convoy is {convoy_size(tab)}."]
 }
 
 // The deckhand ices the first winter in, and then sends three convoys of its own.
 test "all through a match, a screen reader is told each of the computer's moves, and no other" {
   set_time_limit(300s)
-  tab = open_game()
+  tab = open_without_supplies()
   for day in 1..=8 {
     before = announced(tab)
-    tab.click(css("[aria-label^='Harbor–Auk']"))
+    tab.click(marker("Harbor–Auk"))
     if day % 4 == 0 { tab.click("Skip") }
     expect announced(tab) == before
     wait(1500ms)
@@ -344,7 +342,7 @@ test "all through a match, a screen reader is told each of the computer's moves,
 }
 
 test "a screen reader is told of a move that's made behind a dialog, but not again as that closes" {
-  tab = open_game()
+  tab = open_without_supplies()
   tab.click("Harbor–Auk, width 5")
   tab.click(each("How to play", "New match"))
   wait(1s)
@@ -355,9 +353,9 @@ test "a screen reader is told of a move that's made behind a dialog, but not aga
 
 test "Undo tells a screen reader no move, and the same move is told again when it's made again" {
   set_time_limit(120s)
-  tab = open_game()
+  tab = open_without_supplies()
   for _ in 0..2 {
-    tab.click(css("[aria-label^='Harbor–Auk']"))
+    tab.click(marker("Harbor–Auk"))
     wait(1s)
   }
 
@@ -372,7 +370,7 @@ test "Undo tells a screen reader no move, and the same move is told again when i
 
 test "a screen reader is told the computer's move in each tab, whichever of them made it" {
   set_time_limit(120s)
-  tabs = [open_game(), open_game()]
+  tabs = [open_without_supplies(), open_page()]
   tabs[0].click("Harbor–Auk, width 5")
   wait(2s)
   for tab in tabs {
@@ -383,7 +381,7 @@ test "a screen reader is told the computer's move in each tab, whichever of them
 test "a tab that catches up tells a screen reader the computer's reply, and not another match's" {
   set_time_limit(120s)
   is_same_match = each(true, false)
-  tab = open_game()
+  tab = open_without_supplies()
   tab.click("Harbor–Auk, width 5")
   opening = if is_same_match { "Harbor–Auk" } else { "Harbor–Bear" }
   newest = save_unheard(tab, steps_on(1, [opening, "Eider–Ivory"]))

@@ -1,22 +1,14 @@
 import random
 import test_tabs { BrowserTab, css, wait }
-import ./fixtures { hoarding_winter, shuttling, steps_on, voyage_by_gull }
+import ./fixtures { friends_on, hoarding_winter, shuttling, voyage_by_gull }
 import ./game { Setup }
 import ./opponent { Skill }
 import ./page_helpers {
-  open_first_visit, open_game, open_saved, saved_match, start_match, turn_says,
+  channels_matching, convoy_size, is_snap_readied, marker, open_match, open_page,
+  open_without_supplies, start_match, supplies_left, turn_says,
 }
 
 with test_tabs
-
-// Opens a match between friends on chart 1, with supplies, after these moves.
-fn open_supplied(names: [Str]) -> BrowserTab {
-  open_saved(saved_match(Setup { computer: none, has_supplies: true }, steps_on(1, names)))
-}
-
-fn left(tab: BrowserTab) -> List<Text> { tab.texts(css(".supplies b")) }
-
-fn marker(name: Str) -> Text { css("[aria-label^='{name},']") }
 
 fn is_at(tab: BrowserTab, place: Str) -> Bool {
   tab.texts(css(".board > .sr-only")) == ["The icebreaker is at {place}."]
@@ -24,42 +16,42 @@ fn is_at(tab: BrowserTab, place: Str) -> Bool {
 
 test "coal is previewed, spent, logged and given back by Undo" {
   set_time_limit(120s)
-  tab = open_supplied([])
+  tab = open_match(friends_on(1))
   expect tab.texts(css(".supplies p")) == ["Coal: 6 sacks", "Cold snaps: 2"]
   tab.hover("Eider–Ivory, width 2, costs 2 sacks, convoy +2")
   expect turn_says(tab)[1] == "Sail Eider–Ivory, 2 → 5, for 2 sacks. The convoy grows to 14."
   tab.click(marker("Eider–Ivory"))
-  expect is_at(tab, "Ivory") and left(tab) == ["4 sacks", "2"]
+  expect is_at(tab, "Ivory") and supplies_left(tab) == ["4 sacks", "2"]
   expect tab.count(css(".captain .is-spent")) == 2
   expect tab.is_visible("Harbor–Auk, width 5") and tab.is_visible("Auk–Eider, width 3, convoy −1")
   expect tab.texts(css(".logbook li")) == ["Day 1 Eider–Ivory widened to 5, for 2 sacks +2"]
   tab.click("Undo")
-  expect is_at(tab, "Harbor") and left(tab) == ["6 sacks", "2"]
+  expect is_at(tab, "Harbor") and supplies_left(tab) == ["6 sacks", "2"]
   tab.click("Auk–Bear, width 3, costs 1 sack")
-  expect is_at(tab, "Bear") and left(tab) == ["5 sacks", "2"]
+  expect is_at(tab, "Bear") and supplies_left(tab) == ["5 sacks", "2"]
 }
 
 test "a lock on the way raises a channel's cost" {
-  tab = open_supplied(["Harbor–Auk", "Fox–Gull"])
+  tab = open_match(friends_on(1), ["Harbor–Auk", "Fox–Gull"])
   expect tab.is_visible("Ivory–Mink, width 4, costs 2 sacks")
   tab.click("Undo")
   tab.click("Eider–Ivory, width 2, convoy −2")
   tab.click("Ivory–Mink, width 4, costs 3 sacks")
-  expect is_at(tab, "Mink") and left(tab)[0] == "3 sacks"
+  expect is_at(tab, "Mink") and supplies_left(tab)[0] == "3 sacks"
 }
 
 test "a channel that costs too much is refused with the reason, and changes nothing" {
   set_time_limit(120s)
-  tab = open_supplied([])
+  tab = open_match(friends_on(1))
   tab.click("Mink–Sea, width 5, costs 4 sacks")
   expect is_at(tab, "Sea")
   tab.click("Eider–Ivory, width 2, convoy −2")
   saved = tab.stored(:local, "match")
   tab.click("Auk–Dunlin, width 3")
   expect tab.is_visible("That channel would cost 3 sacks of coal, with only 2 left.")
-  expect tab.stored(:local, "match") == saved and left(tab)[0] == "2 sacks"
+  expect tab.stored(:local, "match") == saved and supplies_left(tab)[0] == "2 sacks"
   tab.click("Dunlin–Hare, width 3, costs 2 sacks, convoy +3")
-  expect left(tab)[0] == "0 sacks"
+  expect supplies_left(tab)[0] == "0 sacks"
   tab.click("Fox–Gull, width 4")
   tab.click("Harbor–Auk, width 5")
   expect tab.is_visible("That channel would cost 1 sack of coal, and there's none left.")
@@ -71,14 +63,14 @@ test "a channel that locks have cut off is refused with the reason" {
     "Dunlin–Hare", "Dunlin–Hare", "Ivory–Mink", "Ivory–Mink", "Ivory–Mink",
     "Eider–Ivory", "Hare–Loon", "Hare–Loon", "Hare–Loon",
   ]
-  tab = open_supplied(shuttling(nights))
+  tab = open_match(friends_on(1), shuttling(nights))
   tab.click("Hare–Ivory, width 3")
   expect tab.is_visible("Locks have cut that channel off from the icebreaker.")
-  expect left(tab)[0] == "6 sacks"
+  expect supplies_left(tab)[0] == "6 sacks"
 }
 
 test "before anything is pointed at, the free channels stand out, and the others show their costs" {
-  tab = open_supplied([])
+  tab = open_match(friends_on(1))
   expect tab.texts(css(".is-allowed:not(.costs-coal)")) == ["5", "7", "3"]
   expect tab.texts(css(".cost")).join("") == "111111222222233333344444"
   tab.click("Harbor–Auk, width 5")
@@ -86,25 +78,21 @@ test "before anything is pointed at, the free channels stand out, and the others
 }
 
 test "a match without supplies shows none" {
-  tab = open_saved(saved_match(Setup {}, []))
+  tab = open_without_supplies()
   expect tab.count(css(".supplies, .cost")) == 0
 }
 
-fn convoy(tab: BrowserTab) -> Text { tab.texts(css(".figure"))[0] }
-
-fn is_ready(tab: BrowserTab) -> Bool { tab.is_visible("Put it away") }
-
 test "a snap counts as two nights, is kept if one would do, and can't be readied once both are gone" {
   set_time_limit(120s)
-  tab = open_supplied(["Harbor–Auk"])
+  tab = open_match(friends_on(1), ["Harbor–Auk"])
   tab.click("Ready a snap")
   tab.click("Auk–Dunlin, width 3")
   expect tab.is_visible("The frost can't touch a channel that's beside the icebreaker.")
-  expect left(tab)[1] == "2" and is_ready(tab)
+  expect supplies_left(tab)[1] == "2" and is_snap_readied(tab)
   tab.hover("Jaeger–Narwhal, width 4, convoy −2")
   expect turn_says(tab)[1] == "Narrow Jaeger–Narwhal, 4 → 2, with a snap. The convoy shrinks to 10."
   tab.click("Jaeger–Narwhal, width 4, convoy −2")
-  expect convoy(tab) == "10 ships" and left(tab)[1] == "1" and not is_ready(tab)
+  expect convoy_size(tab) == 10 and supplies_left(tab)[1] == "1" and not is_snap_readied(tab)
 
   tab.click(marker("Harbor–Auk"))
   tab.press("c")
@@ -112,17 +100,17 @@ test "a snap counts as two nights, is kept if one would do, and can't be readied
   expect turn_says(tab)[1]
     == "Lock Eider–Ivory for good, keeping the snap. The convoy shrinks to 8."
   tab.click("Eider–Ivory, width 2, convoy −2")
-  expect convoy(tab) == "8 ships" and left(tab)[1] == "1" and not is_ready(tab)
+  expect convoy_size(tab) == 8 and supplies_left(tab)[1] == "1" and not is_snap_readied(tab)
 
   tab.click(marker("Harbor–Auk"))
   tab.press("c")
   tab.click("Dunlin–Hare, width 3, convoy −3")
-  expect convoy(tab) == "5 ships" and left(tab)[1] == "0"
+  expect convoy_size(tab) == 5 and supplies_left(tab)[1] == "0"
 
   tab.click(marker("Harbor–Auk"))
   tab.click("Skip")
   tab.press("c")
-  expect not is_ready(tab) and tab.is_disabled("Ready a snap")
+  expect not is_snap_readied(tab) and tab.is_disabled("Ready a snap")
   tab.reload()
   expect tab.texts(css(".logbook li:not(.widen)")) == [
     "Night 3 Dunlin–Hare locked, with a snap −3",
@@ -132,7 +120,7 @@ test "a snap counts as two nights, is kept if one would do, and can't be readied
 }
 
 test "the squares and the preview follow the snap, which Undo puts away and gives back" {
-  tab = open_supplied(["Harbor–Auk"])
+  tab = open_match(friends_on(1), ["Harbor–Auk"])
   expect Set.of(tab.texts(css(".is-lockable .width"))) == Set.of<Text>(["2"])
   tab.focus("Dunlin–Hare, width 3, convoy −1")
   tab.press("c")
@@ -141,19 +129,22 @@ test "the squares and the preview follow the snap, which Undo puts away and give
   tab.press("c")
   expect turn_says(tab)[1] == "Narrow Dunlin–Hare, 3 → 2. The convoy shrinks to 11."
   for key in ["c", "enter"] { tab.press(key) }
-  expect left(tab)[1] == "1"
+  expect supplies_left(tab)[1] == "1"
   tab.press("u")
-  expect left(tab)[1] == "2" and not is_ready(tab)
+  expect supplies_left(tab)[1] == "2" and not is_snap_readied(tab)
   for key in ["c", "u"] { tab.press(key) }
-  expect not is_ready(tab)
+  expect not is_snap_readied(tab)
 }
 
 test "no snap can be readied by day, under a convoy, for the computer or without supplies" {
   set_time_limit(120s)
-  supplied = Setup { has_supplies: true }
-  friends = Setup { ..supplied, computer: none }
-  (setup, moves) = each((friends, 1), (friends, 6), (supplied, 0), (Setup { computer: none }, 0))
-  tab = open_saved(saved_match(setup, steps_on(1, hoarding_winter[..moves])))
+  (setup, moves) = each(
+    (friends_on(1), 1),
+    (friends_on(1), 6),
+    (Setup { has_supplies: true }, 0),
+    (friends_on(1, has_supplies: false), 0),
+  )
+  tab = open_match(setup, hoarding_winter[..moves])
   tab.click(marker(hoarding_winter[moves]))
   instruction = turn_says(tab)
   tab.press("c")
@@ -163,7 +154,7 @@ test "no snap can be readied by day, under a convoy, for the computer or without
 
 test "a winter can be iced in by snaps and undone, and the second has fresh supplies" {
   set_time_limit(120s)
-  tab = open_supplied([])
+  tab = open_match(friends_on(1))
   for night, name in ["Eider–Ivory", "Dunlin–Hare", "Krill–Narwhal"]
       + List.filled(3, "Jaeger–Narwhal") {
     tab.click(marker("Harbor–Bear"))
@@ -179,15 +170,15 @@ test "a winter can be iced in by snaps and undone, and the second has fresh supp
   expect tab.texts(css("[aria-current=step] span")) == ["6"]
   tab.click("Jaeger–Narwhal, width 2, convoy −2")
   tab.click(css("dialog button", text: "Swap roles"))
-  expect left(tab) == ["6 sacks", "2"] and tab.is_visible("Second winter")
+  expect supplies_left(tab) == ["6 sacks", "2"] and tab.is_visible("Second winter")
 }
 
 test "a hint readies the snap that its move needs, and goes if that's put away" {
   set_time_limit(120s)
-  tab = open_supplied(hoarding_winter)
-  expect convoy(tab) == "8 ships"
+  tab = open_match(friends_on(1), hoarding_winter)
+  expect convoy_size(tab) == 8
   tab.click("Hint")
-  expect is_ready(tab)
+  expect is_snap_readied(tab)
   expect turn_says(tab)[1]
     == "Hint: Lock Gull–Krill for good, with a snap. The convoy shrinks to 5. "
       + "Then at most 6 ships can sail on day 12."
@@ -195,34 +186,31 @@ test "a hint readies the snap that its move needs, and goes if that's put away" 
   expect turn_says(tab)[1].starts_with("Pick a blue number")
   tab.click("Hint")
   tab.click(css(".is-pointed"))
-  expect convoy(tab) == "5 ships" and left(tab)[1] == "1"
+  expect convoy_size(tab) == 5 and supplies_left(tab)[1] == "1"
   tab.click("Hint")
   tab.click(css(".is-pointed"))
   expect turn_says(tab)[1] == "A convoy of 6 ships puts to sea."
 }
 
 test "a hint puts away a snap that its move doesn't need" {
-  setup = Setup { chart: 9, computer: none, has_supplies: true }
-  tab = open_saved(saved_match(setup, steps_on(9, voyage_by_gull)))
+  tab = open_match(friends_on(9), voyage_by_gull)
   tab.press("c")
-  expect is_ready(tab)
+  expect is_snap_readied(tab)
   tab.press("h")
-  expect not is_ready(tab)
+  expect not is_snap_readied(tab)
   expect turn_says(tab)[1]
     == "Hint: Lock Jaeger–Narwhal for good. The convoy stays at 11. "
       + "Then at most 11 ships can sail on day 12."
 }
 
 test "a hint says what its move costs in coal" {
-  tab = open_supplied(hoarding_winter + ["Gull–Krill"])
+  tab = open_match(friends_on(1), hoarding_winter + ["Gull–Krill"])
   tab.click("Hint")
   expect turn_says(tab)[1] == "Hint: Sail Gull–Krill, 2 → 5, for 2 sacks. The convoy grows to 9."
 }
 
 test "the computer's snap is saved as one, and so is there after a reload" {
-  tab = open_saved(
-    saved_match(Setup { computer: :ice_master, has_supplies: true }, steps_on(1, hoarding_winter))
-  )
+  tab = open_match(Setup { computer: :ice_master, has_supplies: true }, hoarding_winter)
   wait(1s)
   tab.reload()
   expect tab.texts(css(".logbook li span"))[0] == "Gull–Krill locked, with a snap"
@@ -230,20 +218,20 @@ test "the computer's snap is saved as one, and so is there after a reload" {
 
 test "a move in another tab puts a readied snap away" {
   set_time_limit(120s)
-  tab = open_supplied(["Harbor–Auk"])
+  tab = open_match(friends_on(1), ["Harbor–Auk"])
   tab.press("c")
-  other = open_game()
-  expect is_ready(tab) and not is_ready(other)
+  other = open_page()
+  expect is_snap_readied(tab) and not is_snap_readied(other)
   other.click("Mink–Sea, width 5")
   other.click("Harbor–Auk, width 8")
   wait(1s)
-  expect not is_ready(tab)
+  expect not is_snap_readied(tab)
   tab.click("Mink–Sea, width 4")
-  expect tab.is_visible("Mink–Sea, width 3, costs 4 sacks") and left(tab)[1] == "2"
+  expect tab.is_visible("Mink–Sea, width 3, costs 4 sacks") and supplies_left(tab)[1] == "2"
 }
 
 test "the computer's frost waits for the icebreaker to steam to its channel" {
-  tab = open_saved(saved_match(Setup { has_supplies: true }, []))
+  tab = open_match(Setup { has_supplies: true })
   tab.click(marker("Mink–Sea"))
   wait(2s)
   expect tab.count(css(".logbook li")) == 1
@@ -253,8 +241,8 @@ test "the computer's frost waits for the icebreaker to steam to its channel" {
 
 test "a first visit has supplies, and a new match has them unless its box is unticked" {
   set_time_limit(120s)
-  tab = open_first_visit()
-  expect left(tab) == ["6 sacks", "2"]
+  tab = open_page()
+  expect supplies_left(tab) == ["6 sacks", "2"]
   start_match(tab, "A friend", has_supplies: false)
   tab.reload()
   expect tab.count(css(".supplies")) == 0 and tab.count(css(".is-allowed")) == 3
@@ -262,13 +250,13 @@ test "a first visit has supplies, and a new match has them unless its box is unt
   expect tab.is_checked("Coal and cold snaps")
   tab.click("Coal and cold snaps")
   tab.click("Cancel")
-  start_match(tab, "Pilot", has_supplies: true)
+  start_match(tab, "Pilot")
   tab.reload()
-  expect left(tab) == ["6 sacks", "2"]
+  expect supplies_left(tab) == ["6 sacks", "2"]
 }
 
 test "a new match says how far each level looks ahead, with supplies and without" {
-  tab = open_first_visit()
+  tab = open_page()
   tab.click("New match")
   has_supplies = each(true, false)
   if not has_supplies { tab.click("Coal and cold snaps") }
@@ -280,7 +268,7 @@ test "a new match says how far each level looks ahead, with supplies and without
 }
 
 test "the rules explain coal, snaps and icing in" {
-  tab = open_first_visit()
+  tab = open_page()
   tab.click("How to play")
   for part in ["has 6 sacks of coal", "has 2 cold snaps", "the winter ends at once"] {
     expect tab.has_text(css("dialog"), part)
@@ -290,7 +278,7 @@ test "the rules explain coal, snaps and icing in" {
 test "on a phone, the supplies and the snap's button stay in sight with either end of the chart" {
   set_time_limit(120s)
   (width, height) = each((320, 640), (390, 800), (844, 390))
-  tab = open_supplied(["Harbor–Auk"])
+  tab = open_match(friends_on(1), ["Harbor–Auk"])
   tab.resize(width, height)
   for name in ["Harbor–Cod", "Narwhal–Sea"] {
     tab.focus(marker(name))
@@ -299,12 +287,12 @@ test "on a phone, the supplies and the snap's button stay in sight with either e
   }
 
   tab.tap("Ready a snap")
-  expect is_ready(tab) and not tab.overflows_horizontally(css("html, .supplies"))
+  expect is_snap_readied(tab) and not tab.overflows_horizontally(css("html, .supplies"))
 }
 
 test "the longest previews of what's spent move nothing on the page" {
   set_time_limit(120s)
-  tab = open_supplied([])
+  tab = open_match(friends_on(1))
   tab.resize(each(320, 1280), 800)
   top = tab.bounding_box(css(".turn")).height
   for name in ["Jaeger–Narwhal", "Harbor–Auk", "Jaeger–Narwhal", "Harbor–Auk", "Mink–Narwhal"] {
@@ -312,7 +300,7 @@ test "the longest previews of what's spent move nothing on the page" {
     expect tab.bounding_box(css(".turn")).height == top
     tab.hover(marker(name))
     expect tab.bounding_box(css(".turn")).height == top
-    if name != "Jaeger–Narwhal" or is_ready(tab) { tab.click(marker(name)) }
+    if name != "Jaeger–Narwhal" or is_snap_readied(tab) { tab.click(marker(name)) }
   }
 }
 
@@ -323,22 +311,21 @@ fn spending_in(text: Str) -> (Int, Int) {
 }
 
 fn stock(tab: BrowserTab) -> (Int, Int) {
-  counts = left(tab).map(text => text[..1].to_int() else panic("that's no number"))
+  counts = supplies_left(tab).map(text => text[..1].to_int() else panic("that's no number"))
   (counts[0], counts[1])
 }
 
 test "every move spends just what its preview said, and the log says the same" {
   set_time_limit(300s)
   var rng = random.new(1)
-  tab = open_supplied([])
+  tab = open_match(friends_on(1))
   for _ in 0..14 {
     if rng.below(2) == 0 { tab.press("c") }
     if rng.below(4) == 0 {
       tab.press("h")
     } else {
-      choices =
-        List.filled_by(27, at => css("#channel-{at}.is-allowed")).filter(it => tab.count(it) == 1)
-      tab.hover(rng.choice(choices) else panic("there's always a move"))
+      at = rng.choice(channels_matching(tab, ".is-allowed")) else panic("there's always a move")
+      tab.hover(css("#channel-{at}"))
     }
 
     (coal, snaps) = stock(tab)

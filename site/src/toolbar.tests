@@ -1,10 +1,10 @@
 import test_tabs { css, role, wait }
-import ./page_helpers { open_game, play_to_first_convoy, turn_says }
+import ./page_helpers { open_without_supplies, play_to_first_convoy, turn_says }
 
 with test_tabs
 
 test "Undo takes back a move, whether or not the computer has answered" {
-  tab = open_game()
+  tab = open_without_supplies()
   expect tab.is_disabled("Undo")
   start = tab.texts(css(".marker"))
   tab.click("Harbor–Auk, width 5")
@@ -16,7 +16,7 @@ test "Undo takes back a move, whether or not the computer has answered" {
 }
 
 test "holding U a moment too long takes back just one move" {
-  tab = open_game()
+  tab = open_without_supplies()
   play_to_first_convoy(tab)
   tab.key_down("u")
   for _ in 0..5 { tab.key_repeat("u") }
@@ -29,7 +29,7 @@ test "holding U a moment too long takes back just one move" {
 test "holding any command's key does no more than its first press did" {
   set_time_limit(120s)
   key = each(commands).keys
-  tab = open_game()
+  tab = open_without_supplies()
   play_to_first_convoy(tab)
   tab.click("Undo")
   tab.key_down(key)
@@ -41,7 +41,7 @@ test "holding any command's key does no more than its first press did" {
 }
 
 test "Undo calls back a convoy, along with its score" {
-  tab = open_game()
+  tab = open_without_supplies()
   play_to_first_convoy(tab)
   tab.click("Undo")
   expect turn_says(tab)[0] == "Your move, as captain"
@@ -51,7 +51,7 @@ test "Undo calls back a convoy, along with its score" {
 }
 
 test "a hint names a move without making it, and lasts for one turn" {
-  tab = open_game()
+  tab = open_without_supplies()
   play_to_first_convoy(tab)
   expect tab.is_disabled("Hint")
   tab.click("Undo")
@@ -63,7 +63,7 @@ test "a hint names a move without making it, and lasts for one turn" {
 }
 
 test "the rules open by their key, and other keys don't reach the game behind them" {
-  tab = open_game()
+  tab = open_without_supplies()
   tab.click("Harbor–Auk, width 5")
   tab.press("?")
   expect tab.has_text(role(:dialog), "On days 4, 8 and 12, a convoy")
@@ -73,7 +73,7 @@ test "the rules open by their key, and other keys don't reach the game behind th
 }
 
 test "on a phone, each command still has its words" {
-  tab = open_game()
+  tab = open_without_supplies()
   tab.resize(each(320, 640), 640)
   expect tab.texts(css(".toolbar span")) == ["Undo", "Hint", "How to play", "New match"]
   expect not tab.overflows_horizontally(css("html, .toolbar"))

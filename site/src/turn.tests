@@ -1,14 +1,16 @@
 import random
 import test_tabs { BrowserTab, css, wait }
-import ./fixtures { steps_on, voyage_by_gull, voyage_to_sea }
+import ./fixtures { friends_on, voyage_by_gull, voyage_to_sea }
 import ./game { Setup }
-import ./page_helpers { open_game, open_saved, saved_match, start_match, turn_says }
+import ./page_helpers {
+  click_here, marker, open_match, open_without_supplies, start_match, turn_says,
+}
 
 with test_tabs
 
 // Sails Harbor–Auk by the keyboard, and waits for the frost to lock Eider–Ivory.
 fn open_by_keyboard() -> BrowserTab {
-  tab = open_game()
+  tab = open_without_supplies()
   tab.focus("Harbor–Auk, width 5")
   tab.press("enter")
   wait(1s)
@@ -17,7 +19,7 @@ fn open_by_keyboard() -> BrowserTab {
 }
 
 fn open_by_click() -> BrowserTab {
-  tab = open_game()
+  tab = open_without_supplies()
   tab.click("Harbor–Auk, width 5")
   tab.hover(css("h1"))
   wait(1s)
@@ -41,7 +43,7 @@ test "a hint takes the focus from another number, so Enter makes the hinted move
 }
 
 test "the pointer's preview lasts until it leaves, and then the focus has its own again" {
-  tab = open_game()
+  tab = open_without_supplies()
   tab.focus("Harbor–Auk, width 5")
   tab.hover("Harbor–Cod, width 3")
   expect turn_says(tab)[1] == "Sail Harbor–Cod, 3 → 6. The convoy stays at 12."
@@ -52,7 +54,7 @@ test "the pointer's preview lasts until it leaves, and then the focus has its ow
 const instruction = "Pick a red number to sail that channel. It gets 3 wider."
 
 test "a number that was only clicked or tapped has no preview for keeping the focus" {
-  tab = open_game()
+  tab = open_without_supplies()
   if each(false, true) {
     tab.tap("Harbor–Auk, width 5")
   } else {
@@ -94,7 +96,7 @@ test "a hint takes the focus from a clicked number too, but not from the Hint bu
 }
 
 test "a pointer that lies still on a number doesn't take the preview from the keyboard" {
-  tab = open_game()
+  tab = open_without_supplies()
   tab.hover("Harbor–Cod, width 3")
   tab.focus("Harbor–Auk, width 5")
   expect turn_says(tab)[1] == "Sail Harbor–Auk, 5 → 8. The convoy stays at 12."
@@ -118,11 +120,11 @@ test "whatever keys were pressed, a number with the focus previews just the move
   (seed, opponent, has_supplies) =
     each((1, "Deckhand", false), (2, "A friend", false), (3, "A friend", true))
   var rng = random.new(seed)
-  tab = open_game()
+  tab = open_without_supplies()
   start_match(tab, opponent, has_supplies: has_supplies)
   var moves_made = 0
   for _ in 0..50 {
-    if tab.count(css(".marker:focus")) == 0 { tab.focus(css("[aria-label^='Harbor–Auk']")) }
+    if tab.count(css(".marker:focus")) == 0 { tab.focus(marker("Harbor–Auk")) }
     described = previewed(tab)
     can_be_chosen = tab.count(css(".is-allowed:focus")) == 1
     expect described
@@ -150,19 +152,13 @@ test "whatever keys were pressed, a number with the focus previews just the move
   expect moves_made >= 4
 }
 
-fn open_after(setup: Setup, names: [Str]) -> BrowserTab {
-  open_saved(saved_match(setup, steps_on(setup.chart, names)))
-}
-
-const friends = Setup { chart: 11, computer: none }
-
 test "the last night's hint says how many ships can still sail, and that many do" {
-  tab = open_after(friends, voyage_to_sea)
+  tab = open_match(friends_on(11, has_supplies: false), voyage_to_sea)
   tab.click("Hint")
   expect turn_says(tab)[1]
     == "Hint: Lock Fox–Jaeger for good. The convoy stays at 11. "
       + "Then at most 11 ships can sail on day 12."
-  tab.hover(css("[aria-label^='Loon–Mink']"))
+  tab.hover(marker("Loon–Mink"))
   expect turn_says(tab)[1] == "Narrow Loon–Mink, 5 → 4. The convoy shrinks to 10."
   tab.click("Fox–Jaeger, width 2")
   tab.click("Hint")
@@ -172,7 +168,7 @@ test "the last night's hint says how many ships can still sail, and that many do
 }
 
 test "the last night's figure allows for the captain's reply" {
-  tab = open_after(Setup { chart: 9, computer: none }, voyage_by_gull)
+  tab = open_match(friends_on(9, has_supplies: false), voyage_by_gull)
   tab.click("Hint")
   expect turn_says(tab)[1]
     == "Hint: Narrow Harbor–Cod, 6 → 5. The convoy shrinks to 10. "
@@ -180,20 +176,20 @@ test "the last night's figure allows for the captain's reply" {
 }
 
 test "a hint on the night before says nothing of the last convoy" {
-  tab = open_after(friends, voyage_to_sea[..19])
+  tab = open_match(friends_on(11, has_supplies: false), voyage_to_sea[..19])
   tab.click("Hint")
   expect turn_says(tab)[1] == "Hint: Narrow Narwhal–Sea, 3 → 2. The convoy shrinks to 11."
 }
 
 test "the ice master makes the hinted move on the last night" {
-  tab = open_after(Setup { chart: 11, computer: :ice_master }, voyage_to_sea)
+  tab = open_match(Setup { chart: 11, computer: :ice_master, has_supplies: false }, voyage_to_sea)
   wait(1s)
   expect tab.texts(css(".logbook li span"))[0] == "Fox–Jaeger locked"
 }
 
 test "the last night's longer hint moves nothing on the page" {
   set_time_limit(120s)
-  tab = open_after(friends, voyage_to_sea)
+  tab = open_match(friends_on(11, has_supplies: false), voyage_to_sea)
   tab.resize(each(320, 390, 1280), 800)
   height = tab.bounding_box(css(".turn")).height
   tab.click("Hint")
@@ -201,14 +197,13 @@ test "the last night's longer hint moves nothing on the page" {
 }
 
 test "in a narrow window, the chart stays under the pointer, and a click makes the previewed move" {
-  tab = open_after(Setup { computer: none, has_supplies: true }, [])
+  tab = open_match(friends_on(1))
   tab.resize(280, 800)
   chart = tab.bounding_box(css(".board"))
   tab.hover("Auk–Eider, width 3, costs 1 sack")
   expect tab.bounding_box(css(".board")) == chart
   expect turn_says(tab)[1] == "Sail Auk–Eider, 3 → 6, for 1 sack. The convoy stays at 12."
-  tab.pointer_down()
-  tab.pointer_up()
+  click_here(tab)
   expect tab.texts(css(".logbook li span")) == ["Auk–Eider widened to 6, for 1 sack"]
   expect tab.texts(css(".supplies .captain b")) == ["5 sacks"]
 }
