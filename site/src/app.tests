@@ -1,7 +1,23 @@
 import test_tabs { BrowserTab, css, role, wait }
-import ./page_helpers { convoy_size, open_page, open_without_supplies, play_to_first_convoy }
+import ./page_helpers {
+  convoy_size, log_of, marker, open_page, open_without_supplies, play_to_first_convoy,
+  supplies_left, turn_says,
+}
 
 with test_tabs
+
+// This is the example in README.md.
+test "on a first visit, sailing Eider–Ivory gains two ships, and the deckhand takes one back" {
+  tab = open_page()
+  expect convoy_size(tab) == 12
+  tab.hover(marker("Eider–Ivory"))
+  expect turn_says(tab)[1] == "Sail Eider–Ivory, 2 → 5, for 2 sacks. The convoy grows to 14."
+  tab.click(marker("Eider–Ivory"))
+  expect tab.texts(css(".logbook li")) == ["Day 1 Eider–Ivory widened to 5, for 2 sacks +2"]
+  expect supplies_left(tab)[0] == "4 sacks"
+  wait(2s)
+  expect log_of(tab)[1..] == ["Auk–Dunlin narrowed to 2"] and convoy_size(tab) == 13
+}
 
 fn sum_of(tab: BrowserTab, selector: Str) -> Int {
   tab.texts(css(selector)).sum(text => text.to_int() else panic("that isn't a number"))

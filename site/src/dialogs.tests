@@ -1,6 +1,7 @@
 import test_tabs { BrowserTab, css, wait }
+import ./game { Setup }
 import ./page_helpers {
-  marker, open_without_supplies, play_to_first_convoy, start_match, turn_says,
+  marker, open_match, open_without_supplies, play_to_first_convoy, start_match, turn_says,
 }
 
 with test_tabs
@@ -129,6 +130,15 @@ test "a person can open as the frost, and has to keep away from the icebreaker" 
   expect turn_says(tab)[1] == "Narrow Dunlin–Hare, 3 → 2. The convoy shrinks to 11."
   tab.hover("Eider–Ivory, width 2, convoy −2")
   expect turn_says(tab)[1] == "Lock Eider–Ivory for good. The convoy shrinks to 10."
+}
+
+test "the form for a new match starts from this one's opponent and role, but with supplies" {
+  tab = open_match(Setup { chart: 14, computer: :pilot, first_captain: :two, has_supplies: false })
+  tab.click("New match")
+  expect tab.texts(css("fieldset label:has(:checked) b")) == ["Pilot"]
+  expect tab.texts(css("option:checked")) == ["Frost"]
+  expect tab.is_checked("Coal and cold snaps")
+  expect tab.is_visible("There are charts from 1 to 9999. You're on 14.")
 }
 
 test "a chart that doesn't exist is refused, and Cancel keeps the match" {

@@ -4,7 +4,8 @@ import ./chart { Chart, ChartNumber, channel_name }
 import ./fixtures { friends_on, hoarding_winter, voyage_by_gull, winter_after }
 import ./game { Setup }
 import ./page_helpers {
-  channels_matching, convoy_size, marker, open_match, open_without_supplies, turn_says,
+  channels_matching, convoy_size, marker, open_match, open_without_supplies, supplies_left,
+  turn_says,
 }
 import ./words
 
@@ -94,6 +95,15 @@ test "readying a snap or putting it away changes the figures" with test_tabs {
   expect_figures(tab, ["Harbor–Auk −2", "Harbor–Bear −2", "Cod–Gull −2"])
   tab.click("Put it away")
   expect_figures(tab, plain)
+}
+
+test "a reload puts a readied snap away unspent, and the figures follow" with test_tabs {
+  tab = open_match(friends_on(36))
+  tab.click(marker("Auk–Dunlin"))
+  tab.click("Ready a snap")
+  tab.reload()
+  expect tab.texts(css(".supplies button")) == ["Ready a snap"] and supplies_left(tab)[1] == "2"
+  expect_figures(tab, ["Cod–Gull −2", "Harbor–Auk −1", "Harbor–Bear −1"])
 }
 
 test "a hint that readies a snap changes the figures" with test_tabs {

@@ -147,6 +147,15 @@ test "without supplies, each pair of levels scores what it did before there were
   expect totals == [23, 21, 22, 31, 30, 34, 37, 38, 33]
 }
 
+test "with supplies, each pair of levels scores what it always has on chart 77" {
+  set_time_limit(120s)
+  totals = Skill.all.flat_map(captain => {
+    Skill.all.map(frost => total_between(77, captain, frost, has_supplies: true))
+  })
+
+  expect totals == [30, 29, 28, 43, 39, 39, 44, 39, 39]
+}
+
 test "with supplies, each level does better than the one below, in both roles" {
   set_time_limit(300s)
   charts = List.filled_by(12, i => ChartNumber(i + 1))

@@ -307,6 +307,13 @@ test "a screen reader is told the computer's first move as captain" {
   expect announced(tab) == ["Harbor–Auk widened to 5. The convoy is 12."]
 }
 
+test "a screen reader is told what the computer's first move cost, and Undo can't take that back" {
+  tab = open_match(Setup { computer: :pilot, first_captain: :two, has_supplies: true })
+  wait(1s)
+  expect announced(tab) == ["Eider–Ivory widened to 5, for 2 sacks. The convoy is 14."]
+  expect tab.is_disabled("Undo")
+}
+
 // The newest line of the log, and the convoy that's shown beside the chart.
 fn latest_news(tab: BrowserTab) -> List<Text> {
   ["{tab.texts(css(".logbook li span"))[0]}. The convoy is {convoy_size(tab)}."]
@@ -366,6 +373,27 @@ test "Undo tells a screen reader no move, and the same move is told again when i
   tab.click("Harbor–Auk, width 8")
   wait(1s)
   expect announced(tab) == news
+}
+
+test "undoing a swap of roles brings back the first winter's result, and announces no move" {
+  set_time_limit(120s)
+  tab = open_page()
+  for day in 1..=8 {
+    tab.click(marker("Harbor–Auk"))
+    if day % 4 == 0 { tab.click("Skip") }
+    wait(1s)
+  }
+
+  expect tab.texts(css("dialog > p"))[0].starts_with("Iced in on night 8.")
+  tab.click(css("dialog button", text: "Swap roles"))
+  wait(1s)
+  expect announced(tab) == latest_news(tab)
+  tab.click("Undo")
+  wait(1s)
+  expect tab.texts(css("hgroup p")) == ["First winter"]
+  expect tab.texts(css("tbody tr"))[0] == "You 8 2 0 10"
+  expect tab.texts(css("dialog > p"))[1] == "The total to beat is 10 ships."
+  expect announced(tab) == []
 }
 
 test "a screen reader is told the computer's move in each tab, whichever of them made it" {

@@ -152,6 +152,22 @@ test "whatever keys were pressed, a number with the focus previews just the move
   expect moves_made >= 4
 }
 
+test "if the icebreaker guards the whole bottleneck, the frost's hint is a narrow channel elsewhere" {
+  moves = ["Harbor–Cod", "Hare–Loon", "Cod–Fox", "Mink–Sea", "Narwhal–Sea"]
+  tab = open_match(friends_on(165), moves)
+  expect tab.count(css(".in-bottleneck")) > 0 and tab.count(css(".in-bottleneck.is-allowed")) == 0
+  tab.click("Hint")
+  expect turn_says(tab)[1] == "Hint: Lock Bear–Cod for good. The convoy stays at 10."
+}
+
+test "a hint outlasts a choice that's refused" {
+  tab = open_match(friends_on(9, has_supplies: false))
+  tab.click("Hint")
+  tab.click(marker("Mink–Sea"))
+  expect tab.is_visible("The icebreaker can only sail a channel that's beside it.")
+  expect turn_says(tab)[1] == "Hint: Sail Harbor–Cod, 3 → 6. The convoy grows to 14."
+}
+
 test "the last night's hint says how many ships can still sail, and that many do" {
   tab = open_match(friends_on(11, has_supplies: false), voyage_to_sea)
   tab.click("Hint")
