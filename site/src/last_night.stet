@@ -5,6 +5,7 @@ import ./winter { Move, Winter }
 // bottleneck, then to keeping the snap, and then to the narrowest channel.
 pub fn best_move(night: Winter) -> Move? {
   require night.is_last_night()
+  claim if result is some(move) { night.allows(move) and is_best(night, move) }
 
   night.allowed_moves().min_by(move => {
     is_elsewhere = not night.survey.bottleneck.has(move.at)
@@ -41,4 +42,27 @@ pub fn most_ships_after(night: Winter, move: Move) -> Int {
   })
 
   convoys.max() else panic("the icebreaker is never shut in")
+}
+
+// No allowed move holds the last convoy lower than the chosen one.
+pub spec fn is_best(night: Winter, chosen: Move) -> Bool {
+  require night.is_last_night() and night.allows(chosen)
+
+  every other: Move {
+    if night.allows(other)
+        and most_ships_after(night, other) returns its_ships
+        and most_ships_after(night, chosen) returns ships {
+      ships < its_ships or (ships == its_ships and wins_tie(night, chosen, other))
+    }
+  }
+}
+
+// The bottleneck comes first, then keeping the snap, and then the narrowest.
+spec fn wins_tie(night: Winter, move: Move, other: Move) -> Bool {
+  require 0 <= move.at < night.channels.size and 0 <= other.at < night.channels.size
+
+  strikes = night.survey.bottleneck.has(move.at)
+  if strikes != night.survey.bottleneck.has(other.at) { return strikes }
+  if move.is_snap != other.is_snap { return other.is_snap }
+  night.channels[move.at].width <= night.channels[other.at].width
 }

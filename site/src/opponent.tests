@@ -1,5 +1,5 @@
 import ./chart { Chart, ChartNumber }
-import ./fixtures { free_moves, spent, two_lanes_after, wandering_winter }
+import ./fixtures { two_lanes_after }
 import ./network { Channel, harbor, sea }
 
 fn total_between(
@@ -25,19 +25,6 @@ test "the frost follows the bottleneck when the captain moves it" {
   late = two_lanes_after([0, 1, 0, 2, 0, 1, 0, 2, 0, 1, 0, 2, 0, 1, 0, 2, 0, 1, 0])
   expect late.survey.bottleneck == [2, 3]
   expect choose(late, :deckhand) == Move(3)
-}
-
-test "as the frost, the deckhand does the most damage that it can, except on every third night" {
-  for winter in wandering_winter(each(1, 2, 3), 1, :deckhand, has_supplies: false) {
-    targets = winter.survey.bottleneck.filter_map(at => winter.effect_of(Move(at)))
-    if winter.turn() == :captain or targets.is_empty() { continue }
-    chosen = winter.effect_of(choose(winter, :deckhand) else panic("there's always a move"))
-    if winter.day() is 3 | 6 | 9 {
-      expect chosen?.channel.width == targets.map(effect => effect.channel.width).max()
-    } else {
-      expect chosen?.new_ships == targets.map(effect => effect.new_ships).min()
-    }
-  }
 }
 
 test "a more skillful captain brings more ships through" {
@@ -73,43 +60,6 @@ test "with supplies, each level does better than the one below, in both roles" {
   )
   expect as_captain[0] < as_captain[1] < as_captain[2]
   expect as_frost[0] > as_frost[1] > as_frost[2]
-}
-
-fn gain(winter: Winter, move: Move) -> Int {
-  effect = winter.effect_of(move) else panic("that move isn't allowed")
-  effect.new_ships - effect.old_ships
-}
-
-test "the deckhand spends only coal, and just when that's the one way to grow the convoy" (
-  number: ChartNumber,
-  seed: u32,
-) {
-  for winter in wandering_winter(number, seed, none, has_supplies: true) {
-    chosen = choose(winter, :deckhand) else continue
-    most = winter.allowed_moves().map(move => gain(winter, move)).max() else 0
-    is_stuck = free_moves(winter).all(move => gain(winter, move) <= 0)
-    is_due = is_stuck and most > 0 and winter.day() is not (3 | 6 | 9 | 12)
-    expect not chosen.is_snap and (spent(winter, chosen) > 0) == is_due
-    if not is_due { continue }
-    best = winter.allowed_moves().filter(move => gain(winter, move) == most)
-    expect best.has(chosen) and best.all(move => spent(winter, move) >= spent(winter, chosen))
-  }
-}
-
-test "the pilot and the ice master use both supplies, but not where less is rated as well" {
-  set_time_limit(120s)
-  skill = each(Skill.pilot, Skill.ice_master)
-  var winter = Winter(Chart(each(1, 2)).channels, has_supplies: true)
-  while choose(winter, skill) is some(chosen) {
-    for other in candidates(winter) {
-      if spent(winter, other) >= spent(winter, chosen) or winter.is_last_night() { continue }
-      expect rating(winter, other, skill) != rating(winter, chosen, skill)
-    }
-
-    winter.play(chosen)
-  }
-
-  expect winter.coal < 6 and winter.snaps < 2
 }
 
 test "nobody burns coal for nothing" {

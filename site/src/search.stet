@@ -1,7 +1,37 @@
-// How the computer rates a move, by looking ahead through both sides' candidates.
+// How the computer finds the best of some moves, by looking ahead through both sides' candidates.
 import ./opponent { Skill }
 import ./shortlist { candidates }
+import ./steering { is_in_steering_order, steers_as_well }
 import ./winter { Move, Winter, sailing_days }
+
+// Of moves that are rated alike, this takes the cheapest, and then the first.
+pub fn best_for_captain(winter: Winter, moves: [Move], skill: Skill) -> Move? {
+  proved require winter.turn() == :captain and every move in moves { winter.allows(move) }
+  claim if is_in_steering_order(winter, moves) and result is some(chosen) {
+    every other in moves { suits_captain_as_well(winter, chosen, other, skill) }
+  }
+
+  moves.min_by(move => (-rating(winter, move, skill), sacks_for(winter, move)))
+}
+
+// Of moves that are rated alike, this takes one that keeps the snap, and then the first.
+pub fn best_for_frost(winter: Winter, moves: [Move], skill: Skill) -> Move? {
+  proved require every move in moves { winter.allows(move) }
+  claim if result is some(chosen) {
+    every other in moves { suits_frost_as_well(winter, chosen, other, skill) }
+  }
+
+  moves.min_by(move => (rating(winter, move, skill), move.is_snap))
+}
+
+// The coal that a captain's move burns.
+fn sacks_for(winter: Winter, move: Move) -> Int {
+  claim if winter.turn() == :captain and winter.after(move) returns some(next) {
+    result == winter.coal - next.coal
+  }
+
+  winter.approach_to(winter.channels[move.at]).steps
+}
 
 pub fn rating(winter: Winter, move: Move, skill: Skill) -> Int {
   proved require winter.allows(move)
@@ -44,4 +74,29 @@ fn outlook(before: Winter, move: Move, foresight: Int, given: Bounds) -> Int {
   }
 
   if winter.turn() == :captain { bounds.floor } else { bounds.ceiling }
+}
+
+// The captain wants the most ships that it foresees, then the fewest sacks, and then the most
+// direct way to the current bottleneck.
+pub spec fn suits_captain_as_well(winter: Winter, move: Move, other: Move, skill: Skill) -> Bool {
+  require winter.allows(move) and winter.allows(other)
+
+  if rating(winter, other, skill) returns its_total
+      and rating(winter, move, skill) returns total
+      and sacks_for(winter, other) returns its_sacks
+      and sacks_for(winter, move) returns sacks {
+    total > its_total
+      or (total == its_total
+        and (sacks < its_sacks
+          or (sacks == its_sacks and steers_as_well(winter, move.at, other.at))))
+  }
+}
+
+// The frost wants the fewest ships that it foresees, and then to keep its snap.
+pub spec fn suits_frost_as_well(winter: Winter, move: Move, other: Move, skill: Skill) -> Bool {
+  require winter.allows(move) and winter.allows(other)
+
+  if rating(winter, other, skill) returns its_total and rating(winter, move, skill) returns total {
+    total < its_total or (total == its_total and (other.is_snap or not move.is_snap))
+  }
 }

@@ -79,3 +79,9 @@ fn frost_targets(winter: Winter, moves: [Move]) -> List<Move> {
 pub fn is_beside(winter: Winter, move: Move) -> Bool {
   winter.channels[move.at].touches(winter.icebreaker)
 }
+
+// The frost's move is on the bottleneck, if the rules let it choose any channel there.
+pub spec fn strikes_if_it_can(winter: Winter, chosen: Move) -> Bool {
+  winter.survey.bottleneck.has(chosen.at)
+    or not winter.survey.bottleneck.any(at => winter.allows(Move(at)))
+}
