@@ -2,6 +2,7 @@
 import browser
 import icons { Icon }
 import ./chart { chart_height, chart_width, place_names }
+import ./convoy
 import ./easel { Easel }
 import ./focus
 import ./lands { dividing_line }
@@ -139,7 +140,7 @@ fn animate(canvas: HTMLCanvasElement) {
 
 // Someone who has asked for less motion sees the convoy stand still, halfway to the sea.
 fn ships_under_way(is_still: Bool) -> List<Ship> {
-  sailing = session.sailing else return []
+  sailing = convoy.sailing else return []
   time = if is_still { sailing.voyage.duration() / 2 } else { Clock.now() - sailing.departure }
   sailing.voyage.ships_at(F64(time.ms()) / 1000.0)
 }

@@ -1,8 +1,6 @@
 import test_tabs { BrowserTab, css, wait }
 import ./game { Setup }
-import ./page_helpers {
-  marker, open_match, open_without_supplies, play_to_first_convoy, start_match, turn_says,
-}
+import ./page_helpers { marker, open_match, open_without_supplies, start_match, turn_says }
 
 with test_tabs
 
@@ -152,13 +150,4 @@ test "a chart that doesn't exist is refused, and Cancel keeps the match" {
 
   tab.click("Cancel")
   expect tab.is_visible("Harbor–Auk, width 8")
-}
-
-test "a new match calls off a convoy that's under way" {
-  tab = open_without_supplies()
-  play_to_first_convoy(tab)
-  start_match(tab, "Pilot", has_supplies: false)
-  expect turn_says(tab)[0] == "Your move, as captain"
-  wait(7s)
-  expect tab.count(css(".logbook li")) == 0
 }

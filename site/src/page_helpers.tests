@@ -6,6 +6,7 @@ import ./chart { ChartNumber, chart_width }
 import ./fixtures { steps_on }
 import ./game { Setup, Step }
 import ./point { Point }
+import ./session { Record }
 
 // Opens a tab on the match that the browser has, after saving this text as that match. With nothing
 // saved, it's a first visit: chart 1, as captain, against the deckhand.
@@ -25,6 +26,13 @@ pub fn open_match(setup: Setup, moves: [Str] = []) -> BrowserTab {
 
 // Opens a first visit's match, but without its supplies.
 pub fn open_without_supplies() -> BrowserTab { open_match(Setup { has_supplies: false }) }
+
+// Another tab saves these steps of open_without_supplies's match, and this one doesn't hear of it.
+pub fn save_unheard(tab: BrowserTab, take steps: List<Step>) -> Text {
+  text = json.encode(Record { steps })
+  tab.store(:local, "match", text, is_heard: false)
+  text
+}
 
 // Fills in the form for a new match.
 pub fn start_match(

@@ -3,29 +3,33 @@ import json { Json }
 import storage
 import widgets/toasts
 import ./announcer
+import ./computer
+import ./convoy
 import ./figures { Figure, figures_for }
 import ./focus
 import ./game { Setup, Step, replay, undo_point }
-import ./motion { steaming_time }
 import ./opponent
 import ./point { Point }
-import ./voyage { Voyage }
 import ./winter { Move }
 import ./words
-
-const thinking_time = 900ms
-const dialog_opening_time = 250ms
 
 // How far apart the two halves of a double click or tap may be.
 const double_click_ms = 500.0
 const double_click_pixels = 10.0
 
 // A match is its setup and its steps. The board is always worked out from those.
-data Record { setup: Setup = Setup {}, steps: List<Step> = [] }
+pub data Record { setup: Setup = Setup {}, steps: List<Step> = [] }
 Record is Json
 
-fn Record.is_one_step_after(self, before: Record) -> Bool {
-  @setup == before.setup and @steps.last() is some(step) and @steps == before.steps + [step]
+// One step may be anyone's move, in any tab, or a swap of roles. A jump is Undo, a new match, or
+// catching up on several steps.
+type Change = nothing | one_step | jump
+
+fn Record.change_to(self, next: Record) -> Change {
+  if next == self { return :nothing }
+  is_one_step =
+    next.setup == @setup and next.steps.last() is some(step) and next.steps == @steps + [step]
+  if is_one_step { :one_step } else { :jump }
 }
 
 const first_match = Record { setup: Setup { has_supplies: true } }
@@ -33,12 +37,7 @@ const first_match = Record { setup: Setup { has_supplies: true } }
 live saved = storage.slot("match", first_match, on.outside_change: show_saved())
 
 // The match that this tab shows. It follows the saved one, whichever tab changes that.
-var record = @saved.value
-
-pub data Sailing { voyage: Voyage, departure: Moment }
-
-// Nobody moves while a convoy is under way, so the ships pass through the widths that set its size.
-pub var sailing: Sailing? = none
+pub var record = @saved.value
 
 // The channel that the pointer is on.
 var pointed: Int? = none
@@ -52,7 +51,9 @@ data Click { channel: Int, spot: Point, ms: F64 }
 var last_click: Click? = none
 
 pub live game = replay(@record.setup, @record.steps)
-pub live awaits_person = @game.awaits_person() and @sailing is none
+
+// Nobody moves while a convoy is under way, so the ships pass through the widths that set its size.
+pub live awaits_person = @game.awaits_person() and not convoy.is_under_way
 pub live can_snap = @awaits_person and @game.winter.can_snap()
 pub live points_at_move = @pointed is some(at) and can_choose(at)
 
@@ -69,8 +70,10 @@ pub live considered = [@pointed, focus.at_keyboard, @hint?.at]
 
 live steps_after_undo = undo_point(@record.setup, @record.steps)
 pub live can_undo = @steps_after_undo is not none
-pub live is_resting = @game.stage() != :playing and @sailing is none
-pub live is_night = @game.stage() == :playing and @game.winter.turn() == :frost and @sailing is none
+pub live is_resting = @game.stage() != :playing and not convoy.is_under_way
+
+pub live is_night =
+  @game.stage() == :playing and @game.winter.turn() == :frost and not convoy.is_under_way
 
 // The move that choosing this channel would make, for the preview and the choice alike.
 pub fn move_on(channel: Int) -> Move { Move(channel, is_snap: @is_snap_ready) }
@@ -87,7 +90,7 @@ pub fn choose(channel: Int, event: PointerEvent) {
   if @game.winter.refusal(move_on(channel)) is some(refusal) {
     toasts.show(words.refusal(refusal), duration: 3s)
   } else {
-    advance(Step.making(move_on(channel)))
+    play(move_on(channel))
     if is_by_pointer { @last_click = click }
   }
 }
@@ -105,6 +108,8 @@ pub fn toggle_snap() {
   @is_snap_ready = not @is_snap_ready
   @hint = none
 }
+
+pub fn play(move: Move) { advance(Step.making(move)) }
 
 pub fn swap_roles() {
   if @game.stage() == :half_time { advance(:swap_roles) }
@@ -136,46 +141,27 @@ fn go_to(next: Record) {
 
 // A tab that's catching up comes here twice, and the second time nothing has changed.
 fn show_saved() {
-  has_changed = @saved.value != @record
-  is_one_step_on = @saved.value.is_one_step_after(@record)
-  was_computers_turn = @game.awaits_computer()
-  convoys_before = @game.winter.convoys.size
+  change = @record.change_to(@saved.value)
+  before = @game
   @record = @saved.value
-  @sailing = none
+  clear_turn()
+  match change {
+    :nothing => {}
+    :one_step => {
+      convoy.launch_if_due(before, @game)
+      computer.announce_if_it_moved(before, @game)
+    }
+    :jump => {
+      @last_click = none
+      announcer.hush()
+    }
+  }
+}
+
+// These all belonged to the board that was shown before.
+fn clear_turn() {
+  convoy.end_sailing()
   @pointed = none
   @hint = none
   @is_snap_ready = false
-  has_set_sail = @game.winter.convoys.size > convoys_before and not @game.winter.is_iced_in()
-  if is_one_step_on and has_set_sail {
-    @sailing = Sailing { voyage: Voyage(@game.chart, @game.winter.survey), departure: Clock.now() }
-  }
-
-  if has_changed and not is_one_step_on {
-    @last_click = none
-    announcer.hush()
-  }
-
-  if is_one_step_on and was_computers_turn and @game.log.last() is some(effect) {
-    // The result's dialog would cut short whatever was being said as it opened.
-    announcer.say(words.announcement(effect), if @is_resting { dialog_opening_time } else { 0s })
-  }
-}
-
-pub fn end_sailing() { @sailing = none }
-
-task see_convoy_out {
-  run while @sailing is not none
-
-  await sleep(@sailing?.voyage.duration() else 0s)
-  end_sailing()
-}
-
-task play_for_computer {
-  run while @game.awaits_computer() and @sailing is none
-  restart on @record
-
-  // The frost lets the icebreaker get to its channel first, or it might lock the way there.
-  await sleep(thinking_time + steaming_time * (@game.log.last()?.coal_spent else 0))
-  skill = @game.setup.computer else return
-  advance(Step.making(opponent.choose(@game.winter, skill) else panic("there's always a move")))
 }

@@ -209,13 +209,6 @@ test "a hint says what its move costs in coal" {
   expect turn_says(tab)[1] == "Hint: Sail Gull–Krill, 2 → 5, for 2 sacks. The convoy grows to 9."
 }
 
-test "the computer's snap is saved as one, and so is there after a reload" {
-  tab = open_match(Setup { computer: :ice_master, has_supplies: true }, hoarding_winter)
-  wait(1s)
-  tab.reload()
-  expect tab.texts(css(".logbook li span"))[0] == "Gull–Krill locked, with a snap"
-}
-
 test "a move in another tab puts a readied snap away" {
   set_time_limit(120s)
   tab = open_match(friends_on(1), ["Harbor–Auk"])
@@ -228,15 +221,6 @@ test "a move in another tab puts a readied snap away" {
   expect not is_snap_readied(tab)
   tab.click("Mink–Sea, width 4")
   expect tab.is_visible("Mink–Sea, width 3, costs 4 sacks") and supplies_left(tab)[1] == "2"
-}
-
-test "the computer's frost waits for the icebreaker to steam to its channel" {
-  tab = open_match(Setup { has_supplies: true })
-  tab.click(marker("Mink–Sea"))
-  wait(2s)
-  expect tab.count(css(".logbook li")) == 1
-  wait(1s)
-  expect tab.count(css(".logbook li")) == 2
 }
 
 test "a first visit has supplies, and a new match has them unless its box is unticked" {

@@ -1,5 +1,6 @@
 // Says whose move it is, and what the channel that they're pointing at would do.
 import icons { Icon }
+import ./convoy
 import ./dialogs { GoOn }
 import ./last_night { most_ships_after }
 import ./session
@@ -40,17 +41,17 @@ view Spacer(children: view()) {
 
 view Status() {
   live winter = session.game.winter
-  live is_moving = session.sailing is none and not @winter.is_over()
+  live is_moving = not convoy.is_under_way and not @winter.is_over()
 
   <section
     class="panel turn {if @is_moving { @winter.turn().name } else { "convoy" }}"
     role="status"
   >
-    if session.sailing is not none {
+    if convoy.is_under_way {
       <h2><Icon name={icons.ship}/>"Day {@winter.day()} is a sailing day"</h2>
       <div>
         <p>{words.departure(@winter.survey.ships)}</p>
-        <button on.click={session.end_sailing()}>"Skip"</button>
+        <button on.click={convoy.end_sailing()}>"Skip"</button>
       </div>
     } else if session.is_resting {
       <h2><Icon name={icons.anchor}/>{words.outcome(session.game)}</h2>

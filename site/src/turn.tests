@@ -1,7 +1,6 @@
 import random
 import test_tabs { BrowserTab, css, wait }
 import ./fixtures { friends_on, voyage_by_gull, voyage_to_sea }
-import ./game { Setup }
 import ./page_helpers {
   click_here, marker, open_match, open_without_supplies, start_match, turn_says,
 }
@@ -195,12 +194,6 @@ test "a hint on the night before says nothing of the last convoy" {
   tab = open_match(friends_on(11, has_supplies: false), voyage_to_sea[..19])
   tab.click("Hint")
   expect turn_says(tab)[1] == "Hint: Narrow Narwhal–Sea, 3 → 2. The convoy shrinks to 11."
-}
-
-test "the ice master makes the hinted move on the last night" {
-  tab = open_match(Setup { chart: 11, computer: :ice_master, has_supplies: false }, voyage_to_sea)
-  wait(1s)
-  expect tab.texts(css(".logbook li span"))[0] == "Fox–Jaeger locked"
 }
 
 test "the last night's longer hint moves nothing on the page" {
