@@ -2,6 +2,7 @@
 import browser
 import icons { Icon }
 import ./chart { chart_height, chart_width, place_names }
+import ./choice
 import ./convoy
 import ./easel { Easel }
 import ./focus
@@ -10,6 +11,7 @@ import ./motion { at_rest }
 import ./network { Channel }
 import ./picture { paint_game }
 import ./point { Point }
+import ./pointer
 import ./session
 import ./winter { Effect }
 import ./words
@@ -23,11 +25,11 @@ pub view Board() {
     // The markers do all that a click on the canvas does, so a screen reader can pass over it.
     <canvas
       role="presentation"
-      class.is-pointing={session.points_at_move}
+      class.is-pointing={choice.is_pointing_at_move}
       on.mount={await animate(element)}
-      on.pointermove={session.point_at(channel_under(event))}
-      on.pointerleave={session.point_at(none)}
-      on.click={if channel_under(event) is some(at) { session.choose(at, event) }}
+      on.pointermove={pointer.point_at(channel_under(event))}
+      on.pointerleave={pointer.point_at(none)}
+      on.click={if channel_under(event) is some(at) { choice.choose(at, event) }}
     ></canvas>
     for place, spot in session.game.chart.spots key place {
       <span
@@ -65,42 +67,42 @@ view Splash(effect: Effect) {
 
 view Marker(at: Int, channel: Channel) {
   live middle = session.game.chart.course(at).middle()
-  live deed = session.game.winter.deed(channel, session.is_snap_ready)
-  live is_for_captain = session.can_choose(at) and @deed == :widen
+  live deed = session.game.winter.deed(channel, choice.is_snap_ready)
+  live is_for_captain = choice.can_choose(at) and @deed == :widen
   live cost = if @is_for_captain { session.game.winter.approach_to(channel).steps } else { 0 }
-  live change = session.figures.first_where(figure => figure.at == at)?.change
+  live change = choice.figures.first_where(figure => figure.at == at)?.change
 
   // A number can slide under a pointer that's lying still, and then the keyboard comes first.
   fn meet_pointer() {
-    if focus.at_keyboard is none { session.point_at(at) }
+    if focus.at_keyboard is none { pointer.point_at(at) }
   }
 
   // The keyboard takes the preview from the pointer, until that moves again.
   fn take_focus() {
     focus.note_arrival(at)
-    if focus.at_keyboard == at { session.point_at(none) }
+    if focus.at_keyboard == at { pointer.point_at(none) }
   }
 
   <button
     id={focus.marker_id(at)}
     class="plain marker"
-    class.is-allowed={session.can_choose(at)}
+    class.is-allowed={choice.can_choose(at)}
     class.costs-coal={@cost > 0}
-    class.is-pointed={session.considered == at}
+    class.is-pointed={choice.previewed == at}
     class.is-locked={channel.width == 0}
-    class.is-lockable={session.can_choose(at) and @deed == :lock}
+    class.is-lockable={choice.can_choose(at) and @deed == :lock}
     class.in-bottleneck={session.game.winter.survey.bottleneck.has(at)}
     style.--along={@middle.x / chart_width}
     style.--across={@middle.y / chart_height}
     aria-label={words.channel_label(channel, cost: @cost, change: @change)}
-    tabindex={if session.can_choose(at) { 0 } else { -1 }}
+    tabindex={if choice.can_choose(at) { 0 } else { -1 }}
     on.pointerenter={meet_pointer()}
-    on.pointermove={session.point_at(at)}
-    on.pointerleave={session.point_at(none)}
-    on.mousedown={focus.note_click(at)}
+    on.pointermove={pointer.point_at(at)}
+    on.pointerleave={pointer.point_at(none)}
+    on.mousedown={pointer.note_press(at)}
     on.focus={take_focus()}
     on.blur={focus.note_departure(at)}
-    on.click={session.choose(at, event)}
+    on.click={choice.choose(at, event)}
   >
     if channel.width == 0 {
       <Icon name={icons.lock}/>
@@ -134,7 +136,7 @@ fn animate(canvas: HTMLCanvasElement) {
     last_frame = now
     brush = easel.begin_frame(session.game.chart) else continue
     ships = ships_under_way(is_still)
-    paint_game(brush, session.game, motion, @line, session.figures, session.considered, ships)
+    paint_game(brush, session.game, motion, @line, choice.figures, choice.previewed, ships)
   }
 }
 

@@ -70,6 +70,10 @@ pub fn convoy_size(tab: BrowserTab) -> Int {
   ships
 }
 
+pub fn is_icebreaker_at(tab: BrowserTab, place: Str) -> Bool {
+  tab.texts(css(".board > .sr-only")) == ["The icebreaker is at {place}."]
+}
+
 // What the log says of each move, from the first to the latest.
 pub fn log_of(tab: BrowserTab) -> List<Text> { tab.texts(css(".logbook li span")).reversed() }
 

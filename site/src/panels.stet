@@ -2,6 +2,7 @@
 import fields
 import extra/data_table
 import ./chart { channel_name }
+import ./choice
 import ./game { Game, Player }
 import ./session
 import ./winter { sailing_days }
@@ -11,14 +12,14 @@ pub view Figures() {
   <section class="panel figures">
     <h2>"Moves that change the convoy"</h2>
     // Each new list starts from its top, where the largest change is.
-    <div key={session.figures}>
+    <div key={choice.figures}>
       if not session.awaits_person {
         <p>"These show when it's your move."</p>
-      } else if session.figures.is_empty() {
+      } else if choice.figures.is_empty() {
         <p>"No move would change it at once."</p>
       }
       <ul>
-        for figure in session.figures key figure.at {
+        for figure in choice.figures key figure.at {
           channel = session.game.winter.channels[figure.at]
           <li>
             <span>{channel_name(channel)}</span>

@@ -2,10 +2,12 @@ import random
 import test_tabs { css, wait }
 import ./chart { Chart }
 import ./fixtures { shuttling, steps_on }
+import ./opponent
 import ./page_helpers {
   color_at, convoy_size, marker, open_page, open_without_supplies, play_to_first_convoy,
   save_unheard, start_match, turn_says,
 }
+import ./words
 
 with test_tabs
 

@@ -1,5 +1,6 @@
 // What each side has left to spend this winter.
 import icons { Icon }
+import ./choice
 import ./session
 import ./winter { coal_per_winter, snaps_per_winter }
 import ./words
@@ -26,11 +27,11 @@ pub view Supplies() {
     </p>
     <button
       class="small"
-      class.is-ready={session.is_snap_ready}
-      disabled={not session.can_snap}
-      on.click={session.toggle_snap()}
+      class.is-ready={choice.is_snap_ready}
+      disabled={not choice.can_snap}
+      on.click={choice.toggle_snap()}
     >
-      if session.is_snap_ready { "Put it away" } else { "Ready a snap" }
+      if choice.is_snap_ready { "Put it away" } else { "Ready a snap" }
     </button>
   </section>
 }

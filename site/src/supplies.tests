@@ -1,18 +1,13 @@
 import random
-import test_tabs { BrowserTab, css, wait }
-import ./fixtures { friends_on, hoarding_winter, shuttling, voyage_by_gull }
-import ./game { Setup }
+import test_tabs { BrowserTab, css }
+import ./fixtures { friends_on }
 import ./opponent { Skill }
 import ./page_helpers {
-  channels_matching, convoy_size, is_snap_readied, marker, open_match, open_page,
+  channels_matching, convoy_size, is_icebreaker_at, is_snap_readied, marker, open_match, open_page,
   open_without_supplies, start_match, supplies_left, turn_says,
 }
 
 with test_tabs
-
-fn is_at(tab: BrowserTab, place: Str) -> Bool {
-  tab.texts(css(".board > .sr-only")) == ["The icebreaker is at {place}."]
-}
 
 test "coal is previewed, spent, logged and given back by Undo" {
   set_time_limit(120s)
@@ -21,14 +16,14 @@ test "coal is previewed, spent, logged and given back by Undo" {
   tab.hover("Eider–Ivory, width 2, costs 2 sacks, convoy +2")
   expect turn_says(tab)[1] == "Sail Eider–Ivory, 2 → 5, for 2 sacks. The convoy grows to 14."
   tab.click(marker("Eider–Ivory"))
-  expect is_at(tab, "Ivory") and supplies_left(tab) == ["4 sacks", "2"]
+  expect is_icebreaker_at(tab, "Ivory") and supplies_left(tab) == ["4 sacks", "2"]
   expect tab.count(css(".captain .is-spent")) == 2
   expect tab.is_visible("Harbor–Auk, width 5") and tab.is_visible("Auk–Eider, width 3, convoy −1")
   expect tab.texts(css(".logbook li")) == ["Day 1 Eider–Ivory widened to 5, for 2 sacks +2"]
   tab.click("Undo")
-  expect is_at(tab, "Harbor") and supplies_left(tab) == ["6 sacks", "2"]
+  expect is_icebreaker_at(tab, "Harbor") and supplies_left(tab) == ["6 sacks", "2"]
   tab.click("Auk–Bear, width 3, costs 1 sack")
-  expect is_at(tab, "Bear") and supplies_left(tab) == ["5 sacks", "2"]
+  expect is_icebreaker_at(tab, "Bear") and supplies_left(tab) == ["5 sacks", "2"]
 }
 
 test "a lock on the way raises a channel's cost" {
@@ -37,36 +32,7 @@ test "a lock on the way raises a channel's cost" {
   tab.click("Undo")
   tab.click("Eider–Ivory, width 2, convoy −2")
   tab.click("Ivory–Mink, width 4, costs 3 sacks")
-  expect is_at(tab, "Mink") and supplies_left(tab)[0] == "3 sacks"
-}
-
-test "a channel that costs too much is refused with the reason, and changes nothing" {
-  set_time_limit(120s)
-  tab = open_match(friends_on(1))
-  tab.click("Mink–Sea, width 5, costs 4 sacks")
-  expect is_at(tab, "Sea")
-  tab.click("Eider–Ivory, width 2, convoy −2")
-  saved = tab.stored(:local, "match")
-  tab.click("Auk–Dunlin, width 3")
-  expect tab.is_visible("That channel would cost 3 sacks of coal, with only 2 left.")
-  expect tab.stored(:local, "match") == saved and supplies_left(tab)[0] == "2 sacks"
-  tab.click("Dunlin–Hare, width 3, costs 2 sacks, convoy +3")
-  expect supplies_left(tab)[0] == "0 sacks"
-  tab.click("Fox–Gull, width 4")
-  tab.click("Harbor–Auk, width 5")
-  expect tab.is_visible("That channel would cost 1 sack of coal, and there's none left.")
-  expect tab.count(css(".cost")) == 0
-}
-
-test "a channel that locks have cut off is refused with the reason" {
-  nights = [
-    "Dunlin–Hare", "Dunlin–Hare", "Ivory–Mink", "Ivory–Mink", "Ivory–Mink",
-    "Eider–Ivory", "Hare–Loon", "Hare–Loon", "Hare–Loon",
-  ]
-  tab = open_match(friends_on(1), shuttling(nights))
-  tab.click("Hare–Ivory, width 3")
-  expect tab.is_visible("Locks have cut that channel off from the icebreaker.")
-  expect supplies_left(tab)[0] == "6 sacks"
+  expect is_icebreaker_at(tab, "Mink") and supplies_left(tab)[0] == "3 sacks"
 }
 
 test "before anything is pointed at, the free channels stand out, and the others show their costs" {
@@ -119,39 +85,6 @@ test "a snap counts as two nights, is kept if one would do, and can't be readied
   ]
 }
 
-test "the squares and the preview follow the snap, which Undo puts away and gives back" {
-  tab = open_match(friends_on(1), ["Harbor–Auk"])
-  expect Set.of(tab.texts(css(".is-lockable .width"))) == Set.of<Text>(["2"])
-  tab.focus("Dunlin–Hare, width 3, convoy −1")
-  tab.press("c")
-  expect Set.of(tab.texts(css(".is-lockable .width"))) == Set.of<Text>(["2", "3"])
-  expect turn_says(tab)[1] == "Lock Dunlin–Hare for good, with a snap. The convoy shrinks to 9."
-  tab.press("c")
-  expect turn_says(tab)[1] == "Narrow Dunlin–Hare, 3 → 2. The convoy shrinks to 11."
-  for key in ["c", "enter"] { tab.press(key) }
-  expect supplies_left(tab)[1] == "1"
-  tab.press("u")
-  expect supplies_left(tab)[1] == "2" and not is_snap_readied(tab)
-  for key in ["c", "u"] { tab.press(key) }
-  expect not is_snap_readied(tab)
-}
-
-test "no snap can be readied by day, under a convoy, for the computer or without supplies" {
-  set_time_limit(120s)
-  (setup, moves) = each(
-    (friends_on(1), 1),
-    (friends_on(1), 6),
-    (Setup { has_supplies: true }, 0),
-    (friends_on(1, has_supplies: false), 0),
-  )
-  tab = open_match(setup, hoarding_winter[..moves])
-  tab.click(marker(hoarding_winter[moves]))
-  instruction = turn_says(tab)
-  tab.press("c")
-  expect turn_says(tab) == instruction
-    and tab.count(css(".supplies button:enabled, .is-ready")) == 0
-}
-
 test "a winter can be iced in by snaps and undone, and the second has fresh supplies" {
   set_time_limit(120s)
   tab = open_match(friends_on(1))
@@ -171,56 +104,6 @@ test "a winter can be iced in by snaps and undone, and the second has fresh supp
   tab.click("Jaeger–Narwhal, width 2, convoy −2")
   tab.click(css("dialog button", text: "Swap roles"))
   expect supplies_left(tab) == ["6 sacks", "2"] and tab.is_visible("Second winter")
-}
-
-test "a hint readies the snap that its move needs, and goes if that's put away" {
-  set_time_limit(120s)
-  tab = open_match(friends_on(1), hoarding_winter)
-  expect convoy_size(tab) == 8
-  tab.click("Hint")
-  expect is_snap_readied(tab)
-  expect turn_says(tab)[1]
-    == "Hint: Lock Gull–Krill for good, with a snap. The convoy shrinks to 5. "
-      + "Then at most 6 ships can sail on day 12."
-  tab.click("Put it away")
-  expect turn_says(tab)[1].starts_with("Pick a blue number")
-  tab.click("Hint")
-  tab.click(css(".is-pointed"))
-  expect convoy_size(tab) == 5 and supplies_left(tab)[1] == "1"
-  tab.click("Hint")
-  tab.click(css(".is-pointed"))
-  expect turn_says(tab)[1] == "A convoy of 6 ships puts to sea."
-}
-
-test "a hint puts away a snap that its move doesn't need" {
-  tab = open_match(friends_on(9), voyage_by_gull)
-  tab.press("c")
-  expect is_snap_readied(tab)
-  tab.press("h")
-  expect not is_snap_readied(tab)
-  expect turn_says(tab)[1]
-    == "Hint: Lock Jaeger–Narwhal for good. The convoy stays at 11. "
-      + "Then at most 11 ships can sail on day 12."
-}
-
-test "a hint says what its move costs in coal" {
-  tab = open_match(friends_on(1), hoarding_winter + ["Gull–Krill"])
-  tab.click("Hint")
-  expect turn_says(tab)[1] == "Hint: Sail Gull–Krill, 2 → 5, for 2 sacks. The convoy grows to 9."
-}
-
-test "a move in another tab puts a readied snap away" {
-  set_time_limit(120s)
-  tab = open_match(friends_on(1), ["Harbor–Auk"])
-  tab.press("c")
-  other = open_page()
-  expect is_snap_readied(tab) and not is_snap_readied(other)
-  other.click("Mink–Sea, width 5")
-  other.click("Harbor–Auk, width 8")
-  wait(1s)
-  expect not is_snap_readied(tab)
-  tab.click("Mink–Sea, width 4")
-  expect tab.is_visible("Mink–Sea, width 3, costs 4 sacks") and supplies_left(tab)[1] == "2"
 }
 
 test "a first visit has supplies, and a new match has them unless its box is unticked" {

@@ -1,6 +1,7 @@
 // The commands. One list feeds their buttons, their keys and the help.
 import icons { Icon }
 import widgets/shortcuts { Command }
+import ./choice
 import ./dialogs
 import ./session
 
@@ -26,7 +27,7 @@ fn is_available(order: Order) -> Bool {
   match order {
     :undo => session.can_undo
     :hint => session.awaits_person
-    :snap => session.can_snap
+    :snap => choice.can_snap
     else => true
   }
 }
@@ -34,8 +35,8 @@ fn is_available(order: Order) -> Bool {
 fn carry_out(order: Order) {
   match order {
     :undo => session.undo()
-    :hint => session.ask_for_hint()
-    :snap => session.toggle_snap()
+    :hint => choice.ask_for_hint()
+    :snap => choice.toggle_snap()
     :rules => dialogs.open(:rules)
     :new_match => dialogs.open(:new_match)
   }

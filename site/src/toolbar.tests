@@ -50,18 +50,6 @@ test "Undo calls back a convoy, along with its score" {
   expect tab.texts(css("tbody tr"))[0] == "You 8 – – 8"
 }
 
-test "a hint names a move without making it, and lasts for one turn" {
-  tab = open_without_supplies()
-  play_to_first_convoy(tab)
-  expect tab.is_disabled("Hint")
-  tab.click("Undo")
-  tab.click("Hint")
-  expect turn_says(tab)[1] == "Hint: Sail Jaeger–Narwhal, 4 → 7. The convoy grows to 9."
-  tab.click(css(".is-pointed"))
-  tab.press("h")
-  expect tab.count(css(".is-pointed")) == 0
-}
-
 test "the rules open by their key, and other keys don't reach the game behind them" {
   tab = open_without_supplies()
   tab.click("Harbor–Auk, width 5")

@@ -1,18 +1,19 @@
 // Says whose move it is, and what the channel that they're pointing at would do.
 import icons { Icon }
+import ./choice
 import ./convoy
 import ./dialogs { GoOn }
 import ./last_night { most_ships_after }
 import ./session
 import ./words
 
-live preview = if session.considered is some(at) {
-  session.game.winter.effect_of(session.move_on(at))
+live preview = if choice.previewed is some(at) {
+  session.game.winter.effect_of(choice.move_on(at))
 } else {
   none
 }
 
-live shown_hint = if session.considered == session.hint?.at { session.hint } else { none }
+live shown_hint = if choice.previewed == choice.hint?.at { choice.hint } else { none }
 
 // The panel lies over unseen ones that have the longest texts. So whatever the window and the font,
 // neither a preview nor the next turn changes its height, and the chart stays under the pointer.
@@ -66,9 +67,9 @@ view Status() {
         <p>
           if @shown_hint is not none { <b>"Hint: "</b> }
           if @preview is some(effect) {
-            {words.preview(effect, is_snap_ready: session.is_snap_ready)}
+            {words.preview(effect, is_snap_ready: choice.is_snap_ready)}
           } else {
-            {words.instruction(session.game, session.is_snap_ready)}
+            {words.instruction(session.game, choice.is_snap_ready)}
           }
           if @winter.is_last_night() and @shown_hint is some(move) {
             " {words.last_convoy_limit(most_ships_after(@winter, move))}"
