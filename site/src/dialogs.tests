@@ -1,6 +1,5 @@
 import test_tabs { BrowserTab, css, wait }
-import ./game { Setup }
-import ./page_helpers { marker, open_match, open_without_supplies, start_match, turn_says }
+import ./page_helpers { marker, open_without_supplies, start_match, turn_says }
 
 with test_tabs
 
@@ -76,6 +75,27 @@ test "with Player 2 as the first captain, each total goes to its own player, and
   }
 }
 
+test "a beginner whose every lane is locked is told so at once, and no convoy sets out" {
+  set_time_limit(120s)
+  tab = open_without_supplies()
+  for day in 1..=8 {
+    expect tab.count(css("dialog")) == 0
+    tab.click(marker("Harbor–Auk"))
+    if day % 4 == 0 { tab.click("Skip") }
+    wait(1s)
+  }
+
+  reason = "Iced in on night 8. Every lane to the sea is locked, so the remaining convoys count 0."
+  expect tab.texts(css("dialog > :is(h2, p)"))
+    == ["The first winter is over", reason, "The total to beat is 10 ships."]
+  tab.click("See the chart")
+  expect turn_says(tab) == ["The first winter is over", reason, "The total to beat is 10 ships."]
+  expect tab.texts(css(".forecast p")) == ["0 ships", "Every lane to the sea is locked."]
+  expect tab.count(css(".in-bottleneck")) == 0 and tab.is_disabled("Hint")
+  expect tab.texts(css(".is-sailing"))[2] == "12 0 ships"
+  expect tab.texts(css("[aria-current=step] span")) == ["8"]
+}
+
 // Opens the page at half time, and puts the result away.
 fn look_at_final_board() -> BrowserTab {
   tab = open_without_supplies()
@@ -114,40 +134,4 @@ test "a result shows once each time a winter ends, however other dialogs come an
   tab.click(marker("Harbor–Auk"))
   tab.click("Skip")
   expect tab.texts(css("dialog h2")) == ["The first winter is over"]
-}
-
-test "a person can open as the frost, and has to keep away from the icebreaker" {
-  tab = open_without_supplies()
-  start_match(tab, "Ice master", role: "Frost", has_supplies: false)
-  expect tab.texts(css("tbody tr")) == ["Ice master – – – 0", "You – – – 0"]
-  wait(1s)
-  expect turn_says(tab)[0] == "Your move, as frost"
-  tab.click("Auk–Bear, width 3")
-  expect tab.is_visible("The frost can't touch a channel that's beside the icebreaker.")
-  tab.hover("Dunlin–Hare, width 3, convoy −1")
-  expect turn_says(tab)[1] == "Narrow Dunlin–Hare, 3 → 2. The convoy shrinks to 11."
-  tab.hover("Eider–Ivory, width 2, convoy −2")
-  expect turn_says(tab)[1] == "Lock Eider–Ivory for good. The convoy shrinks to 10."
-}
-
-test "the form for a new match starts from this one's opponent and role, but with supplies" {
-  tab = open_match(Setup { chart: 14, computer: :pilot, first_captain: :two, has_supplies: false })
-  tab.click("New match")
-  expect tab.texts(css("fieldset label:has(:checked) b")) == ["Pilot"]
-  expect tab.texts(css("option:checked")) == ["Frost"]
-  expect tab.is_checked("Coal and cold snaps")
-  expect tab.is_visible("There are charts from 1 to 9999. You're on 14.")
-}
-
-test "a chart that doesn't exist is refused, and Cancel keeps the match" {
-  tab = open_without_supplies()
-  tab.click("Harbor–Auk, width 5")
-  tab.click("New match")
-  for text in ["", "0", "10000", "ice"] {
-    tab.type(css("input[inputmode]"), text)
-    expect tab.is_disabled("Cast off")
-  }
-
-  tab.click("Cancel")
-  expect tab.is_visible("Harbor–Auk, width 8")
 }

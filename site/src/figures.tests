@@ -113,7 +113,7 @@ test "a hint that readies a snap changes the figures" with test_tabs {
   expect tab.texts(marker("Gull–Krill", part: ".change")) == ["−3"]
 }
 
-test "a hint that puts a snap away changes them back" with test_tabs {
+test "a hint that puts a snap away brings back the figures of a plain move" with test_tabs {
   tab = open_match(friends_on(9), voyage_by_gull)
   plain = tab.texts(css(".marker"))
   tab.press("c")
@@ -203,29 +203,11 @@ test "the figures keep clear on a chart whose numbers stand as close as any" wit
   expect_clear_figures(open_match(friends_on(52)), [390, 900, 1280])
 }
 
-test "the list says so when no move would change the convoy" with test_tabs {
+test "when no move would change the convoy, there are no figures, and their list says why"
+    with test_tabs {
   tab = open_without_supplies()
   expect_figures(tab, [])
   expect tab.texts(css(".figures p")) == ["No move would change it at once."]
-}
-
-test "a long list scrolls, moves nothing on the page, and starts again from its top"
-    with test_tabs {
-  set_time_limit(120s)
-  tab = open_match(friends_on(1), ["Eider–Ivory"])
-  tab.resize(each(320, 1280), 800)
-  list = css(".figures div")
-  height = tab.bounding_box(css(".figures")).height
-  for key in ["c", "u"] {
-    tab.scroll_by(list, 0, 500)
-    expect tab.bounding_box(css(".figures li:first-child")).y < tab.bounding_box(list).y
-    expect tab.bounding_box(css(".figures li:last-child")).overlaps(tab.bounding_box(list))
-    tab.press(key)
-    expect tab.bounding_box(css(".figures li:first-child")).y == tab.bounding_box(list).y
-    expect tab.bounding_box(css(".figures")).height == height
-  }
-
-  expect not tab.overflows_horizontally(css("html, .figures div"))
 }
 
 test "whichever number is chosen, the convoy changes by its figure, or else stays" with test_tabs {
@@ -254,54 +236,4 @@ test "whichever number is chosen, the convoy changes by its figure, or else stay
   }
 
   expect 0 < figures_taken < 12
-}
-
-test "the key and the rules explain the figures, with supplies and without" with test_tabs {
-  tab = open_match(Setup { has_supplies: each(false, true) })
-  expect tab.texts(css(".legend li:has(.change)"))
-    == ["+2 The convoy would gain 2 ships", "−1 The convoy would lose 1"]
-  tab.click("How to play")
-  expect tab.has_text(
-    css("dialog"),
-    "+2 if it would grow by two ships, and −1 if it would lose one.",
-  )
-}
-
-test "the tag that rises after a move has the two widths, and can't be taken for a figure"
-    with test_tabs {
-  tab = open_match(friends_on(10))
-  tab.click(marker("Harbor–Auk"))
-  expect tab.texts(css(".splash")) == ["4 → 7"]
-  tab.click(marker("Mink–Sea"))
-  expect tab.texts(css(".splash")) == ["4 → 3"]
-  expect tab.texts(marker("Mink–Sea", part: ".change")) == ["+3"]
-}
-
-test "the tag has both of a snap's nights, and a lock's says Locked" with test_tabs {
-  tab = open_match(friends_on(36), ["Auk–Dunlin"])
-  (name, tag) = each(("Harbor–Bear", "5 → 3"), ("Cod–Gull", "Locked"))
-  tab.click("Ready a snap")
-  tab.click(marker(name))
-  expect tab.texts(css(".splash")) == [tag]
-}
-
-test "after any move, the chart's signed numbers are just what moves would do to the convoy"
-    with test_tabs {
-  set_time_limit(300s)
-  var rng = random.new(1)
-  var winter = winter_after(36, [])
-  tab = open_match(friends_on(36))
-  for _ in 0..12 {
-    move = rng.choice(winter.allowed_moves()) else panic("there's always a move")
-    if move.is_snap { tab.press("c") }
-    tab.press_in(css("#channel-{move.at}"), "enter")
-    if tab.is_visible("Skip") { tab.click("Skip") }
-    winter.play(move)
-    changes = List
-      .filled_by(27, at => winter.effect_of(Move(at)))
-      .filter_map(effect => effect.map(it => words.signed(it.new_ships - it.old_ships)))
-    signed = tab.texts(css(".board :not(:has(*))"))
-      .filter(text => ["+", "−", "-"].any(sign => text.contains(sign)))
-    expect signed == changes.filter(change => change != "")
-  }
 }

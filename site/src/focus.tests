@@ -90,7 +90,7 @@ test "the keyboard can take over a number that was clicked, and the pointer can 
   expect turn_says(tab)[1] == instruction
 }
 
-test "a hint takes the focus from a clicked number too, but not from the Hint button" {
+test "a hint takes the focus from a clicked number, but not from the Hint button" {
   tab = open_by_click()
   is_on_button = each(false, true)
   if is_on_button { tab.press_in("Hint", "enter") } else { tab.press("h") }

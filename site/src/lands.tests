@@ -55,19 +55,28 @@ fn check_lines(chart: Chart, boards: [Winter]) {
   }
 }
 
-test "the line crosses the bottleneck, and no other open channel" (number: ChartNumber, seed: u32) {
+test "the amber line crosses just the bottleneck, against a random frost" (
+  number: ChartNumber,
+  seed: u32,
+) {
   check_lines(Chart(number), wandering_winter(number, seed, none, has_supplies: false))
 }
 
-test "the line is right against the computer's frost too" (number: ChartNumber, seed: u32) {
+test "the amber line crosses just the bottleneck, against the computer's frost" (
+  number: ChartNumber,
+  seed: u32,
+) {
   check_lines(Chart(number), wandering_winter(number, seed, :deckhand, has_supplies: false))
 }
 
-test "the line is right with coal and cold snaps" (number: ChartNumber, seed: u32) {
+test "the amber line crosses just the bottleneck, with coal and cold snaps" (
+  number: ChartNumber,
+  seed: u32,
+) {
   set_time_limit(120s)
   check_lines(Chart(number), wandering_winter(number, seed, :pilot, has_supplies: true))
 }
 
-test "the line still runs from shore to shore when every lane is locked" {
+test "the amber line runs from shore to shore when every lane is locked" {
   for number in 1..=3 { check_lines(Chart(number), icebound_winter(number)) }
 }

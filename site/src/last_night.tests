@@ -17,20 +17,20 @@ test "the ice master looks outside the bottleneck on the last night, and the pil
   expect ships_after(night, "Fox–Jaeger") == 11 and ships_after(night, "Loon–Mink") == 13
 }
 
-test "of two moves that hold the last convoy as low, it takes the one in the bottleneck" {
+test "of two moves that hold the last convoy as low, the ice master takes the bottleneck's" {
   night = winter_after(9, voyage_by_gull, has_supplies: false)
   expect ships_after(night, "Harbor–Cod") == 11 and ships_after(night, "Jaeger–Narwhal") == 11
   expect name_of_move(night, choose(night, :ice_master)) == "Harbor–Cod"
 }
 
-test "with coal to allow for, another move does better, and needs no snap" {
+test "the last night's move allows for the captain's coal, and keeps a snap that it doesn't need" {
   night = winter_after(9, voyage_by_gull)
   chosen = choose(night, :ice_master) else panic("there's always a move")
   expect name_of_move(night, chosen) == "Jaeger–Narwhal" and not chosen.is_snap
   expect most_ships_after(night, chosen) == 11
 }
 
-test "a snap is spent where no move without one does as well" {
+test "on the last night, a snap is spent where no move without one does as well" {
   night = winter_after(1, hoarding_winter)
   chosen = choose(night, :ice_master) else panic("there's always a move")
   expect name_of_move(night, chosen) == "Gull–Krill" and chosen.is_snap

@@ -33,3 +33,21 @@ test "the page says which winter it is, and forecasts no convoy once that's over
   tab.click("Undo")
   expect headings(tab) == ["First winter", "Room at the winter's end"]
 }
+
+test "a long list of figures scrolls, moves nothing on the page, and starts again from its top" {
+  set_time_limit(120s)
+  tab = open_match(friends_on(1), ["Eider–Ivory"])
+  tab.resize(each(320, 1280), 800)
+  list = css(".figures div")
+  height = tab.bounding_box(css(".figures")).height
+  for key in ["c", "u"] {
+    tab.scroll_by(list, 0, 500)
+    expect tab.bounding_box(css(".figures li:first-child")).y < tab.bounding_box(list).y
+    expect tab.bounding_box(css(".figures li:last-child")).overlaps(tab.bounding_box(list))
+    tab.press(key)
+    expect tab.bounding_box(css(".figures li:first-child")).y == tab.bounding_box(list).y
+    expect tab.bounding_box(css(".figures")).height == height
+  }
+
+  expect not tab.overflows_horizontally(css("html, .figures div"))
+}

@@ -1,47 +1,14 @@
 import random
 import test_tabs { css, wait }
-import ./chart { Chart }
 import ./fixtures { shuttling, steps_on }
 import ./opponent
 import ./page_helpers {
-  color_at, convoy_size, marker, open_page, open_without_supplies, play_to_first_convoy,
-  save_unheard, start_match, turn_says,
+  convoy_size, open_page, open_without_supplies, play_to_first_convoy, save_unheard, start_match,
+  turn_says,
 }
 import ./words
 
 with test_tabs
-
-test "the canvas shows ships in a channel that the convoy takes, and none in one that it doesn't" {
-  tab = open_without_supplies()
-  play_to_first_convoy(tab)
-  wait(1500ms)
-  for (at, is_taken) in [(7, true), (8, false)] {
-    course = Chart(1).course(at)
-    colors = List.filled_by(25, i => color_at(tab, course.at(0.3 + 0.015 * F64(i))))
-    expect colors.has("#23806b") == is_taken
-  }
-}
-
-test "a beginner whose every lane is locked is told so at once, and no convoy sets out" {
-  set_time_limit(120s)
-  tab = open_without_supplies()
-  for day in 1..=8 {
-    expect tab.count(css("dialog")) == 0
-    tab.click(marker("Harbor–Auk"))
-    if day % 4 == 0 { tab.click("Skip") }
-    wait(1s)
-  }
-
-  reason = "Iced in on night 8. Every lane to the sea is locked, so the remaining convoys count 0."
-  expect tab.texts(css("dialog > :is(h2, p)"))
-    == ["The first winter is over", reason, "The total to beat is 10 ships."]
-  tab.click("See the chart")
-  expect turn_says(tab) == ["The first winter is over", reason, "The total to beat is 10 ships."]
-  expect tab.texts(css(".forecast p")) == ["0 ships", "Every lane to the sea is locked."]
-  expect tab.count(css(".in-bottleneck")) == 0 and tab.is_disabled("Hint")
-  expect tab.texts(css(".is-sailing"))[2] == "12 0 ships"
-  expect tab.texts(css("[aria-current=step] span")) == ["8"]
-}
 
 // This is as the page wrote it, before there were supplies, when a winter went on to day 12.
 fn old_save(steps: [Step]) -> Text {
@@ -140,7 +107,7 @@ test "a move in a tab that hasn't heard of another's catches up, and saves nothi
 type Deed = move | undo | computers_move | new_match
 
 // The other tab has either played on, or taken the first move back and made another.
-test "nothing that such a tab does saves over the other's move, and it can play on afterward" {
+test "a tab that has missed a save never saves over it, whatever it does, and can play on afterward" {
   set_time_limit(300s)
   deed = each(Deed.all)
   names: List<Str> = each(

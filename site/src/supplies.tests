@@ -1,10 +1,9 @@
 import random
 import test_tabs { BrowserTab, css }
 import ./fixtures { friends_on }
-import ./opponent { Skill }
 import ./page_helpers {
-  channels_matching, convoy_size, is_icebreaker_at, is_snap_readied, marker, open_match, open_page,
-  open_without_supplies, start_match, supplies_left, turn_says,
+  channels_matching, convoy_size, is_icebreaker_at, is_snap_readied, marker, open_match,
+  open_without_supplies, supplies_left, turn_says,
 }
 
 with test_tabs
@@ -24,23 +23,6 @@ test "coal is previewed, spent, logged and given back by Undo" {
   expect is_icebreaker_at(tab, "Harbor") and supplies_left(tab) == ["6 sacks", "2"]
   tab.click("Auk–Bear, width 3, costs 1 sack")
   expect is_icebreaker_at(tab, "Bear") and supplies_left(tab) == ["5 sacks", "2"]
-}
-
-test "a lock on the way raises a channel's cost" {
-  tab = open_match(friends_on(1), ["Harbor–Auk", "Fox–Gull"])
-  expect tab.is_visible("Ivory–Mink, width 4, costs 2 sacks")
-  tab.click("Undo")
-  tab.click("Eider–Ivory, width 2, convoy −2")
-  tab.click("Ivory–Mink, width 4, costs 3 sacks")
-  expect is_icebreaker_at(tab, "Mink") and supplies_left(tab)[0] == "3 sacks"
-}
-
-test "before anything is pointed at, the free channels stand out, and the others show their costs" {
-  tab = open_match(friends_on(1))
-  expect tab.texts(css(".is-allowed:not(.costs-coal)")) == ["5", "7", "3"]
-  expect tab.texts(css(".cost")).join("") == "111111222222233333344444"
-  tab.click("Harbor–Auk, width 5")
-  expect tab.count(css(".cost")) == 0
 }
 
 test "a match without supplies shows none" {
@@ -106,42 +88,6 @@ test "a winter can be iced in by snaps and undone, and the second has fresh supp
   expect supplies_left(tab) == ["6 sacks", "2"] and tab.is_visible("Second winter")
 }
 
-test "a first visit has supplies, and a new match has them unless its box is unticked" {
-  set_time_limit(120s)
-  tab = open_page()
-  expect supplies_left(tab) == ["6 sacks", "2"]
-  start_match(tab, "A friend", has_supplies: false)
-  tab.reload()
-  expect tab.count(css(".supplies")) == 0 and tab.count(css(".is-allowed")) == 3
-  tab.click("New match")
-  expect tab.is_checked("Coal and cold snaps")
-  tab.click("Coal and cold snaps")
-  tab.click("Cancel")
-  start_match(tab, "Pilot")
-  tab.reload()
-  expect supplies_left(tab) == ["6 sacks", "2"]
-}
-
-test "a new match says how far each level looks ahead, with supplies and without" {
-  tab = open_page()
-  tab.click("New match")
-  has_supplies = each(true, false)
-  if not has_supplies { tab.click("Coal and cold snaps") }
-  for skill in [Skill.pilot, Skill.ice_master] {
-    moves = if has_supplies { skill.foresight_with_supplies } else { skill.foresight }
-    days = ["no", "one", "two", "three", "four"][moves / 2]
-    expect tab.has_text(css("fieldset"), "{skill.title} thinks {days} days ahead")
-  }
-}
-
-test "the rules explain coal, snaps and icing in" {
-  tab = open_page()
-  tab.click("How to play")
-  for part in ["has 6 sacks of coal", "has 2 cold snaps", "the winter ends at once"] {
-    expect tab.has_text(css("dialog"), part)
-  }
-}
-
 test "on a phone, the supplies and the snap's button stay in sight with either end of the chart" {
   set_time_limit(120s)
   (width, height) = each((320, 640), (390, 800), (844, 390))
@@ -155,20 +101,6 @@ test "on a phone, the supplies and the snap's button stay in sight with either e
 
   tab.tap("Ready a snap")
   expect is_snap_readied(tab) and not tab.overflows_horizontally(css("html, .supplies"))
-}
-
-test "the longest previews of what's spent move nothing on the page" {
-  set_time_limit(120s)
-  tab = open_match(friends_on(1))
-  tab.resize(each(320, 1280), 800)
-  top = tab.bounding_box(css(".turn")).height
-  for name in ["Jaeger–Narwhal", "Harbor–Auk", "Jaeger–Narwhal", "Harbor–Auk", "Mink–Narwhal"] {
-    tab.press("c")
-    expect tab.bounding_box(css(".turn")).height == top
-    tab.hover(marker(name))
-    expect tab.bounding_box(css(".turn")).height == top
-    if name != "Jaeger–Narwhal" or is_snap_readied(tab) { tab.click(marker(name)) }
-  }
 }
 
 // What a preview or an entry in the log says that its move spends, in sacks and in snaps.

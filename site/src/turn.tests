@@ -1,6 +1,6 @@
 import test_tabs { css }
 import ./fixtures { friends_on, voyage_by_gull, voyage_to_sea }
-import ./page_helpers { click_here, marker, open_match, turn_says }
+import ./page_helpers { click_here, is_snap_readied, marker, open_match, turn_says }
 
 with test_tabs
 
@@ -19,7 +19,7 @@ test "the last night's hint says how many ships can still sail, and that many do
   expect turn_says(tab)[1] == "A convoy of 11 ships puts to sea."
 }
 
-test "the last night's figure allows for the captain's reply" {
+test "the most ships in the last night's hint allow for the captain's reply" {
   tab = open_match(friends_on(9, has_supplies: false), voyage_by_gull)
   tab.click("Hint")
   expect turn_says(tab)[1]
@@ -27,10 +27,24 @@ test "the last night's figure allows for the captain's reply" {
       + "Then at most 11 ships can sail on day 12."
 }
 
-test "a hint on the night before says nothing of the last convoy" {
+test "a hint on night 10 says nothing of the last convoy" {
   tab = open_match(friends_on(11, has_supplies: false), voyage_to_sea[..19])
   tab.click("Hint")
   expect turn_says(tab)[1] == "Hint: Narrow Narwhal–Sea, 3 → 2. The convoy shrinks to 11."
+}
+
+test "the longest previews of what's spent move nothing on the page" {
+  set_time_limit(120s)
+  tab = open_match(friends_on(1))
+  tab.resize(each(320, 1280), 800)
+  top = tab.bounding_box(css(".turn")).height
+  for name in ["Jaeger–Narwhal", "Harbor–Auk", "Jaeger–Narwhal", "Harbor–Auk", "Mink–Narwhal"] {
+    tab.press("c")
+    expect tab.bounding_box(css(".turn")).height == top
+    tab.hover(marker(name))
+    expect tab.bounding_box(css(".turn")).height == top
+    if name != "Jaeger–Narwhal" or is_snap_readied(tab) { tab.click(marker(name)) }
+  }
 }
 
 test "the last night's longer hint moves nothing on the page" {

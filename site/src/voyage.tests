@@ -20,11 +20,17 @@ fn check_routes(chart: Chart, boards: [Winter]) {
   }
 }
 
-test "the ships that are drawn never crowd a channel" (number: ChartNumber, seed: u32) {
+test "the ships that are drawn never crowd a channel, against a random frost" (
+  number: ChartNumber,
+  seed: u32,
+) {
   check_routes(Chart(number), wandering_winter(number, seed, none, has_supplies: false))
 }
 
-test "the routes are right against the computer's frost too" (number: ChartNumber, seed: u32) {
+test "the ships that are drawn never crowd a channel, against the computer's frost" (
+  number: ChartNumber,
+  seed: u32,
+) {
   check_routes(Chart(number), wandering_winter(number, seed, :deckhand, has_supplies: false))
 }
 

@@ -77,7 +77,7 @@ test "the icebreaker steams to a channel's nearer end for a sack a step, and wid
   expect berth_and_coal(winter_after(1, ["Harbor–Auk"])) == ("Auk", 6)
 }
 
-test "if both ends are equally near, it starts from the one named first" {
+test "if a channel's ends are equally near, the icebreaker starts from the one named first" {
   expect berth_and_coal(winter_after(1, ["Auk–Bear"])) == ("Bear", 5)
 }
 
