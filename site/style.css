@@ -11,7 +11,7 @@
   --frost: #8fd3ff;
   --bottleneck: #ffb020;
   --convoy: #8ff0c8;
-  --change: #9526c9;
+  --figure: #9526c9;
   color-scheme: dark;
 }
 
@@ -68,12 +68,12 @@ main:has(> .supplies) { grid-template-rows: auto auto 1fr }
   background: var(--panel);
 }
 
-/* What a move would do to the convoy. It has a sign and a color that no width or cost has. */
-.change {
+/* A figure says what a move would do to the convoy. No width or cost has its sign or color. */
+.figure {
   padding: 0 0.25em;
   border: 1px solid #4a0d68;
   border-radius: 0.25em;
-  background: var(--change);
+  background: var(--figure);
   color: white;
   font-weight: 700;
   line-height: 1;

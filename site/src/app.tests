@@ -30,11 +30,11 @@ fn follow_hints(tab: BrowserTab) {
     expect convoy_size(tab) == width
     expect sum_of(tab, ".forecast li b") == width
     if tab.is_visible("Skip") {
-      expect tab.texts(css("[aria-current=step] b")) == tab.texts(css(".figure"))
+      expect tab.texts(css("[aria-current=step] b")) == tab.texts(css(".convoy-size"))
       tab.click("Skip")
     } else if tab.is_enabled("Hint") {
       tab.click("Hint")
-      tab.click(css(".is-pointed"))
+      tab.click(css(".is-previewed"))
     } else {
       wait(1s)
     }

@@ -58,7 +58,7 @@ canvas.is-pointing { cursor: pointer }
 .frost .marker.is-allowed { background: #1670d0 }
 .marker.is-lockable { border-radius: 22% }
 .marker.in-bottleneck { border-color: var(--bottleneck); border-width: 3px }
-.board .marker.is-allowed.is-pointed { scale: 1.5 }
+.board .marker.is-allowed.is-previewed { scale: 1.5 }
 .marker:focus-visible { outline: 3px solid #0b1a2b; outline-offset: 1px }
 
 .cost {
@@ -74,7 +74,7 @@ canvas.is-pointing { cursor: pointer }
 }
 
 /* On a small chart this tucks in under the width, to keep clear of the next channel's cost. */
-.change {
+.figure {
   position: absolute;
   top: calc(50% + 1.35cqmax);
   left: 50%;
@@ -84,7 +84,7 @@ canvas.is-pointing { cursor: pointer }
 }
 
 /* A free channel's number is enlarged, but not its figure. */
-.captain .marker:not(.costs-coal) .change { scale: 0.8 }
+.captain .marker:not(.costs-coal) .figure { scale: 0.8 }
 
 @keyframes beckon {
   from { box-shadow: 0 0 0 0 rgb(224 64 47 / 0.6) }

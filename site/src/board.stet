@@ -52,8 +52,7 @@ pub view Board() {
 
 // Draws the eye to the channel that has just changed.
 view Splash(effect: Effect) {
-  live spots = session.game.chart.spots
-  live middle = @spots[effect.channel.from].toward(@spots[effect.channel.to], 0.5)
+  live middle = session.game.chart.course_of(effect.channel).middle()
 
   <span
     class="splash {effect.deed.name}"
@@ -66,7 +65,7 @@ view Splash(effect: Effect) {
 }
 
 view Marker(at: Int, channel: Channel) {
-  live middle = session.game.chart.course(at).middle()
+  live middle = session.game.chart.course_of(channel).middle()
   live deed = session.game.winter.deed(channel, choice.is_snap_ready)
   live is_for_captain = choice.can_choose(at) and @deed == :widen
   live cost = if @is_for_captain { session.game.winter.approach_to(channel).steps } else { 0 }
@@ -88,7 +87,7 @@ view Marker(at: Int, channel: Channel) {
     class="plain marker"
     class.is-allowed={choice.can_choose(at)}
     class.costs-coal={@cost > 0}
-    class.is-pointed={choice.previewed == at}
+    class.is-previewed={choice.previewed == at}
     class.is-locked={channel.width == 0}
     class.is-lockable={choice.can_choose(at) and @deed == :lock}
     class.in-bottleneck={session.game.winter.survey.bottleneck.has(at)}
@@ -110,7 +109,7 @@ view Marker(at: Int, channel: Channel) {
       <span class="width">"{channel.width}"</span>
     }
     if @cost > 0 { <small class="cost">"{@cost}"</small> }
-    if @change is some(change) { <small class="change">{words.signed(change)}</small> }
+    if @change is some(change) { <small class="figure">{words.signed(change)}</small> }
   </button>
 }
 

@@ -68,7 +68,7 @@ test "the tag that rises after a move has the two widths, and can't be taken for
   expect tab.texts(css(".splash")) == ["4 → 7"]
   tab.click(marker("Mink–Sea"))
   expect tab.texts(css(".splash")) == ["4 → 3"]
-  expect tab.texts(marker("Mink–Sea", part: ".change")) == ["+3"]
+  expect tab.texts(marker("Mink–Sea", part: ".figure")) == ["+3"]
 }
 
 test "the tag that rises after a snap counts both its nights, and after a lock it says Locked" {

@@ -40,8 +40,10 @@ pub fn Chart.new(number: ChartNumber) -> Chart {
   }
 }
 
-pub fn Chart.course(self, at: Int) -> Segment {
-  Segment { from: @spots[@channels[at].from], to: @spots[@channels[at].to] }
+pub fn Chart.course(self, at: Int) -> Segment { @course_of(@channels[at]) }
+
+pub fn Chart.course_of(self, channel: Channel) -> Segment {
+  Segment { from: @spots[channel.from], to: @spots[channel.to] }
 }
 
 // The channel that a click at this point is meant for. In a pool, there's no telling.

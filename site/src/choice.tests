@@ -109,9 +109,9 @@ test "a hint names a move without making it, and lasts for one turn" {
   tab.click("Undo")
   tab.click("Hint")
   expect turn_says(tab)[1] == "Hint: Sail Jaeger–Narwhal, 4 → 7. The convoy grows to 9."
-  tab.click(css(".is-pointed"))
+  tab.click(css(".is-previewed"))
   tab.press("h")
-  expect tab.count(css(".is-pointed")) == 0
+  expect tab.count(css(".is-previewed")) == 0
 }
 
 test "a hint says what its move costs in coal" {
@@ -148,10 +148,10 @@ test "a hint readies the snap that its move needs, and goes if that's put away" 
   tab.click("Put it away")
   expect turn_says(tab)[1].starts_with("Pick a blue number")
   tab.click("Hint")
-  tab.click(css(".is-pointed"))
+  tab.click(css(".is-previewed"))
   expect convoy_size(tab) == 5 and supplies_left(tab)[1] == "1"
   tab.click("Hint")
-  tab.click(css(".is-pointed"))
+  tab.click(css(".is-previewed"))
   expect turn_says(tab)[1] == "A convoy of 6 ships puts to sea."
 }
 

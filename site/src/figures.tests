@@ -45,13 +45,13 @@ test "the figures are what the log would say of each allowed move, all through a
 // The chart and the list have just these figures, each written as "Mink–Sea +2", and a screen
 // reader says them. They're in the list's order.
 fn expect_figures(tab: BrowserTab, expected: [Str]) {
-  expect tab.count(css(".marker .change")) == expected.size
+  expect tab.count(css(".marker .figure")) == expected.size
   expect tab.count(css(".marker[aria-label*='convoy']")) == expected.size
   rows = tab.texts(css(".figures li"))
   expect rows.size == expected.size
   for i, entry in expected {
     (name, some(figure)) = entry.cut(' ') else panic("that has no figure")
-    expect tab.texts(marker(name, part: ".change")) == [figure]
+    expect tab.texts(marker(name, part: ".figure")) == [figure]
     expect tab.name_of(marker(name)).ends_with(", convoy {figure}")
     expect rows[i] == "{name} width {tab.texts(marker(name, part: ".width"))[0]} {figure}"
   }
@@ -108,9 +108,9 @@ test "a reload puts a readied snap away unspent, and the figures follow" with te
 
 test "a hint that readies a snap changes the figures" with test_tabs {
   tab = open_match(friends_on(1), hoarding_winter)
-  expect tab.texts(marker("Gull–Krill", part: ".change")) == ["−1"]
+  expect tab.texts(marker("Gull–Krill", part: ".figure")) == ["−1"]
   tab.click("Hint")
-  expect tab.texts(marker("Gull–Krill", part: ".change")) == ["−3"]
+  expect tab.texts(marker("Gull–Krill", part: ".figure")) == ["−3"]
 }
 
 test "a hint that puts a snap away brings back the figures of a plain move" with test_tabs {
@@ -167,7 +167,7 @@ test "there are no figures while a convoy sails, or once the winter is iced in" 
 
 test "a click on a figure makes its move" with test_tabs {
   tab = open_match(friends_on(10))
-  tab.tap(marker("Mink–Sea", part: ".change"))
+  tab.tap(marker("Mink–Sea", part: ".figure"))
   expect tab.texts(css(".logbook li")) == ["Day 1 Mink–Sea widened to 7, for 4 sacks +2"]
 }
 
@@ -175,7 +175,7 @@ fn expect_clear_figures(tab: BrowserTab, screens: [Int]) {
   for width in screens {
     tab.resize(width, 800)
     numbers = tab.bounding_boxes(css(".marker > *"))
-    figures = tab.bounding_boxes(css(".marker .change"))
+    figures = tab.bounding_boxes(css(".marker .figure"))
     expect figures.size > 0 and figures.all(it => numbers.count(other => it.overlaps(other)) == 1)
   }
 }
@@ -193,7 +193,7 @@ test "the figures keep clear on a night when nearly every channel has one" with 
   set_time_limit(120s)
   tab = open_match(friends_on(1300), ["Harbor–Auk"])
   tab.press("c")
-  expect tab.count(css(".marker .change")) == 23 and tab.count(css(".figures li")) == 23
+  expect tab.count(css(".marker .figure")) == 23 and tab.count(css(".figures li")) == 23
   expect_clear_figures(tab, [320, 390, 900, 1280])
 }
 
@@ -219,15 +219,15 @@ test "whichever number is chosen, the convoy changes by its figure, or else stay
   var figures_taken = 0
   for _ in 0..12 {
     if rng.below(2) == 0 { tab.press("c") }
-    kind = if rng.below(2) == 0 and tab.count(css(".marker .change")) > 0 {
-      ":has(.change)"
+    kind = if rng.below(2) == 0 and tab.count(css(".marker .figure")) > 0 {
+      ":has(.figure)"
     } else {
       ""
     }
 
     choices = channels_matching(tab, ".is-allowed{kind}")
     name = names[rng.choice(choices) else panic("there's always a move")]
-    promised = tab.texts(marker(name, part: ".change")).join("")
+    promised = tab.texts(marker(name, part: ".figure")).join("")
     before = convoy_size(tab)
     tab.click(marker(name))
     expect words.signed(convoy_size(tab) - before) == promised

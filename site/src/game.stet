@@ -4,7 +4,7 @@ import json { Json }
 import ./chart { Chart, ChartNumber }
 import ./network { harbor }
 import ./opponent { Skill }
-import ./winter { Effect, Move, Role, Winter }
+import ./winter { Effect, Move, Winter }
 
 pub type Player = one | two
 pub Player is Json
@@ -167,10 +167,6 @@ pub fn Game.iced_in_on(self) -> Int? {
 
 pub fn Game.captain(self) -> Player {
   if @first_convoys is none { @setup.first_captain } else { @setup.first_captain.other() }
-}
-
-pub fn Game.role_of(self, player: Player) -> Role {
-  if player == @captain() { :captain } else { :frost }
 }
 
 pub fn Game.player_to_move(self) -> Player {

@@ -16,7 +16,7 @@ test "the roles swap once, after the first winter, and equal play is a draw" {
   finish_winter(edit game, :pilot)
   expect game.stage() == :half_time and game.convoys_of(first.other()) == []
   expect game.advance(:swap_roles)
-  expect game.role_of(first) == :frost and game.winter == Game(game.setup).winter
+  expect game.captain() == first.other() and game.winter == Game(game.setup).winter
   finish_winter(edit game, :pilot)
   expect game.stage() == :finished and game.leader() is none
   expect not game.advance(:swap_roles)
@@ -78,7 +78,7 @@ test "a reload and Undo each bring back the right board, all through a match" (
     step = rng.choice(game.winter.allowed_moves()).map(Step.making) else Step.swap_roles
     is_computers = setup.computer is not none
       and step is not :swap_roles
-      and game.role_of(:two) == game.winter.turn()
+      and (game.captain() == :two) == (game.winter.turn() == :captain)
     if not is_computers { before_person_moved = game }
     expect game.advance(step)
     steps.push(step)

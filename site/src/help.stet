@@ -33,9 +33,9 @@ pub view Rules(on.close) {
     <p>
       <b>"The violet figures"</b>
       " show where your move would change the convoy at once: "
-      <b class="change">"+2"</b>
+      <b class="figure">"+2"</b>
       " if it would grow by two ships, and "
-      <b class="change">"−1"</b>
+      <b class="figure">"−1"</b>
       " if it would lose one. Those channels are edged in violet, and listed with the largest change "
       "first. One that you can't choose, or that would leave the convoy as it is, has no figure."
     </p>
@@ -75,8 +75,8 @@ pub view Legend() {
     if session.game.setup.has_supplies {
       <li><span class="tag">"2"</span>"Costs 2 sacks of coal"</li>
     }
-    <li><span class="change">"+2"</span>"The convoy would gain 2 ships"</li>
-    <li><span class="change">"−1"</span>"The convoy would lose 1"</li>
+    <li><span class="figure">"+2"</span>"The convoy would gain 2 ships"</li>
+    <li><span class="figure">"−1"</span>"The convoy would lose 1"</li>
     <li><span class="line"></span>"The bottleneck"</li>
     <li><span class="specks"></span>"The way ships would go"</li>
     <li><Icon name={icons.lock}/>"Locked for good"</li>

@@ -14,7 +14,7 @@ test "the rules explain coal, snaps and icing in" {
 
 test "the key and the rules explain the figures, with supplies and without" {
   tab = open_match(Setup { has_supplies: each(false, true) })
-  expect tab.texts(css(".legend li:has(.change)"))
+  expect tab.texts(css(".legend li:has(.figure)"))
     == ["+2 The convoy would gain 2 ships", "−1 The convoy would lose 1"]
   tab.click("How to play")
   expect tab.has_text(

@@ -30,10 +30,11 @@ pub fn at_rest(game: Game, is_night: Bool) -> Motion {
 pub fn Motion.follow(edit self, game: Game, is_night: Bool, seconds: F64) {
   goal = at_rest(game, is_night)
   @seconds += seconds
-  @darkness = approach(@darkness, goal.darkness, 1.6 * seconds)
+  @darkness = step_toward(@darkness, goal.darkness, 1.6 * seconds)
   if @widths.size != goal.widths.size { @widths = goal.widths }
   for at, width in goal.widths {
-    @widths[at] = approach(@widths[at], width, seconds * (3.0 + 2.0 * (width - @widths[at]).abs()))
+    @widths[at] =
+      step_toward(@widths[at], width, seconds * (3.0 + 2.0 * (width - @widths[at]).abs()))
   }
 
   // A new winter's icebreaker starts in the harbor, facing the sea.
@@ -74,8 +75,8 @@ fn Motion.sail_toward(edit self, berth: Point, speed: F64, seconds: F64) {
   distance = @icebreaker.distance_to(berth)
   if distance < 0.01 { return }
   turn = (@icebreaker.heading_to(berth) - @heading + 2.0 * tau + pi) % tau - pi
-  @heading = (@heading + approach(0.0, turn, 14.0 * seconds)) % tau
+  @heading = (@heading + step_toward(0.0, turn, 14.0 * seconds)) % tau
   @icebreaker = @icebreaker.toward(berth, min(speed * seconds / distance, 1.0))
 }
 
-fn approach(value: F64, goal: F64, step: F64) -> F64 { goal.clamp(value - step, value + step) }
+fn step_toward(value: F64, goal: F64, step: F64) -> F64 { goal.clamp(value - step, value + step) }

@@ -64,7 +64,7 @@ pub fn turn_says(tab: BrowserTab) -> List<Text> { tab.texts(css(".turn h2, .turn
 
 // The size of the convoy, as the panel beside the chart gives it.
 pub fn convoy_size(tab: BrowserTab) -> Int {
-  texts = tab.texts(css(".figure"))
+  texts = tab.texts(css(".convoy-size"))
   ships = texts[0].cut(' ').0.to_int() else panic("that isn't a number")
   expect texts == [ships.with_noun("ship", "ships")]
   ships

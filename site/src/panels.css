@@ -11,7 +11,7 @@ ul { margin: 0.3rem 0 0; padding: 0; list-style: none }
 li { display: grid; align-items: center; gap: 0.4rem; margin: 0; line-height: 1.6 }
 li b { text-align: end }
 
-.figure { color: var(--convoy); font: 700 2.4rem / 1.15 var(--font-heading) }
+.convoy-size { color: var(--convoy); font: 700 2.4rem / 1.15 var(--font-heading) }
 mark { padding: 0; background: none; color: var(--bottleneck); font-weight: 700 }
 .forecast ul { min-height: 6.4em }
 .forecast li { grid-template-columns: 7.5rem minmax(0, 1fr) 1.5rem }
@@ -28,7 +28,7 @@ mark { padding: 0; background: none; color: var(--bottleneck); font-weight: 700 
 .figures ul { margin: 0 }
 .figures li { grid-template-columns: 7.5rem 1fr auto }
 .figures small { color: var(--quiet); font-size: inherit }
-.figures .change { padding-block: 0.1em }
+.figures .figure { padding-block: 0.1em }
 
 .logbook { display: flex; flex: 1; flex-direction: column }
 

@@ -1,4 +1,4 @@
-// The figures beside the chart.
+// The panels beside the chart: the list of figures, the forecast, the scores and the log.
 import fields
 import extra/data_table
 import ./chart { channel_name }
@@ -24,7 +24,7 @@ pub view Figures() {
           <li>
             <span>{channel_name(channel)}</span>
             <small>"width {channel.width}"</small>
-            <b class="change">{words.signed(figure.change)}</b>
+            <b class="figure">{words.signed(figure.change)}</b>
           </li>
         }
       </ul>
@@ -39,7 +39,7 @@ pub view Forecast() {
     <h2>
       if @winter.is_over() { "Room at the winter's end" } else { "If the convoy sailed now" }
     </h2>
-    <p class="figure">{words.ships(@winter.survey.ships)}</p>
+    <p class="convoy-size">{words.ships(@winter.survey.ships)}</p>
     if @winter.survey.bottleneck.is_empty() {
       <p>"Every lane to the sea is locked."</p>
     } else {

@@ -18,7 +18,7 @@ pub fn paint_game(
   motion: Motion,
   line: [Point],
   figures: [Figure],
-  pointed: Int?,
+  previewed: Int?,
   ships: [Ship],
 ) {
   paint_night(brush, motion)
@@ -27,7 +27,7 @@ pub fn paint_game(
   }
 
   paint_water(brush, game.chart, motion.widths, game.winter.survey.bottleneck, figures)
-  if pointed is some(at) {
+  if previewed is some(at) {
     course = game.chart.course(at)
     brush.line([course.from, course.to], 1.5 * half_width(motion.widths[at]), "#3f86bd")
   }

@@ -83,7 +83,7 @@ test "the canvas highlights just the channels with figures, and the bottleneck k
   tab = open_match(friends_on(1), ["Eider–Ivory"])
   tab.resize(1280, 800, pixel_ratio: 2.0)
   wait(1s)
-  with_figures = channels_matching(tab, ":has(.change)")
+  with_figures = channels_matching(tab, ":has(.figure)")
   expect edged_in(tab, violet) == with_figures
 
   // The frost has many channels that would cost ships, but may not touch Eider–Ivory.

@@ -84,8 +84,8 @@ test "wherever a double click lands, it makes just the move that was previewed t
     if tab.is_visible("Skip") { tab.click("Skip") }
     spot = Chart(1300).course(rng.below(27)).middle().moved(tau * rng.float(), 45.0 * rng.float())
     point_to(tab, spot)
-    if tab.count(css(".is-pointed")) == 0 { continue }
-    aimed_at = tab.name_of(css(".is-pointed")).cut(',').0
+    if tab.count(css(".is-previewed")) == 0 { continue }
+    aimed_at = tab.name_of(css(".is-previewed")).cut(',').0
     click_here(tab)
     wait(Duration.from_ms(rng.below(500)))
     click_here(tab)

@@ -77,7 +77,7 @@ test "a move in a tab that was left open doesn't wipe out what was played in ano
   tab.click("Skip")
   wait(1s)
   left_open.click("Hint")
-  left_open.click(css(".is-pointed"))
+  left_open.click(css(".is-previewed"))
   tab.reload()
   expect tab.texts(css("tbody tr"))[0] == "You 9 – – 9"
 }

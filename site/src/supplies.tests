@@ -129,7 +129,7 @@ test "every move spends just what its preview said, and the log says the same" {
 
     (coal, snaps) = stock(tab)
     promised = spending_in(turn_says(tab)[1])
-    tab.click(css(".is-pointed"))
+    tab.click(css(".is-previewed"))
     expect stock(tab) == (coal - promised.0, snaps - promised.1)
     expect spending_in(tab.texts(css(".logbook li span"))[0]) == promised
     if tab.is_visible("Skip") { tab.click("Skip") }

@@ -1,4 +1,4 @@
-// Says whose move it is, and what the channel that they're pointing at would do.
+// Says whose move it is, and what the previewed move would do.
 import icons { Icon }
 import ./choice
 import ./convoy

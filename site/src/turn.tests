@@ -15,7 +15,7 @@ test "the last night's hint says how many ships can still sail, and that many do
   tab.click("Fox–Jaeger, width 2")
   tab.click("Hint")
   expect not turn_says(tab)[1].contains("at most")
-  tab.click(css(".is-pointed"))
+  tab.click(css(".is-previewed"))
   expect turn_says(tab)[1] == "A convoy of 11 ships puts to sea."
 }
 

@@ -8,7 +8,7 @@ fn lengths(text: Str) -> List<Int> {
 }
 
 // Whether one text comes from another by shortening some words and leaving others out.
-fn is_within(text: Str, longer: Str) -> Bool {
+fn is_no_longer_than(text: Str, longer: Str) -> Bool {
   needed = lengths(text)
   var placed = 0
   for room in lengths(longer) {
@@ -27,7 +27,7 @@ test "no preview is longer than those that the page keeps room for" (
   while rng.choice(winter.allowed_moves()) is some(move) {
     effect = winter.effect_of(move) else panic("that move was allowed")
     text = preview(effect, is_snap_ready: move.is_snap)
-    expect longest_previews.any(longest => is_within(text, longest))
+    expect longest_previews.any(longest => is_no_longer_than(text, longest))
     winter.play(move)
   }
 }
