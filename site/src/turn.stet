@@ -3,9 +3,11 @@ import icons { Icon }
 import ./choice
 import ./convoy
 import ./dialogs { GoOn }
+import ./game { Player }
 import ./last_night { most_ships_after }
 import ./session
-import ./words
+import ./winter { Role }
+import ./words { Advice }
 
 live preview = if choice.previewed is some(at) {
   session.game.winter.effect_of(choice.move_on(at))
@@ -15,6 +17,19 @@ live preview = if choice.previewed is some(at) {
 
 live shown_hint = if choice.previewed == choice.hint?.at { choice.hint } else { none }
 
+live current_advice = Advice {
+  text: match @preview {
+    some(effect) => words.preview(effect, is_snap_ready: choice.is_snap_ready)
+    none => words.instruction(session.game, choice.is_snap_ready)
+  },
+  is_hint: @shown_hint is not none,
+  most_ships: if session.game.winter.is_last_night() and @shown_hint is some(move) {
+    most_ships_after(session.game.winter, move)
+  } else {
+    none
+  },
+}
+
 // The panel lies over unseen ones that have the longest texts. So whatever the window and the font,
 // neither a preview nor the next turn changes its height, and the chart stays under the pointer.
 pub view Turn() {
@@ -22,24 +37,16 @@ pub view Turn() {
 
   <div class="layers">
     <Status/>
-    for text in words.all_instructions() { <Spacer>{text}</Spacer> }
-    for text in words.longest_previews {
-      <Spacer>
-        <b>"Hint: "</b>
-        {text}
-        if @is_last_night { " {words.last_convoy_limit(88)}" }
-      </Spacer>
+    for i, advice in words.longest_advice(@is_last_night) key i {
+      <div class="panel spacer" aria-hidden="true">
+        // No heading is longer than the second player's as captain.
+        <Prompt player={:two} role={:captain} advice={advice}/>
+      </div>
     }
   </div>
 }
 
-view Spacer(children: view()) {
-  <div class="panel spacer" aria-hidden="true">
-    <h2><Icon name={icons.ship_wheel}/>{words.turn(session.game.setup, :two, :captain)}</h2>
-    <div><p>children()</p></div>
-  </div>
-}
-
+// This stays one element whatever it shows, so that a screen reader follows it.
 view Status() {
   live winter = session.game.winter
   live is_moving = not convoy.is_under_way and not @winter.is_over()
@@ -49,33 +56,43 @@ view Status() {
     role="status"
   >
     if convoy.is_under_way {
-      <h2><Icon name={icons.ship}/>"Day {@winter.day()} is a sailing day"</h2>
-      <div>
-        <p>{words.departure(@winter.survey.ships)}</p>
-        <button on.click={convoy.end_sailing()}>"Skip"</button>
-      </div>
+      <Departure/>
     } else if session.is_resting {
-      <h2><Icon name={icons.anchor}/>{words.outcome(session.game)}</h2>
-      if session.game.iced_in_on() is some(night) { <p class="reason">{words.iced_in(night)}</p> }
-      <div><p>{words.outcome_detail(session.game)}</p><GoOn/></div>
+      <WintersEnd/>
     } else {
-      <h2>
-        <Icon name={if @winter.turn() == :captain { icons.ship_wheel } else { icons.snowflake }}/>
-        {words.turn(session.game.setup, session.game.player_to_move(), @winter.turn())}
-      </h2>
-      <div>
-        <p>
-          if @shown_hint is not none { <b>"Hint: "</b> }
-          if @preview is some(effect) {
-            {words.preview(effect, is_snap_ready: choice.is_snap_ready)}
-          } else {
-            {words.instruction(session.game, choice.is_snap_ready)}
-          }
-          if @winter.is_last_night() and @shown_hint is some(move) {
-            " {words.last_convoy_limit(most_ships_after(@winter, move))}"
-          }
-        </p>
-      </div>
+      <Prompt
+        player={session.game.player_to_move()}
+        role={@winter.turn()}
+        advice={@current_advice}
+      />
     }
   </section>
+}
+
+view Prompt(player: Player, role: Role, advice: Advice) {
+  <h2>
+    <Icon name={if role == :captain { icons.ship_wheel } else { icons.snowflake }}/>
+    {words.turn(session.game.setup, player, role)}
+  </h2>
+  <div>
+    <p>
+      if advice.is_hint { <b>"Hint: "</b> }
+      {advice.text}
+      if advice.most_ships is some(count) { " {words.last_convoy_limit(count)}" }
+    </p>
+  </div>
+}
+
+view Departure() {
+  <h2><Icon name={icons.ship}/>"Day {session.game.winter.day()} is a sailing day"</h2>
+  <div>
+    <p>{words.departure(session.game.winter.survey.ships)}</p>
+    <button on.click={convoy.end_sailing()}>"Skip"</button>
+  </div>
+}
+
+view WintersEnd() {
+  <h2><Icon name={icons.anchor}/>{words.outcome(session.game)}</h2>
+  if session.game.iced_in_on() is some(night) { <p class="reason">{words.iced_in(night)}</p> }
+  <div><p>{words.outcome_detail(session.game)}</p><GoOn/></div>
 }

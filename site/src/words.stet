@@ -33,24 +33,21 @@ pub fn turn(setup: Setup, player: Player, role: Role) -> Text {
   "{player_name(setup, player)}'s move, as {role.name}"
 }
 
+type Instruction = sail | steam | freeze | snap
+
+table wording(instruction: Instruction) -> Text {
+  :sail   => "Pick a red number to sail that channel. It gets {widening} wider."
+  :steam  => "Pick a number to widen by {widening}. Red ones are free, and pink tags cost coal."
+  :freeze => "Pick a blue number to narrow it by 1. A square one gets locked."
+  :snap   => "A snap is ready. A blue number loses 2, and a square one gets locked."
+}
+
 pub fn instruction(game: Game, is_snap_ready: Bool) -> Text {
   if game.awaits_computer() { return "Studying the bottleneck…" }
-  how_to_move(game.winter.turn(), game.winter.coal > 0, is_snap_ready)
-}
-
-fn how_to_move(role: Role, has_coal: Bool, is_snap_ready: Bool) -> Text {
-  match role {
-    :captain if has_coal =>
-      "Pick a number to widen by {widening}. Red ones are free, and pink tags cost coal."
-    :captain => "Pick a red number to sail that channel. It gets {widening} wider."
-    :frost if is_snap_ready =>
-      "A snap is ready. A blue number loses 2, and a square one gets locked."
-    :frost => "Pick a blue number to narrow it by 1. A square one gets locked."
+  match game.winter.turn() {
+    :captain => wording(if game.winter.coal > 0 { :steam } else { :sail })
+    :frost => wording(if is_snap_ready { :snap } else { :freeze })
   }
-}
-
-pub fn all_instructions() -> List<Text> {
-  Role.all.flat_map(role => [how_to_move(role, false, false), how_to_move(role, true, true)])
 }
 
 pub fn channel_label(channel: Channel, cost: Int = 0, change: Int? = none) -> Text {
@@ -79,15 +76,6 @@ pub fn preview(effect: Effect, is_snap_ready: Bool = false) -> Text {
   "{move}{cost}. The convoy {trend(effect.old_ships, effect.new_ships)}."
 }
 
-// Word for word, any preview is as short as one of these, and so it takes no more lines. Narwhal is
-// the longest name, and 88 is as wide as any number.
-pub const longest_previews: List<Text> = [
-  "Sail Narwhal–Narwhal, 88 → 88, for 8 sacks. The convoy grows to 88.",
-  "Narrow Narwhal–Narwhal, 88 → 88, with a snap. The convoy shrinks to 88.",
-  "Lock Narwhal–Narwhal for good, with a snap. The convoy shrinks to 88.",
-  "Lock Narwhal–Narwhal for good, keeping the snap. The convoy shrinks to 88.",
-]
-
 fn spending(effect: Effect) -> Text {
   if effect.coal_spent > 0 { return ", for {sacks(effect.coal_spent)}" }
   if effect.snaps_spent > 0 { ", with a snap" } else { "" }
@@ -100,6 +88,29 @@ pub fn last_convoy_limit(count: Int) -> Text {
 fn trend(before: Int, after: Int) -> Text {
   if after == before { return "stays at {after}" }
   if after > before { "grows to {after}" } else { "shrinks to {after}" }
+}
+
+// What the turn's panel tells the side that's to move. `text` is an instruction or a preview, and
+// the last night's hint also has the most ships that can then sail.
+pub data Advice { text: Text, is_hint: Bool = false, most_ships: Int? = none }
+
+// No width or convoy has more than two digits, and no digit is wider than an 8.
+const widest_number = 88
+
+// Word for word, any preview is as short as one of these, and so it takes no more lines. Narwhal is
+// the longest name, and each number is the widest.
+const longest_previews: List<Text> = [
+  "Sail Narwhal–Narwhal, 88 → 88, for 8 sacks. The convoy grows to 88.",
+  "Narrow Narwhal–Narwhal, 88 → 88, with a snap. The convoy shrinks to 88.",
+  "Lock Narwhal–Narwhal for good, with a snap. The convoy shrinks to 88.",
+  "Lock Narwhal–Narwhal for good, keeping the snap. The convoy shrinks to 88.",
+]
+
+// Any advice fits in the room that these take. Which is the tallest depends on how lines break.
+pub fn longest_advice(is_last_night: Bool) -> List<Advice> {
+  most_ships: Int? = if is_last_night { widest_number } else { none }
+  Instruction.all.map(it => Advice { text: wording(it) })
+    + longest_previews.map(text => Advice { text, is_hint: true, most_ships })
 }
 
 pub fn log_entry(effect: Effect) -> Text {
