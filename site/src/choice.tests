@@ -128,7 +128,7 @@ test "a hint outlasts a choice that's refused" {
   expect turn_says(tab)[1] == "Hint: Sail Harbor–Cod, 3 → 6. The convoy grows to 14."
 }
 
-test "if the icebreaker guards the whole bottleneck, the frost's hint is a narrow channel elsewhere" {
+test "if the icebreaker guards the whole bottleneck, the frost's hint is for another channel" {
   moves = ["Harbor–Cod", "Hare–Loon", "Cod–Fox", "Mink–Sea", "Narwhal–Sea"]
   tab = open_match(friends_on(165), moves)
   expect tab.count(css(".in-bottleneck")) > 0 and tab.count(css(".in-bottleneck.is-allowed")) == 0

@@ -107,7 +107,7 @@ test "a move in a tab that hasn't heard of another's catches up, and saves nothi
 type Deed = move | undo | computers_move | new_match
 
 // The other tab has either played on, or taken the first move back and made another.
-test "a tab that has missed a save never saves over it, whatever it does, and can play on afterward" {
+test "whatever a tab does after missing a save, it keeps that save, and can then play on" {
   set_time_limit(300s)
   deed = each(Deed.all)
   names: List<Str> = each(
