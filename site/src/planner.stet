@@ -21,16 +21,22 @@ pub fn choose_by_night(winter: Winter, skill: Skill) -> Move? {
   best_for_frost(winter, candidates(winter), skill)
 }
 
-// The captain takes the best of the free moves and those that steam to the bottleneck.
+// The captain takes the best of the moves that are worth weighing.
 pub spec fn is_right_by_day(winter: Winter, chosen: Move, skill: Skill) -> Bool {
   require winter.allows(chosen)
 
-  every other: Move {
-    if winter.allows(other)
-        and (is_beside(winter, other) or winter.survey.bottleneck.has(other.at)) {
+  is_worth_weighing(winter, chosen) and every other: Move {
+    if winter.allows(other) and is_worth_weighing(winter, other) {
       suits_captain_as_well(winter, chosen, other, skill)
     }
   }
+}
+
+// A captain's move is free, or else steams to the bottleneck.
+spec fn is_worth_weighing(winter: Winter, move: Move) -> Bool {
+  require winter.allows(move)
+
+  is_beside(winter, move) or winter.survey.bottleneck.has(move.at)
 }
 
 // The frost takes the best of the bottleneck's channels, and weighs a snap wherever that adds
